@@ -1,0 +1,56 @@
+// Decides how much can be said within a length, and in which wording.
+
+// Ways to say one thing, from the most to the least preferred.
+pub type Wordings = List<Text> where it.size > 0
+
+// Sentences are told in order of `position`, whatever their rank.
+pub data Sentence { wordings: Wordings, position: Int }
+
+// The required sentences take this many characters at their shortest.
+pub data TooLong { needed: Int }
+
+data Chosen { text: Text, position: Int }
+
+// Joins all the required sentences, and as many optional ones as fit in `limit` characters. Both
+// lists are in order of rank. A sentence gets the first of its wordings that there's room for.
+pub fn fit(required: [Sentence], optional: [Sentence], separator: Str, limit: Size) -> Text {
+  gap = separator.char_count()
+  needed = required.sum(sentence => shortest(sentence.wordings).char_count() + gap) - gap
+  if needed > limit { fail TooLong { needed } }
+
+  var room = limit - needed, chosen = List<Chosen>()
+  for sentence in required {
+    room += shortest(sentence.wordings).char_count()
+    text = first_within(sentence.wordings, room) else panic("its shortest wording has room")
+    room -= text.char_count()
+    chosen.push(Chosen { text, position: sentence.position })
+  }
+
+  for sentence in optional {
+    // Going on to a shorter sentence would keep a lesser point in place of this one.
+    text = first_within(sentence.wordings, room - gap) else break
+    room -= text.char_count() + gap
+    chosen.push(Chosen { text, position: sentence.position })
+  }
+
+  chosen.sort_by(each => each.position)
+  join(chosen, separator)
+}
+
+fn shortest(wordings: Wordings) -> Text {
+  wordings.min_by(text => text.char_count()) else panic("there's always a wording")
+}
+
+fn first_within(wordings: Wordings, room: Int) -> Text? {
+  wordings.first_where(text => text.char_count() <= room)
+}
+
+fn join(chosen: [Chosen], separator: Str) -> Text {
+  var joined = ""
+  for at, each in chosen {
+    if at > 0 { joined.add(separator) }
+    joined.add(each.text)
+  }
+
+  joined
+}
