@@ -14,12 +14,25 @@ data Chosen { text: Text, position: Int }
 // Joins all the required sentences, and as many optional ones as fit in `limit` characters. Both
 // lists are in order of rank. A sentence gets the first of its wordings that there's room for.
 pub fn fit(required: [Sentence], optional: [Sentence], separator: Str, limit: Size) -> Text {
+  claim if succeeds { result.char_count() <= limit }
+  claim if succeeds {
+    every sentence in required {
+      any text in sentence.wordings { result.contains(text) }
+    }
+  }
+
+  claim fails == (least_width(required, separator.char_count()) - separator.char_count() > limit)
+
   gap = separator.char_count()
   needed = required.sum(sentence => shortest(sentence.wordings).char_count() + gap) - gap
   if needed > limit { fail TooLong { needed } }
 
   var room = limit - needed, chosen = List<Chosen>()
-  for sentence in required {
+  for at, sentence in required {
+    invariant chosen.size == at and room >= 0
+    invariant room + width(chosen, gap) + least_width(required[at..], gap) == limit + gap
+    invariant every i in 0..at { required[i].wordings.has(chosen[i].text) }
+
     room += shortest(sentence.wordings).char_count()
     text = first_within(sentence.wordings, room) else panic("its shortest wording has room")
     room -= text.char_count()
@@ -27,17 +40,26 @@ pub fn fit(required: [Sentence], optional: [Sentence], separator: Str, limit: Si
   }
 
   for sentence in optional {
+    invariant chosen.size >= required.size and room >= 0
+    invariant room + width(chosen, gap) == limit + gap
+    invariant every i in 0..required.size { required[i].wordings.has(chosen[i].text) }
+
     // Going on to a shorter sentence would keep a lesser point in place of this one.
     text = first_within(sentence.wordings, room - gap) else break
     room -= text.char_count() + gap
     chosen.push(Chosen { text, position: sentence.position })
   }
 
+  spec by_rank = chosen
   chosen.sort_by(each => each.position)
+  prove every i in 0..required.size { chosen.has(by_rank[i]) }
   join(chosen, separator)
 }
 
 fn shortest(wordings: Wordings) -> Text {
+  claim wordings.has(result)
+  claim every text in wordings { result.char_count() <= text.char_count() }
+
   wordings.min_by(text => text.char_count()) else panic("there's always a wording")
 }
 
@@ -46,11 +68,45 @@ fn first_within(wordings: Wordings, room: Int) -> Text? {
 }
 
 fn join(chosen: [Chosen], separator: Str) -> Text {
+  claim if chosen.is_empty() {
+    result.is_empty()
+  } else {
+    result.char_count() + separator.char_count() == width(chosen, separator.char_count())
+  }
+
+  claim every each in chosen { result.contains(each.text) }
+
   var joined = ""
   for at, each in chosen {
+    invariant every i in 0..at { joined.contains(chosen[i].text) }
+
+    spec before = joined
     if at > 0 { joined.add(separator) }
+    spec middle = joined
     joined.add(each.text)
+    prove every i in 0..at { joined.contains(chosen[i].text) } by {
+      still_contains(before, joined[before.size..], chosen[i].text)
+    }
+
+    prove appears_at(joined, each.text, middle.size)
   }
 
   joined
+}
+
+// The characters that these take up, with a gap after each.
+spec fn width(chosen: [Chosen], gap: Int) -> Int {
+  chosen.sum(each => each.text.char_count() + gap)
+}
+
+spec fn least_width(sentences: [Sentence], gap: Int) -> Int {
+  sentences.sum(sentence => shortest(sentence.wordings).char_count() + gap)
+}
+
+proof fn still_contains(text: [u8], more: [u8], part: [u8]) {
+  require text.contains(part)
+  claim (text + more).contains(part)
+  prove every at in 0..text.size + 1 {
+    if appears_at(text, part, at) { appears_at(text + more, part, at) }
+  }
 }
