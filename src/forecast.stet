@@ -1,0 +1,96 @@
+// Reads the grid of predictions, which has a row for each hour and a column for each district.
+import csv
+import ./bands { Band, Scale }
+import ./period { Hour, Length, Period }
+import ./template { Name }
+
+// A band for each hour of the period, or none where there's no prediction.
+pub type Levels = List<Band?>
+
+pub data District { name: Name, levels: Levels }
+pub data Forecast { period: Period, districts: List<District> }
+
+// What the setup says about the grid.
+pub data Layout { districts: [Name], scale: read Scale, missing_marks: [Text], hours: Length }
+
+pub type Problem =
+  | no_time_column
+  | unknown_district(Text)
+  | bad_time(line: Size, cell: Text)
+  | repeated_hour(line: Size, hour: Hour)
+  | bad_value(line: Size, district: Text, cell: Text)
+  | no_rows
+  | past_the_end(line: Size, hour: Hour, period: Period)
+
+pub Problem is Shown {
+  fn text(self) -> Text {
+    match self {
+      :no_time_column => "the first column must be \"time\""
+      :unknown_district(name) => "the column \"{name}\" isn't one of the setup's districts"
+      :bad_time(line, cell) =>
+        "line {line}: \"{cell}\" isn't a whole hour, such as 2027-01-08T06:00"
+      :repeated_hour(line, hour) => "line {line}: {hour} already has a row"
+      :bad_value(line, district, cell) => "line {line}: {district} has \"{cell}\", which isn't a number from 0 up, or a mark for missing"
+      :no_rows => "there are no rows"
+      :past_the_end(line, hour, period) => "line {line}: {hour} is past the {period.size} hours from {period.first}; to cover only some rows, use --from"
+    }
+  }
+}
+
+data Row { line: Size, levels: Map<Text, Band> }
+
+// The period begins at `first`, or else at the earliest row. Rows outside it are left out only if
+// `first` was given, so that a late peak is never lost unless someone chose that.
+pub fn parse(text: Str, layout: Layout, first: Hour?) -> Forecast {
+  rows = read_rows(text, layout)
+  earliest = rows.keys().min_by(hour => hour.number)
+  covered = Period { first: first else earliest else fail Problem.no_rows, size: layout.hours }
+  var districts =
+    layout.districts.map(name => District { name, levels: List.filled(covered.size, none) })
+
+  for hour, row in rows {
+    at = covered.position(hour) else {
+      if first is none { fail Problem.past_the_end(row.line, hour, covered) }
+      continue
+    }
+
+    for edit district in districts { district.levels[at] = row.levels.get(district.name) }
+  }
+
+  Forecast { period: covered, districts }
+}
+
+fn read_rows(text: Str, layout: Layout) -> Map<Hour, Row> {
+  var reader = csv.named_reader(text, ',')
+  reader.rename_columns(name => name.trim())
+  columns = copy reader.names
+  ["time", ..] = columns else fail Problem.no_time_column
+  known = Set.of(layout.districts)
+  if columns[1..].first_where(name => not known.has(name)) is some(name) {
+    fail Problem.unknown_district(name)
+  }
+
+  var rows = Map<Hour, Row>()
+  while reader.next() {
+    line = reader.line
+    hour = Hour.read(reader.row[0].trim()) else fail Problem.bad_time(line, reader.row[0])
+    if rows.has(hour) { fail Problem.repeated_hour(line, hour) }
+    var levels = Map<Text, Band>()
+    for column in 1..columns.size {
+      cell = reader.row[column].trim()
+      if cell.is_empty() or layout.missing_marks.has(cell) { continue }
+      value = read_value(cell) else fail Problem.bad_value(line, columns[column], cell)
+      levels[columns[column]] = bands.band_of(layout.scale, value)
+    }
+
+    rows[hour] = Row { line, levels }
+  }
+
+  rows
+}
+
+// A negative number is refused, since a mark such as -999 would otherwise pass for clean air.
+fn read_value(cell: Str) -> F64? {
+  value = try cell.to_float()
+  if value >= 0.0 { value } else { none }
+}

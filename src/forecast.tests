@@ -1,0 +1,39 @@
+// Reads four hours for the districts A and B, whose values are in band 1 above 35.
+fn levels(text: Str, first: Str = "") -> List<Levels> {
+  scale: Scale = [bands.Step { name: "low", up_to: 35.0 }, bands.Step { name: "high", up_to: none }]
+  districts: List<Name> = ["A", "B"]
+  missing_marks: List<Text> = ["NA", "9999"]
+  layout = Layout { districts, scale, missing_marks, hours: 4 }
+  parse(text, layout, Hour.read(first)).districts.map(district => district.levels)
+}
+
+test "rows and columns may come in any order" {
+  text = "\u{feff}time, B ,A\r\n2027-01-09T00:00, 36 ,1\r\n2027-01-08T23:00,35,35.5\r\n"
+  expect levels(text) == [[1, 0, none, none], [0, 1, none, none]]
+}
+
+test "an empty cell, a mark, an absent row and an absent column are all missing" {
+  text = "time,A\n2027-01-08T00:00,\n2027-01-08T01:00,9999\n2027-01-08T03:00,NA\n"
+  expect levels(text) == [[none, none, none, none], [none, none, none, none]]
+}
+
+test "a value that could pass for clean air is refused" {
+  cell = each("-999", "nan", "inf", "n/a", "1e999")
+  expect levels("time,A\n2027-01-08T00:00,{cell}") fails Problem.bad_value(2, "A", _)
+}
+
+test "rows outside the period are left out only on request" {
+  text = "time,A\n2027-01-08T00:00,1\n2027-01-08T04:00,99\n"
+  expect levels(text) fails Problem.past_the_end(3, _, _)
+  expect levels(text, first: "2027-01-08T02:00")[0] == [none, none, 1, none]
+}
+
+test "a grid that's unclear is refused" {
+  expect levels("hour,A\n") fails Problem.no_time_column
+  expect levels("time,Z\n") fails Problem.unknown_district("Z")
+  expect levels("time,A\n") fails Problem.no_rows
+  expect levels("time,A\nnoon,1") fails Problem.bad_time(2, "noon")
+  expect levels("time,A\n2027-01-08T00:00,1\n2027-01-08 00:00,2") fails Problem.repeated_hour(3, _)
+  expect levels("time,A, A\n") fails csv.ParseError { kind: :duplicate_column, .. }
+  expect levels("time,A,B\n2027-01-08T00:00,1") fails csv.ParseError { kind: :wrong_cell_count, .. }
+}
