@@ -1,0 +1,13 @@
+// Short ways to write a district's hours in tests.
+import ./bands { Band }
+
+// A digit is an hour in that band, and a dot is a missing one. A space ends a part of the day.
+pub fn levels(picture: Str) -> List<Band?> {
+  picture.replace(" ", "").bytes.map(mark => if mark == '.' { none } else { Int(mark - '0') })
+}
+
+pub fn part_starts(picture: Str) -> List<Bool> {
+  var starts = List<Bool>()
+  for part in picture.words() { starts.append(List.filled_by(part.size, at => at == 0)) }
+  starts
+}

@@ -1,0 +1,59 @@
+// Cuts a district's hours into spells, each of which can be described by one band.
+import ./bands { Band }
+import ./period { Span }
+
+// `band` is the worst in the span, or none if all its hours are missing.
+pub data Spell { span: Span, band: Band? }
+
+// Returns true if it's fair to describe the span by this band: none of its hours is missing or
+// worse, and one is in the band. With no band, all of its hours have to be missing.
+pub fn is_fair(levels: [Band?], span: Span, band: Band?) -> Bool {
+  if span.end > levels.size { return false }
+  hours = levels[span.start..span.end]
+  top = band else return hours.all(level => level is none)
+  hours.has(top) and hours.all(level => level is some(each) and each <= top)
+}
+
+// Every hour is in one spell. Spells change where a part of the day starts, and at the edges of
+// missing hours. A dip of less than `lasting` hours doesn't interrupt one.
+pub fn find(levels: [Band?], starts_part: [Bool], lasting: Int) -> List<Spell> {
+  require starts_part.size == levels.size
+
+  var spells = List<Spell>()
+  for piece in by_part(levels, starts_part) {
+    kept = spells.size - continued(spells, piece, lasting)
+    start = if kept < spells.size { spells[kept].span.start } else { piece.span.start }
+    spells.truncate(kept)
+    spells.push(Spell { span: Span { start, end: piece.span.end }, band: piece.band })
+  }
+
+  spells
+}
+
+// Returns how many of the latest spells are really the beginning of this piece.
+fn continued(spells: [Spell], piece: Spell, lasting: Int) -> Int {
+  last = spells.last() else return 0
+  if last.band == piece.band { return 1 }
+  before = spells.get(spells.size - 2) else return 0
+  (some(low), some(high)) = (last.band, piece.band) else return 0
+  if before.band == high and low < high and last.span.size() < lasting { 2 } else { 0 }
+}
+
+fn by_part(levels: [Band?], starts_part: [Bool]) -> List<Spell> {
+  require starts_part.size == levels.size
+
+  var pieces = List<Spell>()
+  for at, level in levels {
+    var piece = Spell { span: Span { start: at, end: at + 1 }, band: level }
+    if at > 0 and not starts_part[at] and (level is none) == (levels[at - 1] is none) {
+      open = pieces.pop() else panic("the hour before is in a piece")
+      piece = Spell { span: open.span.hull(piece.span), band: worse(open.band, level) }
+    }
+
+    pieces.push(piece)
+  }
+
+  pieces
+}
+
+pub fn worse(a: Band?, b: Band?) -> Band? { max(a else return b, b else return a) }
