@@ -1,0 +1,68 @@
+// Finds the lasting rises and falls among a district's spells.
+import ./bands { Band }
+import ./period { Span }
+import ./spells { Spell }
+
+pub type Trend =
+  | rise      // The air gets worse, and stays at least this bad.
+  | fall      // It gets better, and stays at least this good.
+  | steady    // It's in the band, but that's no lasting change.
+  | at_times  // It only touches the band.
+
+// A spell that has a forecast. A step is on the way up or down, between better air and worse.
+pub data Episode { span: Span, band: Band, trend: Trend, is_step: Bool }
+
+// A change is lasting if it holds for `lasting` hours in a row. Nothing is known of how the air
+// changes across missing hours, so the story starts afresh after them.
+pub fn episodes(levels: [Band?], all: [Spell], lasting: Int) -> List<Episode> {
+  var told = List<Episode>(), settled: Band? = none  // This is the latest band that lasted.
+  for at, spell in all {
+    band = spell.band else {
+      settled = none
+      continue
+    }
+
+    previous = all.get(at - 1)?.band else band
+    next = all.get(at + 1)?.band else band
+    span = spell.span
+    lasts = if band < previous {
+      stays_at_most(levels, span.start, band, lasting)
+    } else {
+      stays_at_least(levels, span, band, lasting)
+    }
+
+    trend: Trend = if lasts and band > previous and band > (settled else previous) {
+      :rise
+    } else if lasts and band < previous and band < (settled else band) {
+      :fall
+    } else if lasts or levels[span.start..span.end].all(level => level == band) {
+      :steady
+    } else {
+      :at_times
+    }
+
+    if lasts { settled = band }
+    told.push(Episode {
+      span,
+      band,
+      trend,
+      is_step: previous < band < next or previous > band > next,
+    })
+  }
+
+  told
+}
+
+// The run has to begin in the span, but may go on into a worse spell.
+fn stays_at_least(levels: [Band?], span: Span, band: Band, hours: Int) -> Bool {
+  any start in span.start..span.end { stays(levels, start, hours, each => each >= band) }
+}
+
+pub fn stays_at_most(levels: [Band?], start: Size, band: Band, hours: Int) -> Bool {
+  stays(levels, start, hours, each => each <= band)
+}
+
+fn stays(levels: [Band?], start: Size, hours: Int, test: fn(Band) -> Bool) -> Bool {
+  hours <= levels.size - start
+    and levels[start..start + hours].all(level => level is some(band) and test(band))
+}
