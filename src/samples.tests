@@ -1,5 +1,6 @@
 // Short ways to write a district's hours in tests.
 import ./bands { Band }
+import ./forecast { District }
 
 // A digit is an hour in that band, and a dot is a missing one. A space ends a part of the day.
 pub fn levels(picture: Str) -> List<Band?> {
@@ -10,4 +11,12 @@ pub fn part_starts(picture: Str) -> List<Bool> {
   var starts = List<Bool>()
   for part in picture.words() { starts.append(List.filled_by(part.size, at => at == 0)) }
   starts
+}
+
+// The districts are named A, B, C and so on.
+pub fn districts(pictures: [Str]) -> List<District> {
+  List.filled_by(pictures.size, at => District {
+    name: "{Char(u8('A' + at))}",
+    levels: levels(pictures[at]),
+  })
 }

@@ -1,0 +1,78 @@
+// Decides which districts' episodes can be told in one sentence.
+import ./bands { Band }
+import ./forecast { District }
+import ./period { Span }
+import ./spells { is_fair }
+import ./story { Episode, Trend }
+
+pub data Timing {
+  lasting_hours: Int,  // A change has to hold this long to be a rise or a fall.
+  similar_hours: Int,  // Episodes may be merged if their starts, and their ends, are this close.
+}
+
+// `district` is a position in the list of districts.
+pub data Member { district: Size, episode: Episode }
+
+// Episodes of one trend and band. `hull` covers them all, and `core` is the hours that they share.
+pub data Group { trend: Trend, band: Band, members: List<Member>, hull: Span, core: Span }
+
+// Returns the hours that are told. They err toward caution: bad air is announced from when it
+// reaches the first district, and relief from when it reaches the last.
+pub fn Group.span(self) -> Span {
+  match @trend {
+    :rise | :at_times => @hull
+    :fall | :steady => @core
+  }
+}
+
+// Puts each episode in one group, whose statement holds for every one of its districts.
+pub fn merge(districts: [District], members: [Member], timing: Timing) -> List<Group> {
+  var groups = List<Group>()
+  for member in members.sorted_by(each => (each.episode.span.start, each.episode.span.end)) {
+    if find_group(districts, groups, member, timing) is some((at, joined)) {
+      groups[at] = joined
+    } else {
+      Episode { trend, band, span, .. } = member.episode
+      groups.push(Group { trend, band, members: [member], hull: span, core: span })
+    }
+  }
+
+  groups
+}
+
+// Returns the latest group that can take the member, and what it would become.
+fn find_group(
+  districts: [District],
+  groups: [Group],
+  member: Member,
+  timing: Timing,
+) -> (Size, Group)? {
+  for at, group in reverse groups {
+    // Groups are in order of their starts, so the rest are further off still.
+    if member.episode.span.start - group.hull.start > timing.similar_hours { break }
+    joined = with_member(group, member, timing.similar_hours) else continue
+    if joined.members.all(each => holds(joined, districts[each.district], timing)) {
+      return (at, joined)
+    }
+  }
+
+  none
+}
+
+fn with_member(group: Group, member: Member, similar_hours: Int) -> Group? {
+  episode = member.episode
+  if episode.trend != group.trend or episode.band != group.band { return none }
+
+  // A district's episodes never overlap, so this also keeps it from joining twice.
+  core = try group.core.overlap(episode.span)
+  hull = group.hull.hull(episode.span)
+  if max(core.start - hull.start, hull.end - core.end) > similar_hours { return none }
+  Group { ..group, members: group.members + [member], hull, core }
+}
+
+fn holds(group: Group, district: District, timing: Timing) -> Bool {
+  span = group.span()
+  is_fair(district.levels, span, group.band)
+    and (group.trend != :fall
+      or story.stays_at_most(district.levels, span.start, group.band, timing.lasting_hours))
+}
