@@ -9,8 +9,11 @@ pub type Trend =
   | steady    // It's in the band, but that's no lasting change.
   | at_times  // It only touches the band.
 
-// A spell that has a forecast. A step is on the way up or down, between better air and worse.
-pub data Episode { span: Span, band: Band, trend: Trend, is_step: Bool }
+// How a spell compares with its neighbors. A step is between better air and worse.
+pub type Shape = peak | trough | step
+
+// A spell that has a forecast.
+pub data Episode { span: Span, band: Band, trend: Trend, shape: Shape }
 
 // A change is lasting if it holds for `lasting` hours in a row. Nothing is known of how the air
 // changes across missing hours, so the story starts afresh after them.
@@ -42,15 +45,20 @@ pub fn episodes(levels: [Band?], all: [Spell], lasting: Int) -> List<Episode> {
     }
 
     if lasts { settled = band }
-    told.push(Episode {
-      span,
-      band,
-      trend,
-      is_step: previous < band < next or previous > band > next,
-    })
+    told.push(Episode { span, band, trend, shape: shape_of(previous, band, next) })
   }
 
   told
+}
+
+fn shape_of(previous: Band, band: Band, next: Band) -> Shape {
+  if band >= max(previous, next) {
+    :peak
+  } else if band <= min(previous, next) {
+    :trough
+  } else {
+    :step
+  }
 }
 
 // The run has to begin in the span, but may go on into a worse spell.

@@ -26,8 +26,8 @@ test "a fall after a spike is measured from the air that lasted" {
 
 test "a short step counts if the air goes on the same way" {
   expect story_of("000 001 222 11 000") == "steady 0, rise 1, rise 2, fall 1, fall 0"
-  expect episodes_of("000 001 222 11 000").map(each => each.is_step)
-    == [false, true, false, true, false]
+  expect episodes_of("000 001 222 11 000").map(each => each.shape)
+    == [:trough, :step, :peak, :step, :trough]
 }
 
 test "a change that's cut short by a gap or by the end isn't known to last" {

@@ -1,0 +1,52 @@
+import ./samples
+
+// Lists the lead, the notice and then the details in order of rank.
+fn planned(pictures: [Str]) -> List<Text> {
+  districts = samples.districts(pictures)
+  timing = Timing { lasting_hours: 3, similar_hours: 0 }
+  Plan { lead, notice, details } = plan(districts, samples.part_starts(pictures[0]), timing)
+  ([lead, notice].filter_map(each => each) + details).map(statement => {
+    names = statement.districts.map(at => districts[at].name).sorted().join("")
+    "{statement.finding} {names} {statement.span.start}-{statement.span.end}"
+  })
+}
+
+test "the worst band leads, and isn't said again" {
+  expect planned(["000 333", "000 333"]) == ["worst(3) AB 3-6", "air(steady, 0) AB 0-3"]
+}
+
+test "one bad hour in one district is still the lead" {
+  expect planned(["222 222", "000 040"])[0] == "worst_at_times(4) B 3-6"
+}
+
+test "the lead covers every district and hour in the worst band" {
+  expect planned(["333 000 000", "000 000 333", "111 111 111"])[0] == "worst_at_times(3) AB 0-9"
+}
+
+test "missing hours qualify the lead, and get a notice" {
+  expect planned(["000 0.0"])[..2] == ["worst_known(0) A 0-6", "missing A 4-5"]
+  expect planned(["... ...", "... ..."]) == ["missing AB 0-6"]
+  expect planned([".00 000", "000 00.", "111 111"]) == [
+    "worst_known(1) C 0-6",
+    "gaps AB 0-6",
+    "air(steady, 0) B 0-5",
+    "air(steady, 0) A 1-6",
+    "missing A 0-1",
+    "missing B 5-6",
+  ]
+}
+
+test "other districts' worst air comes next, the worst first, however few it reaches" {
+  expect planned(["111", "111", "222", "333"])
+    == ["worst(3) D 0-3", "air(steady, 2) C 0-3", "air(steady, 1) AB 0-3"]
+}
+
+test "a second peak outranks relief, which outranks the steps on the way" {
+  expect planned(["000 111 444 000 333"]) == [
+    "worst(4) A 6-9",
+    "air(rise, 3) A 12-15",
+    "air(fall, 0) A 9-12",
+    "air(rise, 1) A 3-6",
+    "air(steady, 0) A 0-3",
+  ]
+}
