@@ -17,10 +17,10 @@ pub Template is Shown {
 }
 
 pub Template is FromText {
-  misfit = "must be one line, with braces only around the name of a slot"
+  misfit = "must be one line of words, with braces only around the name of a slot"
 
   fn read(text: Str) -> Template? {
-    if not is_printable(text) { return none }
+    if text.is_blank() or not is_printable(text) { return none }
     var pieces = List<Piece>(), rest = text
     loop {
       (words, opened) = rest.cut('{')

@@ -6,8 +6,8 @@ test "each slot is filled in, and what fills it isn't read again" {
   expect filled == `{when}, 夜: {when}。`
 }
 
-test "a stray brace, an unknown slot or a line break is refused" {
-  expect Template.read(each(`{band`, `band}`, `{}`, `{bnad}`, `{{band}}`, "a\nb")) is none
+test "a stray brace, an unknown slot, a line break or a blank is refused" {
+  expect Template.read(each(`{band`, `band}`, `{}`, `{bnad}`, `{{band}}`, "a\nb", " ")) is none
 }
 
 test "a template takes the slots that it needs, and no others" {
@@ -19,5 +19,5 @@ test "a template takes the slots that it needs, and no others" {
 test "a template prints as it was written" (parts: List<(Name, Slot)>) {
   text = parts.map(((words, slot)) => "{words}\{{slot.name}}").join("")
   has_braces = parts.any(((words, _)) => words.has('{') or words.has('}'))
-  if not has_braces { expect template(text).text() == text }
+  if not has_braces and parts.size > 0 { expect template(text).text() == text }
 }

@@ -1,0 +1,85 @@
+// All that the forecasters supply, apart from the predictions.
+import json { Json }
+import ./bands { Scale }
+import ./calendar { Calendar }
+import ./period { Length }
+import ./places { Places }
+import ./template { Template }
+
+pub data Setup {
+  hours: Length,
+  lasting_hours: Length = 3,
+  similar_hours: Size = 6,
+  missing_marks: List<Text> = [],
+  bands: Scale,
+  places: Places,
+  times: Calendar,
+  bulletin: CityStyle,
+  radio: CityStyle,
+  message: MessageStyle,
+}
+
+Setup is Json
+
+pub fn parse(text: Str) -> Setup {
+  setup = json.decode_strict<Setup>(text)
+  setup.places.check_regions()
+  setup
+}
+
+// The length and the phrases of one kind of text. Each phrase is a list of wordings, from the most
+// to the least preferred.
+pub data Style {
+  limit: Size,
+  separator: Separator,
+  opening: List<Frame> = [],
+  closing: List<Frame> = [],
+  worst: Leads,
+  worst_at_times: Leads,
+  worst_known: Leads,
+  rise: Details,
+  fall: Details,
+  steady: Details,
+  at_times: Details,
+  missing: Absences,
+  gaps: Notices,
+}
+
+type Separator = Text
+  where template.is_printable(it.replace("\n", "")),
+    "can't have control characters, apart from line breaks"
+
+type Frame = Template where it.takes([], [:places, :when]), "may only have \{places} and \{when}"
+
+// No wording may leave out the worst band.
+type Lead = Template
+  where it.takes([:band], [:places, :when]), "needs \{band}, and may have \{places} and \{when}"
+
+// Without its time, a detail would seem to cover hours that are worse, or missing.
+type Detail = Template
+  where it.takes([:band, :when], [:places]), "needs \{band} and \{when}, and may have \{places}"
+
+type Absence = Template where it.takes([:when], [:places]), "needs \{when}, and may have \{places}"
+
+type Leads = List<Lead> where it.size > 0, "needs a wording"
+type Details = List<Detail> where it.size > 0, "needs a wording"
+type Absences = List<Absence> where it.size > 0, "needs a wording"
+type Notices = List<Frame> where it.size > 0, "needs a wording"
+
+// Without its places, a detail would seem to cover the whole city.
+type CityStyle = Style
+  where it.details_have_places(),
+    "needs \{places} in each wording of rise, fall, steady, at_times and missing"
+
+fn Style.details_have_places(self) -> Bool {
+  [@rise, @fall, @steady, @at_times].all(phrase => phrase.all(wording => wording.has(:places)))
+    and @missing.all(wording => wording.has(:places))
+}
+
+type MessageStyle = Style
+  where it.is_one_addressed_line(),
+    "needs \{places} in each wording of its opening, and no line break in its separator"
+
+fn Style.is_one_addressed_line(self) -> Bool {
+  @opening.size > 0 and @opening.all(wording => wording.has(:places)) and not @separator.has('\n')
+}

@@ -1,0 +1,45 @@
+const beijing: Str = embed "../examples/beijing.json"
+
+// Returns what's wrong with Beijing's setup once `from` is replaced by `to`.
+fn complaint(from: Str, to: Str) -> Text {
+  expect beijing.contains(from)
+  _ = parse(beijing.replace(from, to)) catch e { return "{e}" }
+  "nothing"
+}
+
+test "Beijing's setup is read" {
+  setup = parse(beijing)
+  expect setup.places.districts.size == 16 and setup.message.limit == 160
+}
+
+test "a wording that would drop the worst band, or a detail's time or place, is refused" {
+  expect complaint(`"{band} at worst."`, `"Smog."`)
+    == `"message.worst[1]": needs {band}, and may have {places} and {when}`
+  expect complaint(`"Down to {band} {when}."`, `"Down to {band}."`)
+    == `"message.fall[0]": needs {band} and {when}, and may have {places}`
+  expect complaint(`In {places}, it's down`, "It's down")
+    == `"radio": needs {places} in each wording of rise, fall, steady, at_times and missing`
+  expect complaint(`"No forecast {when}."`, `"Probably {band} {when}."`)
+    == `"message.missing[0]": needs {when}, and may have {places}`
+}
+
+test "a notice of missing hours can't be made blank" {
+  expect complaint(`"Forecast has gaps."`, `""`)
+    == `"message.gaps[1]": must be one line of words, with braces only around the name of a slot`
+  expect complaint(`["No forecast {when}."]`, "[]") == `"message.missing": needs a wording`
+}
+
+test "a message is one line that names its district" {
+  unaddressed =
+    `"message": needs {places} in each wording of its opening, and no line break in its separator`
+  expect complaint(`"{places}:"`, `"Smog:"`) == unaddressed
+  expect complaint("160,\n    \"separator\": \" \"", `160, "separator": "\n"`) == unaddressed
+}
+
+test "a misspelled name, a bad number or a stray district is refused" {
+  expect complaint("similar_hours", "similar")
+    == "line 4: the name at column 3 isn't allowed here. Did you mean similar_hours?"
+  expect complaint(`"hours": 48`, `"hours": 0`) == `"hours": must be 1 to 8760`
+  expect complaint(`["Dongcheng", "Xicheng"]`, `["Dongcheng", "Xuanwu"]`)
+    == `"the old city" has "Xuanwu", which isn't a district`
+}
