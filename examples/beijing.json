@@ -49,7 +49,7 @@
       "January", "February", "March", "April", "May", "June",
       "July", "August", "September", "October", "November", "December"
     ],
-    "dated_day": "{weekday} {date} {month}",
+    "dated_day": "{weekday} ({date} {month})",
     "in_part": "on {day} {part}",
     "from_part": "from {day} {part}",
     "from_hour": "from {hour}:00 on {day}",
@@ -104,7 +104,7 @@
     "opening": ["{places} smog:", "{places}:"],
     "worst": ["{band} {when}.", "{band} at worst."],
     "worst_at_times": ["{band} at times {when}.", "{band} at worst."],
-    "worst_known": ["worst known is {band}, at times {when}.", "worst known is {band}."],
+    "worst_known": ["worst known is {band}, {when}.", "worst known is {band}."],
     "rise": ["Building to {band} {when}.", "Up to {band} {when}."],
     "fall": ["Down to {band} {when}."],
     "steady": ["Level {band} {when}."],

@@ -1,0 +1,70 @@
+// These tests run the real main on a simulated machine.
+import server/scenarios { CommandResult, run_command, write_file }
+
+const beijing: Str = embed "../examples/beijing.json"
+const episode: Str = embed "../examples/episode.csv"
+const episode_texts: Str = embed "../examples/episode.txt"
+
+fn with_tool(scene: fn()) {
+  scenarios.run(main, autostart: false, files: [("setup", beijing), ("grid", episode)], scene)
+}
+
+fn first_message(arguments: Str = "") -> Text {
+  run_command("setup grid --only messages {arguments}").stdout.lines()[0]
+}
+
+test "the example is written as examples/episode.txt shows" with scenarios {
+  with_tool(() => expect run_command("setup grid") == CommandResult { stdout: episode_texts })
+}
+
+test "--only prints one kind of text, with no title" with scenarios {
+  with_tool(() => {
+    [bulletin, radio, messages] = ["bulletin", "radio", "messages"].map(
+      name => run_command("setup grid --only {name}").stdout
+    ) else panic("there are three")
+    expect episode_texts
+      == "== Bulletin ==\n{bulletin}\n== Radio script ==\n{radio}\n== District messages ==\n{messages}"
+  })
+}
+
+test "hours past the last row are missing, and not clean" with scenarios {
+  with_tool(() => {
+    expect first_message("--from 2027-01-09T22:00")
+      == "Dongcheng smog: worst known is minimal, on Saturday night. No forecast from Sunday morning through Monday evening."
+    expect first_message("--from 2027-02-01T06:00")
+      == "Dongcheng smog: No forecast from Monday morning through Tuesday night."
+  })
+}
+
+test "the shortest message still has the worst band" with scenarios {
+  with_tool(() => {
+    write_file("setup", beijing.replace(`"limit": 160`, `"limit": 29`))
+    expect first_message() == "Dongcheng: heavy at worst."
+  })
+}
+
+test "a limit with no room for the worst band fails, and nothing is printed" with scenarios {
+  with_tool(() => {
+    write_file("setup", beijing.replace(`"limit": 160`, `"limit": 26`))
+    expect run_command("setup grid") == CommandResult {
+      exit_code: 1,
+      stderr: "smog: the message for Shijingshan needs at least 28 characters for what must be said, but its limit is 26\n",
+    }
+  })
+}
+
+test "bad input exits with 2, and says where it is" with scenarios {
+  with_tool(() => {
+    write_file("bad", "time,Haidian\n2027-01-08T06:00,-1\n")
+    expect run_command("setup bad") == CommandResult {
+      exit_code: 2,
+      stderr: "smog: in the forecast, line 2: Haidian has \"-1\", which isn't a number from 0 up, or a mark for missing\n",
+    }
+
+    expect run_command("setup x")
+      == CommandResult { exit_code: 2, stderr: "smog: x: no such file or folder\n" }
+    swapped = run_command("grid setup")
+    expect swapped.exit_code == 2 and swapped.stderr.starts_with("smog: in the setup, ")
+    expect run_command("setup grid --from tomorrow").exit_code == 2
+  })
+}
