@@ -4,6 +4,8 @@ import server/scenarios { CommandResult, run_command, write_file }
 const beijing: Str = embed "../examples/beijing.json"
 const episode: Str = embed "../examples/episode.csv"
 const episode_texts: Str = embed "../examples/episode.txt"
+const chinese_setup: Str = embed "../examples/beijing-zh.json"
+const chinese_episode: Str = embed "../examples/episode-zh.csv"
 
 fn with_tool(scene: fn()) {
   scenarios.run(main, autostart: false, files: [("setup", beijing), ("grid", episode)], scene)
@@ -24,6 +26,19 @@ test "--only prints one kind of text, with no title" with scenarios {
     ) else panic("there are three")
     expect episode_texts
       == "== Bulletin ==\n{bulletin}\n== Radio script ==\n{radio}\n== District messages ==\n{messages}"
+  })
+}
+
+test "every word comes from the setup, so the texts can be in Chinese" with scenarios {
+  with_tool(() => {
+    write_file("setup", chinese_setup)
+    write_file("grid", chinese_episode)
+    expect run_command("setup grid --only bulletin").stdout.lines()[..3] == [
+      "北京市空气质量预报（1月8日上午至1月9日夜间）",
+      "已有预报中最差为严重污染，出现在南部周五傍晚至周六下午。",
+      "周六10时至周六13时，延庆暂无预报。",
+    ]
+    expect not run_command("setup grid --only messages").stdout.bytes.any(byte => byte.is_letter())
   })
 }
 
