@@ -1,0 +1,58 @@
+#!/usr/bin/env python3
+"""Runs the built program on a whole year of noisy hours, and on 2,000 districts."""
+import datetime
+import json
+import os
+import pathlib
+import random
+import subprocess
+
+EXAMPLE = pathlib.Path(__file__).resolve().parent.parent / "examples" / "beijing.json"
+FIRST = datetime.datetime(2027, 1, 8, 6)
+
+
+def check(setup):
+    """Only the last hour of the last district is severe, and a few of the first's are missing."""
+    districts = setup["places"]["districts"]
+    rows = ["time," + ",".join(districts)]
+    level = 100
+    for hour in range(setup["hours"]):
+        level = min(max(level + random.randint(-20, 20), 20), 220)
+        cells = [str(level + random.randint(-20, 20)) for _ in districts]
+        if hour % 40 == 7:
+            cells[0] = "NA"
+        if hour == setup["hours"] - 1:
+            cells[-1] = "250.1"
+        rows.append(f"{FIRST + datetime.timedelta(hours=hour)}," + ",".join(cells))
+
+    pathlib.Path("setup.json").write_text(json.dumps(setup))
+    pathlib.Path("grid.csv").write_text("\n".join(rows))
+
+    def run(product):
+        command = [os.environ["PROGRAM"], "setup.json", "grid.csv", "--only", product]
+        return subprocess.check_output(command, encoding="utf-8").removesuffix("\n")
+
+    for product in ["bulletin", "radio"]:
+        text = run(product)
+        assert len(text) <= setup[product]["limit"], text
+        assert "severe" in text and districts[-1] in text, text
+
+    messages = run("messages").split("\n")
+    assert len(messages) == len(districts)
+    for district, message in zip(districts, messages):
+        assert message.startswith(district) and len(message) <= setup["message"]["limit"], message
+        assert ("severe" in message) == (district == districts[-1]), message
+    assert "Forecast has gaps" in messages[0], messages[0]
+
+
+random.seed(1)
+
+year = json.loads(EXAMPLE.read_text())
+year["hours"] = 365 * 24
+year["bulletin"]["limit"] = 10_000_000
+check(year)
+
+country = json.loads(EXAMPLE.read_text())
+country["hours"] = 7 * 24
+country["places"]["districts"] += [f"County {number}" for number in range(1984)]
+check(country)
