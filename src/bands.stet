@@ -25,5 +25,10 @@ fn is_scale(steps: [Step]) -> Bool {
 }
 
 pub fn band_of(scale: Scale, value: F64) -> Band {
-  scale.count(step => step.up_to is some(top) and value > top)
+  claim result < scale.size
+  claim if scale[result].up_to is some(top) { not value > top }
+  claim every at in 0..result { scale[at].up_to is some(top) and value > top }
+
+  scale.find_where(step => not (step.up_to is some(top) and value > top))
+    else panic("the last band has no top")
 }

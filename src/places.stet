@@ -60,6 +60,16 @@ data Cover { regions: List<Region>, others: List<Name> }
 
 // Replaces districts by whole regions, largest first, where that saves a name.
 fn cover(regions: [Region], districts: [Name]) -> Cover {
+  // Nothing is named that isn't meant, and nothing that's meant is left out.
+  claim every region in result.regions {
+    regions.has(region) and every name in region.districts { districts.has(name) }
+  }
+
+  claim every name in result.others { districts.has(name) }
+  claim every name in districts {
+    result.others.has(name) or any region in result.regions { region.districts.has(name) }
+  }
+
   wanted = Set.of(districts)
   var chosen = List<Region>(), others = copy districts
   for region in regions.sorted_by(region => -region.districts.size) {

@@ -8,19 +8,46 @@ pub data Spell { span: Span, band: Band? }
 // Returns true if it's fair to describe the span by this band: none of its hours is missing or
 // worse, and one is in the band. With no band, all of its hours have to be missing.
 pub fn is_fair(levels: [Band?], span: Span, band: Band?) -> Bool {
+  claim result == fair(levels, span, band)
+
   if span.end > levels.size { return false }
   hours = levels[span.start..span.end]
   top = band else return hours.all(level => level is none)
   hours.has(top) and hours.all(level => level is some(each) and each <= top)
 }
 
+pub spec fn fair(levels: [Band?], span: Span, band: Band?) -> Bool {
+  span.end <= levels.size
+    and every at in span.start..span.end { is_within(levels[at], band) }
+    and any at in span.start..span.end { levels[at] == band }
+}
+
+spec fn is_within(level: Band?, band: Band?) -> Bool {
+  if band is some(top) { level is some(each) and each <= top } else { level is none }
+}
+
+// The spells follow one another from the first hour up to `end`, and each is fair.
+pub spec fn tile(levels: [Band?], spells: [Spell], end: Int) -> Bool {
+  every spell in spells { fair(levels, spell.span, spell.band) }
+    and every at in 1..spells.size { spells[at - 1].span.end == spells[at].span.start }
+    and if spells.size == 0 {
+      end == 0
+    } else {
+      spells[0].span.start == 0 and spells[spells.size - 1].span.end == end
+    }
+}
+
 // Every hour is in one spell. Spells change where a part of the day starts, and at the edges of
 // missing hours. A dip of less than `lasting` hours doesn't interrupt one.
 pub fn find(levels: [Band?], starts_part: [Bool], lasting: Int) -> List<Spell> {
   require starts_part.size == levels.size
+  claim tile(levels, result, levels.size)
 
   var spells = List<Spell>()
-  for piece in by_part(levels, starts_part) {
+  pieces = by_part(levels, starts_part)
+  for at, piece in pieces {
+    invariant tile(levels, spells, if at == 0 { 0 } else { pieces[at - 1].span.end })
+
     kept = spells.size - continued(spells, piece, lasting)
     start = if kept < spells.size { spells[kept].span.start } else { piece.span.start }
     spells.truncate(kept)
@@ -41,9 +68,12 @@ fn continued(spells: [Spell], piece: Spell, lasting: Int) -> Int {
 
 fn by_part(levels: [Band?], starts_part: [Bool]) -> List<Spell> {
   require starts_part.size == levels.size
+  claim tile(levels, result, levels.size)
 
   var pieces = List<Spell>()
   for at, level in levels {
+    invariant tile(levels, pieces, at)
+
     var piece = Spell { span: Span { start: at, end: at + 1 }, band: level }
     if at > 0 and not starts_part[at] and (level is none) == (levels[at - 1] is none) {
       open = pieces.pop() else panic("the hour before is in a piece")
