@@ -27,6 +27,12 @@ pub fn Group.span(self) -> Span {
 
 // Puts each episode in one group, whose statement holds for every one of its districts.
 pub fn merge(districts: [District], members: [Member], timing: Timing) -> List<Group> {
+  proved require every member in members {
+    fair_for(districts, member.district, member.episode.span, member.episode.band)
+  }
+
+  claim every group in result { is_fair_to_all(districts, group) }
+
   var groups = List<Group>()
   for member in members.sorted_by(each => (each.episode.span.start, each.episode.span.end)) {
     if find_group(districts, groups, member, timing) is some((at, joined)) {
@@ -40,6 +46,16 @@ pub fn merge(districts: [District], members: [Member], timing: Timing) -> List<G
   groups
 }
 
+pub spec fn fair_for(districts: [District], at: Int, span: Span, band: Band?) -> Bool {
+  0 <= at < districts.size and spells.fair(districts[at].levels, span, band)
+}
+
+pub spec fn is_fair_to_all(districts: [District], group: Group) -> Bool {
+  every member in group.members {
+    fair_for(districts, member.district, group.span(), group.band)
+  }
+}
+
 // Returns the latest group that can take the member, and what it would become.
 fn find_group(
   districts: [District],
@@ -47,6 +63,8 @@ fn find_group(
   member: Member,
   timing: Timing,
 ) -> (Size, Group)? {
+  claim if result is some((_, joined)) { is_fair_to_all(districts, joined) }
+
   for at, group in reverse groups {
     // Groups are in order of their starts, so the rest are further off still.
     if member.episode.span.start - group.hull.start > timing.similar_hours { break }

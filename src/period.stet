@@ -55,3 +55,6 @@ pub fn Span.overlap(self, other: Span) -> Span? {
   end = min(@end, other.end)
   if start < end { Span { start, end } } else { none }
 }
+
+pub spec fn Span.has(self, at: Int) -> Bool { @start <= at < @end }
+pub spec fn Span.covers(self, other: Span) -> Bool { @start <= other.start and other.end <= @end }

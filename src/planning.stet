@@ -3,7 +3,7 @@ import ./bands { Band }
 import ./forecast { District }
 import ./merging { Group, Member, Timing }
 import ./period { Span }
-import ./spells
+import ./spells { Spell }
 import ./story { Trend }
 
 pub type Finding =
@@ -24,29 +24,149 @@ pub data Plan {
 }
 
 pub fn plan(districts: [District], starts_part: [Bool], timing: Timing) -> Plan {
-  var members = List<Member>(), gaps = Map<Span, List<Size>>()
-  for at, district in districts {
-    found = spells.find(district.levels, starts_part, timing.lasting_hours)
-    for spell in found {
-      if spell.band is none { gaps.get_or_insert(spell.span, []).push(at) }
-    }
+  claim every detail in result.details { holds(districts, detail) }
+  claim leads(districts, result.lead)
+  claim (result.notice is not none) == has_gaps(districts)
+  claim if result.lead is some(lead) { (lead.finding is :worst_known(_)) == has_gaps(districts) }
 
-    for episode in story.episodes(district.levels, found, timing.lasting_hours) {
-      members.push(Member { district: at, episode })
-    }
-  }
-
-  missing = gaps.map((span, within) => Statement { finding: :missing, districts: within, span })
+  timelines =
+    districts.map(district => spells.find(district.levels, starts_part, timing.lasting_hours))
+  members = members_of(districts, timelines, timing)
+  missing = missing_in(districts, timelines)
   worsts = districts.map(district => worst_of(district.levels))
-  lead = lead_for(worsts, members, not missing.is_empty())
+  lead = lead_for(districts, worsts, members, not missing.is_empty())
   notice = notice_for(missing)
-  details = rank(merging.merge(districts, members, timing), missing, worsts)
+  details = rank(districts, merging.merge(districts, members, timing), missing, worsts)
     .filter(detail => not repeats(detail, lead) and not repeats(detail, notice))
 
   Plan { lead, notice, details }
 }
 
+fn members_of(districts: [District], timelines: [List<Spell>], timing: Timing) -> List<Member> {
+  proved require are_timelines(districts, timelines)
+  claim are_fair(districts, result)
+  claim every at, district in districts { tells_all(result, at, district.levels) }
+
+  var members = List<Member>()
+  for at, district in districts {
+    invariant are_fair(districts, members)
+    invariant every done in 0..at { tells_all(members, done, districts[done].levels) }
+
+    episodes = story.episodes(district.levels, timelines[at], timing.lasting_hours)
+    own = episodes.map(episode => Member { district: at, episode })
+    proof spells.has_every_hour(district.levels, timelines[at], district.levels.size)
+    prove tells_all(own, at, district.levels)
+    members.append(own)
+  }
+
+  members
+}
+
+// Districts that are missing just the same hours share a statement.
+fn missing_in(districts: [District], timelines: [List<Spell>]) -> List<Statement> {
+  proved require are_timelines(districts, timelines)
+  claim every gap in result { gap.finding is :missing and holds(districts, gap) }
+  claim result.is_empty() == not has_gaps(districts)
+
+  var gaps = Map<Span, List<Size>>()
+  for at, timeline in timelines {
+    invariant every span, within in gaps {
+      every each in within { merging.fair_for(districts, each, span, none) }
+    }
+
+    invariant gaps.is_empty() == every done in 0..at { not districts[done].levels.has(none) }
+
+    proof spells.has_every_hour(districts[at].levels, timeline, districts[at].levels.size)
+    prove districts[at].levels.has(none) == any spell in timeline { spell.band is none }
+    spec had_none = gaps.is_empty()
+    for seen, spell in timeline {
+      invariant gaps.is_empty()
+        == (had_none and every i in 0..seen { timeline[i].band is not none })
+
+      if spell.band is none { gaps.get_or_insert(spell.span, []).push(at) }
+    }
+  }
+
+  gaps.map((span, within) => Statement { finding: :missing, districts: within, span })
+}
+
+spec fn are_timelines(districts: [District], timelines: [List<Spell>]) -> Bool {
+  timelines.size == districts.size and every at, district in districts {
+    spells.tile(district.levels, timelines[at], district.levels.size)
+  }
+}
+
+spec fn are_fair(districts: [District], members: [Member]) -> Bool {
+  every member in members {
+    merging.fair_for(districts, member.district, member.episode.span, member.episode.band)
+  }
+}
+
+// Each hour that has a forecast is in one of the district's episodes.
+spec fn tells_all(members: [Member], district: Int, levels: [Band?]) -> Bool {
+  every hour, level in levels {
+    level is none or any member in members {
+      member.district == district and member.episode.span.has(hour)
+    }
+  }
+}
+
+spec fn are_worsts(districts: [District], worsts: [Band?]) -> Bool {
+  worsts.size == districts.size
+    and every at, district in districts { is_worst_of(district.levels, worsts[at]) }
+}
+
+spec fn is_worst_of(levels: [Band?], worst: Band?) -> Bool {
+  if worst is some(top) {
+    levels.has(top) and every level in levels { (level else 0) <= top }
+  } else {
+    every level in levels { level is none }
+  }
+}
+
+// The lead names the worst band, and is none only if no hour has one.
+pub spec fn leads(districts: [District], lead: Statement?) -> Bool {
+  if lead is some(first) {
+    first.finding.band() is some(band)
+      and is_worst(districts, band)
+      and takes_in(districts, first, band)
+  } else {
+    every district in districts {
+      every level in district.levels { level is none }
+    }
+  }
+}
+
+// The statement is fair to each of its districts.
+pub spec fn holds(districts: [District], statement: Statement) -> Bool {
+  every at in statement.districts {
+    merging.fair_for(districts, at, statement.span, statement.finding.band())
+  }
+}
+
+pub spec fn is_worst(districts: [District], band: Band) -> Bool {
+  any district in districts { district.levels.has(band) } and every district in districts {
+    every level in district.levels { (level else 0) <= band }
+  }
+}
+
+// The statement has just the districts that reach the band, and all the hours in which they do.
+pub spec fn takes_in(districts: [District], statement: Statement, band: Band) -> Bool {
+  every at, district in districts {
+    statement.districts.has(at) == district.levels.has(band)
+      and every hour, level in district.levels {
+        if level == band { statement.span.has(hour) }
+      }
+  }
+}
+
+pub spec fn has_gaps(districts: [District]) -> Bool {
+  any district in districts { district.levels.has(none) }
+}
+
 fn worst_of(levels: [Band?]) -> Band? {
+  claim is_worst_of(levels, result)
+
   var worst: Band? = none
   for level in levels { worst = spells.worse(worst, level) }
   worst
@@ -54,11 +174,27 @@ fn worst_of(levels: [Band?]) -> Band? {
 
 // `worsts` has each district's own worst band. The lead takes in every district and every hour
 // that's in the worst band of all, so nothing that's dropped can leave one of them out.
-fn lead_for(worsts: [Band?], members: [Member], has_gaps: Bool) -> Statement? {
+fn lead_for(
+  districts: [District],
+  worsts: [Band?],
+  members: [Member],
+  is_partial: Bool,
+) -> Statement? {
+  proved require are_worsts(districts, worsts), are_fair(districts, members)
+  proved require every at, district in districts { tells_all(members, at, district.levels) }
+  claim leads(districts, result)
+  claim if result is some(lead) { (lead.finding is :worst_known(_)) == is_partial }
+
   band = try worst_of(worsts)
   peaks = members.filter(member => member.episode.band == band).map(member => member.episode)
   span = hull(peaks.map(peak => peak.span))
-  finding: Finding = if has_gaps {
+  prove is_worst(districts, band)
+  prove every member in members { member.episode.band <= band }
+  prove every member in members {
+    if member.episode.band == band { span.covers(member.episode.span) }
+  }
+
+  finding: Finding = if is_partial {
     :worst_known(band)
   } else if peaks.all(peak => peak.span == span and peak.trend != :at_times) {
     :worst(band)
@@ -66,15 +202,21 @@ fn lead_for(worsts: [Band?], members: [Member], has_gaps: Bool) -> Statement? {
     :worst_at_times(band)
   }
 
-  var districts = List<Size>()
+  var reached = List<Size>()
   for at, worst in worsts {
-    if worst == band { districts.push(at) }
+    invariant every each in 0..worsts.size {
+      reached.has(each) == (each < at and worsts[each] == band)
+    }
+
+    if worst == band { reached.push(at) }
   }
 
-  Statement { finding, districts, span }
+  Statement { finding, districts: reached, span }
 }
 
 fn notice_for(missing: [Statement]) -> Statement? {
+  claim (result is none) == missing.is_empty()
+
   if missing.size <= 1 { return missing.first() }
   districts = Set.of(missing.flat_map(gap => gap.districts)).keys()
   Statement { finding: :gaps, districts, span: hull(missing.map(gap => gap.span)) }
@@ -82,6 +224,7 @@ fn notice_for(missing: [Statement]) -> Statement? {
 
 fn hull(spans: [Span]) -> Span {
   require spans.size > 0
+  claim every span in spans { result.covers(span) }
 
   var whole = spans[0]
   for span in spans { whole = whole.hull(span) }
@@ -121,15 +264,27 @@ fn worth_of(member: Member, worsts: [Band?], worst: Band?) -> Worth {
   :background
 }
 
-fn rank(groups: [Group], missing: [Statement], worsts: [Band?]) -> List<Statement> {
+fn rank(
+  districts: [District],
+  groups: [Group],
+  missing: [Statement],
+  worsts: [Band?],
+) -> List<Statement> {
+  proved require every group in groups { merging.is_fair_to_all(districts, group) }
+  proved require every gap in missing { holds(districts, gap) }
+  claim every statement in result { holds(districts, statement) }
+
   worst = worst_of(worsts)
   var rated = missing.map(gap => (Worth.gap_detail, gap))
   for group in groups {
     worth = group.members.map(member => worth_of(member, worsts, worst)).min_by(each => Int(each))
       else panic("a group has members")
-    districts = group.members.map(member => member.district)
+    within = group.members.map(member => member.district)
     rated.push(
-      (worth, Statement { finding: :air(group.trend, group.band), districts, span: group.span() })
+      (
+        worth,
+        Statement { finding: :air(group.trend, group.band), districts: within, span: group.span() },
+      )
     )
   }
 

@@ -87,3 +87,14 @@ fn by_part(levels: [Band?], starts_part: [Bool]) -> List<Spell> {
 }
 
 pub fn worse(a: Band?, b: Band?) -> Band? { max(a else return b, b else return a) }
+
+pub proof fn has_every_hour(levels: [Band?], spells: [Spell], end: Int) {
+  require tile(levels, spells, end)
+  claim every hour in 0..end {
+    any spell in spells { spell.span.has(hour) }
+  }
+
+  if spells.last() is some(last) {
+    has_every_hour(levels, spells[..spells.size - 1], last.span.start)
+  }
+}

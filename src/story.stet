@@ -18,6 +18,14 @@ pub data Episode { span: Span, band: Band, trend: Trend, shape: Shape }
 // A change is lasting if it holds for `lasting` hours in a row. Nothing is known of how the air
 // changes across missing hours, so the story starts afresh after them.
 pub fn episodes(levels: [Band?], all: [Spell], lasting: Int) -> List<Episode> {
+  claim every episode in result {
+    any spell in all { retells(episode, spell) }
+  }
+
+  claim every spell in all {
+    spell.band is none or any episode in result { retells(episode, spell) }
+  }
+
   var told = List<Episode>(), settled: Band? = none  // This is the latest band that lasted.
   for at, spell in all {
     band = spell.band else {
@@ -49,6 +57,10 @@ pub fn episodes(levels: [Band?], all: [Spell], lasting: Int) -> List<Episode> {
   }
 
   told
+}
+
+pub spec fn retells(episode: Episode, spell: Spell) -> Bool {
+  episode.span == spell.span and spell.band == episode.band
 }
 
 fn shape_of(previous: Band, band: Band, next: Band) -> Shape {
