@@ -1,4 +1,5 @@
 // Decides how much can be said within a length, and in which wording.
+import ./substrings { still_contains }
 
 // Ways to say one thing, from the most to the least preferred.
 pub type Wordings = List<Text> where it.size > 0
@@ -101,12 +102,4 @@ spec fn width(chosen: [Chosen], gap: Int) -> Int {
 
 spec fn least_width(sentences: [Sentence], gap: Int) -> Int {
   sentences.sum(sentence => shortest(sentence.wordings).char_count() + gap)
-}
-
-proof fn still_contains(text: [u8], more: [u8], part: [u8]) {
-  require text.contains(part)
-  claim (text + more).contains(part)
-  prove every at in 0..text.size + 1 {
-    if appears_at(text, part, at) { appears_at(text + more, part, at) }
-  }
 }

@@ -1,10 +1,12 @@
 // Puts a plan into the forecasters' words, within their lengths.
+import ./bands { Band }
 import ./fitting { Sentence, Wordings }
 import ./forecast { District, Forecast }
 import ./merging { Timing }
 import ./period { Period }
 import ./planning { Finding, Statement }
 import ./setup { Setup, Style }
+import ./substrings
 import ./template { Template }
 
 // `what` names a text whose limit has no room for what must be said.
@@ -17,16 +19,33 @@ pub NoRoom is Shown {
 }
 
 pub fn bulletin(given: Setup, predicted: Forecast) -> Text {
+  claim if succeeds {
+    keeps_promises(result, given, given.bulletin, predicted.districts)
+  }
+
   write("the bulletin", given, given.bulletin, predicted.period, predicted.districts)
 }
 
 pub fn radio_script(given: Setup, predicted: Forecast) -> Text {
+  claim if succeeds {
+    keeps_promises(result, given, given.radio, predicted.districts)
+  }
+
   write("the radio script", given, given.radio, predicted.period, predicted.districts)
 }
 
 // A message is planned for its district alone, so its times owe nothing to a merge.
 pub fn message(given: Setup, hours: Period, district: District) -> Text {
+  claim if succeeds { keeps_promises(result, given, given.message, [district]) }
+
   write("the message for {district.name}", given, given.message, hours, [district])
+}
+
+// The text is within its limit, and has the name of the worst band in these districts.
+spec fn keeps_promises(text: Str, given: Setup, style: Style, districts: [District]) -> Bool {
+  text.char_count() <= style.limit and every band, step in given.bands {
+    if planning.is_worst(districts, band) { text.contains(step.name) }
+  }
 }
 
 // Where each sentence is told. Details follow the notice in order of time.
@@ -35,6 +54,8 @@ const lead_position = -2
 const notice_position = -1
 
 fn write(what: Str, given: Setup, style: Style, hours: Period, districts: [District]) -> Text {
+  claim if succeeds { keeps_promises(result, given, style, districts) }
+
   starts_part = List.filled_by(hours.size, at => given.times.starts_part(hours.first.plus(at)))
   timing = Timing { lasting_hours: given.lasting_hours, similar_hours: given.similar_hours }
   plan = planning.plan(districts, starts_part, timing)
@@ -47,9 +68,23 @@ fn write(what: Str, given: Setup, style: Style, hours: Period, districts: [Distr
   if context.frame(style.closing, hours.size) is some(closing) { required.push(closing) }
   details = plan.details.map(detail => context.sentence(detail, detail.span.start))
 
-  fitting.fit(required, details, style.separator, style.limit) catch e {
+  text = fitting.fit(required, details, style.separator, style.limit) catch e {
     fail NoRoom { what, limit: style.limit, needed: e.needed }
   }
+
+  prove every band, step in given.bands {
+    if planning.is_worst(districts, band) { text.contains(step.name) }
+  } by {
+    prove plan.lead is some(lead) and lead.finding.band() == band
+    prove every wording in required[0].wordings { wording.contains(step.name) }
+    prove every wording in required[0].wordings {
+      if text.contains(wording) { text.contains(step.name) }
+    } by {
+      substrings.contains_what_part_does(text, wording, step.name)
+    }
+  }
+
+  text
 }
 
 data Context { given: read Setup, style: read Style, hours: Period, districts: [District] }
@@ -76,17 +111,27 @@ fn Context.frame(self, phrase: [Template], position: Int) -> Sentence? {
 }
 
 fn Context.wordings(self, statement: Statement) -> Wordings {
+  claim if statement.finding.band() is some(band) {
+    band < @given.bands.size
+      and every wording in result { wording.contains(@given.bands[band].name) }
+  }
+
   places = @given.places.describe(statement.districts.sorted().map(at => @districts[at].name))
   when = @given.times.describe(@hours, statement.span, @given.times.day_names(@hours))
+  band = statement.finding.band().map(each => @given.bands[each].name)
   phrase_for(@style, statement.finding).map(wording => wording.fill(slot => match slot {
-    :band =>
-      @given.bands[statement.finding.band() else panic("its phrase has no slot for a band")].name
+    :band => band else panic("only a band's phrase has this slot")
     :places => places
     else => when
   }))
 }
 
 fn phrase_for(style: Style, finding: Finding) -> List<Template> {
+  claim result.size > 0
+  claim if finding.band() is not none {
+    every wording in result { wording.has(:band) }
+  }
+
   match finding {
     :worst(_) => style.worst
     :worst_at_times(_) => style.worst_at_times
