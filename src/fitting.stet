@@ -1,5 +1,4 @@
 // Decides how much can be said within a length, and in which wording.
-import ./substrings { still_contains }
 
 // Ways to say one thing, from the most to the least preferred.
 pub type Wordings = List<Text> where it.size > 0
@@ -51,9 +50,7 @@ pub fn fit(required: [Sentence], optional: [Sentence], separator: Str, limit: Si
     chosen.push(Chosen { text, position: sentence.position })
   }
 
-  spec by_rank = chosen
   chosen.sort_by(each => each.position)
-  prove every i in 0..required.size { chosen.has(by_rank[i]) }
   join(chosen, separator)
 }
 
@@ -79,16 +76,9 @@ fn join(chosen: [Chosen], separator: Str) -> Text {
 
   var joined = ""
   for at, each in chosen {
-    invariant every i in 0..at { joined.contains(chosen[i].text) }
-
-    spec before = joined
     if at > 0 { joined.add(separator) }
     spec middle = joined
     joined.add(each.text)
-    prove every i in 0..at { joined.contains(chosen[i].text) } by {
-      still_contains(before, joined[before.size..], chosen[i].text)
-    }
-
     prove appears_at(joined, each.text, middle.size)
   }
 

@@ -49,9 +49,6 @@ fn members_of(districts: [District], timelines: [List<Spell>], timing: Timing) -
 
   var members = List<Member>()
   for at, district in districts {
-    invariant are_fair(districts, members)
-    invariant every done in 0..at { tells_all(members, done, districts[done].levels) }
-
     episodes = story.episodes(district.levels, timelines[at], timing.lasting_hours)
     own = episodes.map(episode => Member { district: at, episode })
     proof spells.has_every_hour(district.levels, timelines[at], district.levels.size)

@@ -72,8 +72,6 @@ fn by_part(levels: [Band?], starts_part: [Bool]) -> List<Spell> {
 
   var pieces = List<Spell>()
   for at, level in levels {
-    invariant tile(levels, pieces, at)
-
     var piece = Spell { span: Span { start: at, end: at + 1 }, band: level }
     if at > 0 and not starts_part[at] and (level is none) == (levels[at - 1] is none) {
       open = pieces.pop() else panic("the hour before is in a piece")

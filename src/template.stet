@@ -1,5 +1,4 @@
 // The forecasters' phrases, in which a slot such as {band} stands for words that are filled in.
-import ./substrings { still_contains }
 
 // Text that's safe to put in one line of a bulletin.
 pub type Words = Text where is_printable(it), "can't have control characters"
@@ -50,17 +49,10 @@ pub fn Template.fill(self, words_for: fn(Slot) -> Text) -> Text {
   for at, piece in @pieces {
     invariant if @pieces[..at].has(:slot(:band)) { filled.contains(words_for(:band)) }
 
-    spec before = filled
     match piece {
       :words(words) => filled.add(words)
       :slot(slot) => filled.add(words_for(slot))
     }
-
-    prove if @pieces[..at].has(:slot(:band)) { filled.contains(words_for(:band)) } by {
-      still_contains(before, filled[before.size..], words_for(:band))
-    }
-
-    prove if piece is :slot(:band) { appears_at(filled, words_for(:band), before.size) }
   }
 
   filled

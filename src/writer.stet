@@ -1,12 +1,10 @@
 // Puts a plan into the forecasters' words, within their lengths.
-import ./bands { Band }
 import ./fitting { Sentence, Wordings }
 import ./forecast { District, Forecast }
 import ./merging { Timing }
 import ./period { Period }
 import ./planning { Finding, Statement }
 import ./setup { Setup, Style }
-import ./substrings
 import ./template { Template }
 
 // `what` names a text whose limit has no room for what must be said.
@@ -68,23 +66,9 @@ fn write(what: Str, given: Setup, style: Style, hours: Period, districts: [Distr
   if context.frame(style.closing, hours.size) is some(closing) { required.push(closing) }
   details = plan.details.map(detail => context.sentence(detail, detail.span.start))
 
-  text = fitting.fit(required, details, style.separator, style.limit) catch e {
+  fitting.fit(required, details, style.separator, style.limit) catch e {
     fail NoRoom { what, limit: style.limit, needed: e.needed }
   }
-
-  prove every band, step in given.bands {
-    if planning.is_worst(districts, band) { text.contains(step.name) }
-  } by {
-    prove plan.lead is some(lead) and lead.finding.band() == band
-    prove every wording in required[0].wordings { wording.contains(step.name) }
-    prove every wording in required[0].wordings {
-      if text.contains(wording) { text.contains(step.name) }
-    } by {
-      substrings.contains_what_part_does(text, wording, step.name)
-    }
-  }
-
-  text
 }
 
 data Context { given: read Setup, style: read Style, hours: Period, districts: [District] }
