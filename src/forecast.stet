@@ -78,7 +78,7 @@ fn read_rows(text: Str, layout: Layout) -> Map<Hour, Row> {
     var levels = Map<Text, Band>()
     for column in 1..columns.size {
       cell = reader.row[column].trim()
-      if cell.is_empty() or layout.missing_marks.has(cell) { continue }
+      if is_missing(cell, layout.missing_marks) { continue }
       value = read_value(cell) else fail Problem.bad_value(line, columns[column], cell)
       levels[columns[column]] = bands.band_of(layout.scale, value)
     }
@@ -87,6 +87,13 @@ fn read_rows(text: Str, layout: Layout) -> Map<Hour, Row> {
   }
 
   rows
+}
+
+// A mark that's a number matches however it's spelled, or a mark of 0 would let 0.0 pass for clean.
+fn is_missing(cell: Str, marks: [Text]) -> Bool {
+  number = cell.to_float()
+  cell.is_empty()
+    or marks.any(mark => mark == cell or (number is not none and mark.to_float() == number))
 }
 
 // A negative number is refused, since a mark such as -999 would otherwise pass for clean air.

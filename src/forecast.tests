@@ -17,6 +17,10 @@ test "an empty cell, a mark, an absent row and an absent column are all missing"
   expect levels(text) == [[none, none, none, none], [none, none, none, none]]
 }
 
+test "a mark that's a number is missing in any spelling" {
+  expect levels("time,A\n2027-01-08T00:00,{each("9999.0", "9.999e3")}")[0][0] is none
+}
+
 test "a value that could pass for clean air is refused" {
   cell = each("-999", "nan", "inf", "n/a", "1e999")
   expect levels("time,A\n2027-01-08T00:00,{cell}") fails Problem.bad_value(2, "A", _)
