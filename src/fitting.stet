@@ -13,6 +13,7 @@ data Chosen { text: Text, position: Int }
 
 // Joins all the required sentences, and as many optional ones as fit in `limit` characters. Both
 // lists are in order of rank. A sentence gets the first of its wordings that there's room for.
+// Nothing optional is added unless the sentence of highest rank is told in full.
 pub fn fit(required: [Sentence], optional: [Sentence], separator: Str, limit: Size) -> Text {
   claim if succeeds { result.char_count() <= limit }
   claim if succeeds {
@@ -39,10 +40,14 @@ pub fn fit(required: [Sentence], optional: [Sentence], separator: Str, limit: Si
     chosen.push(Chosen { text, position: sentence.position })
   }
 
+  // Otherwise a text could say where the air is fair, but not where it's worst.
+  is_top_shortened = required.size > 0 and chosen[0].text != required[0].wordings[0]
   for sentence in optional {
     invariant chosen.size >= required.size and room >= 0
     invariant room + width(chosen, gap) == limit + gap
     invariant every i in 0..required.size { required[i].wordings.has(chosen[i].text) }
+
+    if is_top_shortened { break }
 
     // Going on to a shorter sentence would keep a lesser point in place of this one.
     text = first_within(sentence.wordings, room - gap) else break

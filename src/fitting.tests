@@ -23,6 +23,11 @@ test "required sentences shrink from the lowest rank, and are never dropped" {
   expect fit_sample(10) fails TooLong { needed: 11 }
 }
 
+test "nothing optional is told while the top sentence is cut short" {
+  required = [sentence(0, ["Severe in Daxing, Fangshan and Fengtai.", "Severe."])]
+  expect fit(required, [sentence(1, ["Low in Miyun."])], " ", 30) == "Severe."
+}
+
 test "a limit counts characters, and not bytes" {
   expect fit([sentence(0, ["严重污染。", "严重。"])], [], "", 5) == "严重污染。"
 }

@@ -126,6 +126,7 @@ fn check_text(grid: Grid, about: Str, text: Str, limit: Int) {
   every_band = about.bytes.flat_map(district => grid.all_bands(district))
   lead = said[0]
   expect lead.kind.starts_with("worst") and lead.band == every_band.max()
+  if lead.districts == "" { expect said[1..].size == Int(every_band.has(-1)) }
   expect every_band.has(-1) == (lead.kind == "worst_known")
   expect every_band.has(-1) == said.any(heard => heard.band == -1)
   for district in about.bytes {
