@@ -83,3 +83,29 @@ test "bad input exits with 2, and says where it is" with scenarios {
     expect run_command("setup grid --from tomorrow").exit_code == 2
   })
 }
+
+// Changes one byte of a valid input, or cuts the input off there.
+fn damaged(text: Str, position: u16, new_byte: u8?) -> List<u8> {
+  var bytes = copy text.bytes
+  at = Int(position) % bytes.size
+  if new_byte is some(byte) { bytes[at] = byte } else { bytes.truncate(at) }
+  bytes
+}
+
+test "damaged input is written or refused, and never crashes" (
+  in_setup: Bool,
+  position: u16,
+  new_byte: u8?,
+) with scenarios {
+  with_tool(() => {
+    if in_setup {
+      write_file("setup", damaged(beijing, position, new_byte))
+    } else {
+      write_file("grid", damaged(episode, position, new_byte))
+    }
+
+    ran = run_command("setup grid")
+    expect ran.exit_code <= 2
+    expect ran.stdout.is_empty() == (ran.exit_code != 0)
+  })
+}
