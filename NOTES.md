@@ -3,6 +3,11 @@
 ## Open questions
 - **Is a part of the day described by its worst hour?** The spec doesn't say. It is here, since an
   average could understate. So one bad hour can make a whole afternoon "heavy at times".
+- **When does a merged sentence "hold" for a district?** Here, when the district reaches the band
+  within the sentence's times, and has no worse or missing hour in them. So one district may turn
+  heavy up to `similar_hours` later than the sentence's start. Set that to 0 for exact times.
+- **May the lead's times span missing hours?** They may, since it has to take in every hour in the
+  worst band. It then uses the `worst_known` phrase, and the notice of missing hours follows it.
 - **What if a limit is too short even for the worst band?** The limit and the worst band can't both
   be kept, so the command prints nothing, fails, and says how many characters it needs.
 - **What's a character?** A Unicode code point, so 霾 counts as one. An SMS gateway may count an
@@ -15,3 +20,24 @@
 3. A region is named only when the sentence holds for every district in it.
 4. An hour with no forecast is never described as clean, and a text with such hours says so.
 5. No bulletin, script or message is longer than its limit.
+
+## Other rules
+- A text has its opening, the lead, the notice of missing hours, details in order of time, and then
+  its closing.
+- Details are ranked in this order: the worst air of each district that the lead leaves out, worst
+  first; other peaks and the ends of lasting falls; closer times for the lead; closer times for the
+  notice; the rest. Ties go to the one with more districts, then the worse band, then the earlier.
+- Details are added by rank until one doesn't fit. None is added if the lead had to be shortened.
+- Room for longer wordings goes to the lead, then the notice, the opening and the closing.
+- A dip shorter than `lasting_hours` between two spells of one band isn't mentioned. A spike is
+  never smoothed away.
+- No rise or fall is claimed across missing hours, or unless it's known to last.
+- Only details with the same band and trend, and an hour in common, are merged. A merged rise or
+  spike runs from the first district's start to the last one's end. A merged fall or steady spell
+  has just the hours that all its districts share.
+- Larger regions are named first, and a region is used only where it replaces two districts or more.
+- A time that starts or ends inside a part of the day, as at missing hours, is given by the clock.
+- Days go by their weekdays, but have dates in an opening or a closing, and wherever the period
+  could mention the same weekday in two weeks.
+- A time with a zone or with minutes is refused, as are a repeated hour and an unknown column.
+- A mark for missing that's a number matches any spelling of it, so `-999` matches `-999.0`.
