@@ -1,5 +1,7 @@
 // These tests run the real main on a simulated machine.
 import server/scenarios { CommandResult, run_command, write_file }
+import ./listener
+import ./made_up { Case, Limits }
 
 const beijing: Str = embed "../examples/beijing.json"
 const episode: Str = embed "../examples/episode.csv"
@@ -107,5 +109,59 @@ test "damaged input is written or refused, and never crashes" (
     ran = run_command("setup grid")
     expect ran.exit_code <= 2
     expect ran.stdout.is_empty() == (ran.exit_code != 0)
+  })
+}
+
+data Texts { bulletin: Text, radio: Text, messages: List<Text> }
+
+fn texts_for(case: Case, limits: Limits, similar_hours: Int) -> Texts {
+  write_file("setup", case.setup(limits, similar_hours))
+  write_file("grid", case.csv())
+  ran = run_command("setup grid")
+  expect ran.exit_code == 0 and ran.stderr == ""
+  [bulletin, radio, messages] = ran.stdout.split_text("\n\n").map(part => part.cut('\n').1 else "")
+    else panic("there are three")
+  Texts { bulletin, radio, messages: messages.lines().map(line => "{line}") }
+}
+
+type Limit = Int where 33 <= it <= 600  // "bulletin|ABCD;worst_known|3;gaps|" takes 33 characters.
+type Tolerance = Int where 0 <= it <= 12
+
+test "every sentence is true of the numbers, at any length" (
+  seed: u64,
+  bulletin: Limit,
+  radio: Limit,
+  message: Limit,
+  similar_hours: Tolerance,
+) with scenarios {
+  case = made_up.case(seed)
+  with_tool(() => {
+    texts = texts_for(case, Limits { bulletin, radio, message }, similar_hours)
+    listener.check_text(case, "bulletin", case.districts, texts.bulletin, bulletin)
+    listener.check_text(case, "radio", case.districts, texts.radio, radio)
+    expect texts.messages.size == case.districts.size
+    for at, text in texts.messages {
+      listener.check_text(case, "message", case.districts[at..at + 1], text, message)
+    }
+  })
+}
+
+const roomy = Limits { bulletin: 100_000, radio: 100_000, message: 100_000 }
+
+test "with room for everything and only exact merges, every hour is told" (seed: u64)
+    with scenarios {
+  case = made_up.case(seed)
+  with_tool(() => {
+    said = listener.hear_all(case, texts_for(case, roomy, 0).bulletin)
+    for district in case.districts.bytes {
+      for at, band in case.bands(district) {
+        expect said.any(
+          heard => heard.covers(district, at)
+            and heard.kind != "gaps"
+            and heard.band >= band
+            and (band == -1) == (heard.band == -1)
+        )
+      }
+    }
   })
 }

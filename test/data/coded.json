@@ -1,7 +1,7 @@
 {
   "hours": 40,
   "lasting_hours": 3,
-  "similar_hours": 6,
+  "similar_hours": "$similar_hours",
   "bands": [{"name": "0", "up_to": 10}, {"name": "1", "up_to": 20}, {"name": "2", "up_to": 30}, {"name": "3"}],
   "places": {
     "districts": ["A", "B", "C", "D"],
@@ -31,9 +31,37 @@
     "space": " "
   },
   "bulletin": {
-    "limit": 1000,
+    "limit": "$bulletin_limit",
     "separator": ";",
-    "opening": ["{places}"],
+    "opening": ["bulletin|{places}"],
+    "worst": ["worst|{band}|{places}|{when}", "worst|{band}"],
+    "worst_at_times": ["worst_at_times|{band}|{places}|{when}", "worst_at_times|{band}"],
+    "worst_known": ["worst_known|{band}|{places}|{when}", "worst_known|{band}"],
+    "rise": ["rise|{band}|{places}|{when}"],
+    "fall": ["fall|{band}|{places}|{when}"],
+    "steady": ["steady|{band}|{places}|{when}"],
+    "at_times": ["at_times|{band}|{places}|{when}"],
+    "missing": ["missing||{places}|{when}"],
+    "gaps": ["gaps||{places}|{when}", "gaps|"]
+  },
+  "radio": {
+    "limit": "$radio_limit",
+    "separator": ";",
+    "opening": ["radio|{places}"],
+    "worst": ["worst|{band}|{places}|{when}", "worst|{band}"],
+    "worst_at_times": ["worst_at_times|{band}|{places}|{when}", "worst_at_times|{band}"],
+    "worst_known": ["worst_known|{band}|{places}|{when}", "worst_known|{band}"],
+    "rise": ["rise|{band}|{places}|{when}"],
+    "fall": ["fall|{band}|{places}|{when}"],
+    "steady": ["steady|{band}|{places}|{when}"],
+    "at_times": ["at_times|{band}|{places}|{when}"],
+    "missing": ["missing||{places}|{when}"],
+    "gaps": ["gaps||{places}|{when}", "gaps|"]
+  },
+  "message": {
+    "limit": "$message_limit",
+    "separator": ";",
+    "opening": ["message|{places}"],
     "worst": ["worst|{band}|{places}|{when}", "worst|{band}"],
     "worst_at_times": ["worst_at_times|{band}|{places}|{when}", "worst_at_times|{band}"],
     "worst_known": ["worst_known|{band}|{places}|{when}", "worst_known|{band}"],
