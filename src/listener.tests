@@ -1,37 +1,86 @@
 // Reads a made-up case's texts back as a listener would, and checks them against the numbers. It
 // calls nothing of the program's.
+import time
 import ./made_up { Case }
 
-// `start` and `end` count hours from the start of the period. A sentence that leaves out its places
-// and times has no districts.
+// `start` and `end` count hours from the start of the period. A short wording has no times, and
+// may have no districts.
 pub data Heard { kind: Text, band: Int, districts: Text = "", start: Int = 0, end: Int = 0 }
 
 pub fn Heard.covers(self, district: u8, hour: Int) -> Bool {
   @districts.has(district) and @start <= hour < @end
 }
 
-fn number(text: Str) -> Int { text.to_int() else panic("that's a number") }
+fn Heard.is_short(self) -> Bool { @end == 0 }
+
+pub fn hear_all(case: Case, text: Str) -> List<Heard> {
+  text.split(';').map(sentence => hear(case, sentence))
+}
 
 fn hear(case: Case, sentence: Str) -> Heard {
   fields = sentence.split('|').list()
-  heard = Heard { kind: fields[0], band: if fields[1].is_empty() { -1 } else { number(fields[1]) } }
-  if fields.size == 2 { return heard }
-  hours = fields[3].words().list().flat_map(word => {
-    (day, some(range)) = word.cut('@') else panic("a time has its day")
-    range.split('-').map(hour => number(day) * 24 + number(hour) - case.first)
+  var heard = Heard {
+    kind: fields[0],
+    band: if fields[1].is_empty() { -1 } else { number(fields[1]) },
+  }
+
+  if fields.get(2) is some(places) { heard.districts = hear_places(case, places) }
+  when = fields.get(3) else return heard
+  is_frame = heard.kind is "bulletin" | "radio" | "message" | "end"
+  expect when.has('/') == (is_frame or needs_dates(case))
+  (start, end) = hear_span(case, when)
+  expect 0 <= start < end <= case.size
+  Heard { ..heard, start, end }
+}
+
+fn number(text: Str) -> Int { text.to_int() else panic("that's a number") }
+
+// Returns the districts' letters, in order and once each.
+fn hear_places(case: Case, places: Str) -> Text {
+  names = places.replace("和", "、").split_text("、").map(name => "{name}")
+  expect Set.of(names).size == names.size
+  for name in names {
+    is_district = name.size == 1 and case.districts.contains(name)
+    expect is_district or case.regions.any(region => region.lower_ascii() == name)
+  }
+
+  letters = names.join("").upper_ascii()
+  case.districts.bytes.filter(district => letters.has(district)).utf8_lossy()
+}
+
+fn hear_span(case: Case, when: Str) -> (Int, Int) {
+  ends = when.words().map(word => {
+    [link, day, range] = word.split('@').list() else panic("a time has three fields")
+    midnight = hear_day(case, day) * 24 - case.first
+    (link, range.split('-').map(hour => midnight + number(hour)))
   })
 
-  Heard {
-    ..heard,
-    districts: fields[2].replace("、", ""),
-    start: hours[0],
-    end: hours[hours.size - 1],
+  match ends {
+    [("in", [start, end])] => (start, end)
+    [("from", [start, ..]), ("through", [_, end]) | ("until", [end])] => (start, end)
+    else => panic("that's a span")
   }
 }
 
-// This skips the opening.
-pub fn hear_all(case: Case, text: Str) -> List<Heard> {
-  text.split(';').list()[1..].map(sentence => hear(case, sentence))
+// The days that the period could mention, counted from 1970. Its first hours may belong to the
+// night before, and its end may be given as the next midnight.
+fn days_of(case: Case) -> List<Int> {
+  first = (case.first - case.part_starts[0]) / 24
+  List.filled_by((case.first + case.size) / 24 - first + 1, at => first + at)
+}
+
+fn needs_dates(case: Case) -> Bool { days_of(case).size > 7 }
+
+// A day's name has to fit just one of those days.
+fn hear_day(case: Case, name: Str) -> Int {
+  fitting = days_of(case).filter(day => {
+    weekday = ["Thu", "Fri", "Sat", "Sun", "Mon", "Tue", "Wed"][day % 7]
+    date = time.Date.from_day_number(day)
+    name == weekday or name == "{weekday}/{date.day}/{date.month}"
+  })
+
+  expect fitting.size == 1
+  fitting[0]
 }
 
 fn check_sentence(case: Case, heard: Heard, district: u8) {
@@ -55,11 +104,24 @@ fn check_sentence(case: Case, heard: Heard, district: u8) {
   }
 }
 
+fn check_frame(case: Case, about: Str, heard: Heard) {
+  if heard.kind == "message" or not heard.is_short() { expect heard.districts == about }
+  if not heard.is_short() { expect heard.start == 0 and heard.end == case.size }
+}
+
 // `about` lists the districts that the text is about.
 pub fn check_text(case: Case, product: Str, about: Str, text: Str, limit: Int) {
   expect text.chars.count() <= limit
-  expect text.starts_with("{product}|{about};")
-  said = hear_all(case, text)
+  var said = hear_all(case, text)
+  opening = said.remove(0)
+  expect opening.kind == product
+  check_frame(case, about, opening)
+  if product == "radio" {
+    closing = said.pop() else panic("a script has a closing")
+    expect closing.kind == "end"
+    check_frame(case, about, closing)
+  }
+
   for heard in said {
     for district in heard.districts.bytes {
       expect about.has(district)
@@ -68,14 +130,19 @@ pub fn check_text(case: Case, product: Str, about: Str, text: Str, limit: Int) {
   }
 
   every_band = about.bytes.flat_map(district => case.bands(district))
+  expect every_band.has(-1) == said.any(heard => heard.band == -1)
+  if every_band.max() == -1 {
+    expect said.size == 1
+    return
+  }
+
   lead = said[0]
   expect lead.kind.starts_with("worst") and lead.band == every_band.max()
-  if lead.districts == "" { expect said[1..].size == Int(every_band.has(-1)) }
+  if lead.is_short() { expect said[1..].size == Int(every_band.has(-1)) }
   expect every_band.has(-1) == (lead.kind == "worst_known")
-  expect every_band.has(-1) == said.any(heard => heard.band == -1)
   for district in about.bytes {
     for at, band in case.bands(district) {
-      if band == lead.band and lead.districts != "" { expect lead.covers(district, at) }
+      if band == lead.band and not lead.is_short() { expect lead.covers(district, at) }
     }
   }
 }

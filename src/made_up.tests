@@ -1,24 +1,51 @@
 // Made-up forecasts, and a setup whose phrases a test can read back.
 import random
+import time
 
-// Its phrases read as "kind|band|places|when". A region's name lists its districts, a weekday's
-// counts days from Friday 8 January, and a part's gives its hours.
+// Its phrases read as "kind|band|places|when". A region's name lists its districts in lower case,
+// and a part's gives its hours, such as 21-30.
 const coded: Str = embed "../test/data/coded.json"
 
 pub data Limits { bulletin: Size, radio: Size, message: Size }
 
 pub data Case {
-  districts: Text,  // Each is named by a letter.
-  first: Int,       // This counts hours from Friday's midnight.
+  districts: Text,      // Each is named by a letter,
+  regions: List<Text>,  // and these list their letters.
+  part_starts: List<Int>,
+  first: Int,  // This counts hours from the start of 1970.
   size: Int,
   lasting_hours: Int,
   values: List<List<Int?>>,  // Each district has one for each hour, or none if that's missing.
 }
 
+const december_2027 = 21_153 * 24
+
 pub fn case(seed: u64) -> Case {
   var rng = random.new(seed)
-  values = made_up_values(edit rng, 4, 40)
-  Case { districts: "ABCD", first: rng.below(24), size: 40, lasting_hours: 3, values }
+  districts = "ABCDEF"[..rng.between(1, 6)]
+  size = match rng.below(8) {
+    0 => rng.between(1, 6)
+    1 => rng.between(120, 200)  // Days begin to need their dates here.
+    else => rng.between(7, 60)
+  }
+
+  var regions = List<Text>()
+  for _ in 0..rng.below(5) {
+    letters = rng.sample(districts.bytes, rng.between(1, districts.size))
+    regions.push_unique(letters.utf8_lossy())
+  }
+
+  day = List.filled_by(24, hour => hour)
+  parts = if rng.below(4) == 0 { rng.between(1, 24) } else { rng.between(1, 6) }
+  Case {
+    districts,
+    regions,
+    part_starts: rng.sample(day, parts).sorted(),
+    first: december_2027 + rng.below(100 * 24),  // These days take in a new year and a leap day.
+    size,
+    lasting_hours: if rng.below(4) == 0 { rng.between(1, 24) } else { rng.between(1, 5) },
+    values: made_up_values(edit rng, districts.size, size),
+  }
 }
 
 // Districts follow one course, each with its own delay and noise, so that they're often alike.
@@ -46,7 +73,21 @@ fn made_up_values(edit rng: random.Rng, districts: Int, hours: Int) -> List<List
 }
 
 pub fn Case.setup(self, limits: Limits, similar_hours: Int) -> Text {
+  regions = @regions.map(
+    letters => "\{\"name\": \"{letters.lower_ascii()}\", \"districts\": {json_names(letters)}}"
+  )
+  parts = List.filled_by(@part_starts.size, at => {
+    start = @part_starts[at]
+    end = @part_starts.get(at + 1) else (@part_starts[0] + 24)
+    "\{\"name\": \"{start}-{end}\", \"start\": {start}}"
+  })
+
   fields = [
+    ("hours", "{@size}"),
+    ("lasting_hours", "{@lasting_hours}"),
+    ("districts", json_names(@districts)),
+    ("regions", "[{regions.join(",")}]"),
+    ("parts", "[{parts.join(",")}]"),
     ("similar_hours", "{similar_hours}"),
     ("bulletin_limit", "{limits.bulletin}"),
     ("radio_limit", "{limits.radio}"),
@@ -58,15 +99,24 @@ pub fn Case.setup(self, limits: Limits, similar_hours: Int) -> Text {
   text
 }
 
+fn json_names(letters: Str) -> Text {
+  names = letters.bytes.map(letter => "\"{Char(letter)}\"")
+  "[{names.join(",")}]"
+}
+
 pub fn Case.csv(self) -> Text {
-  var text = "time,A,B,C,D\n"
+  var text = "time,{@districts.bytes.map(letter => "{Char(letter)}").join(",")}\n"
   for at in 0..@size {
-    hour = @first + at
     cells = @values.map(row => row[at].map(value => "{value}") else "").join(",")
-    text.add("2027-01-{(8 + hour / 24).zero_pad(2)}T{(hour % 24).zero_pad(2)}:00,{cells}\n")
+    text.add("{@time(at)},{cells}\n")
   }
 
   text
+}
+
+fn Case.time(self, at: Int) -> Text {
+  hour = @first + at
+  "{time.Date.from_day_number(hour / 24)}T{(hour % 24).zero_pad(2)}:00"
 }
 
 // Returns the band of each hour of the period, with -1 for a missing one.

@@ -124,7 +124,7 @@ fn texts_for(case: Case, limits: Limits, similar_hours: Int) -> Texts {
   Texts { bulletin, radio, messages: messages.lines().map(line => "{line}") }
 }
 
-type Limit = Int where 33 <= it <= 600  // "bulletin|ABCD;worst_known|3;gaps|" takes 33 characters.
+type Limit = Int where 31 <= it <= 900  // "radio|;worst_known|3;gaps|;end|" takes 31 characters.
 type Tolerance = Int where 0 <= it <= 12
 
 test "every sentence is true of the numbers, at any length" (
@@ -152,7 +152,7 @@ test "with room for everything and only exact merges, every hour is told" (seed:
     with scenarios {
   case = made_up.case(seed)
   with_tool(() => {
-    said = listener.hear_all(case, texts_for(case, roomy, 0).bulletin)
+    said = listener.hear_all(case, texts_for(case, roomy, 0).bulletin)[1..]
     for district in case.districts.bytes {
       for at, band in case.bands(district) {
         expect said.any(
