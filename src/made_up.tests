@@ -66,7 +66,16 @@ fn made_up_values(edit rng: random.Rng, districts: Int, hours: Int) -> List<List
       }
     }
 
-    values.push(row)
+    values.push(if rng.below(40) == 0 { List.filled(hours, none) } else { row })
+  }
+
+  // The whole city may lack some hours, and the first and the last are the likeliest.
+  if rng.below(6) == 0 {
+    length = rng.between(1, min(hours, 9))
+    start = [0, rng.between(0, hours - length), hours - length][rng.below(3)]
+    for edit row in values {
+      for at in start..start + length { row[at] = none }
+    }
   }
 
   values
@@ -104,14 +113,40 @@ fn json_names(letters: Str) -> Text {
   "[{names.join(",")}]"
 }
 
-pub fn Case.csv(self) -> Text {
-  var text = "time,{@districts.bytes.map(letter => "{Char(letter)}").join(",")}\n"
-  for at in 0..@size {
-    cells = @values.map(row => row[at].map(value => "{value}") else "").join(",")
-    text.add("{@time(at)},{cells}\n")
+// `arguments` go on the command line.
+pub data Grid { csv: Text, arguments: Text }
+
+// Returns one of the many files that give this forecast. Its rows and columns are in any order,
+// and those with no values may be absent. With --from, it has severe rows outside the period.
+pub fn Case.grid(self, seed: u64) -> Grid {
+  var rng = random.new(seed), columns = List<Int>(), rows = List<Text>()
+  has_from = rng.chance(0.5)
+  for column, values in @values {
+    if values.any(value => value is not none) or rng.chance(0.5) { columns.push(column) }
   }
 
-  text
+  rng.shuffle(edit columns)
+  margin = if has_from { rng.below(4) } else { 0 }
+  for at in -margin..@size + margin {
+    values = columns.map(column => if 0 <= at < @size { @values[column][at] } else { 99 })
+    sets_period = at == 0 and not has_from
+    if values.all(value => value is none) and not sets_period and rng.chance(0.5) { continue }
+    var row = @time(at)
+    for value in values { row.add(",{cell(edit rng, value)}") }
+    rows.push(row)
+  }
+
+  rng.shuffle(edit rows)
+  heading = "time" + columns.map(column => ",{Char(@districts[column])}").join("")
+  Grid {
+    csv: "{heading}\n{rows.join("\n")}",
+    arguments: if has_from { "--from {@time(0)}" } else { "" },
+  }
+}
+
+fn cell(edit rng: random.Rng, value: Int?) -> Text {
+  number = value else return ["", " ", "NA", "-999", "-999.0", "0.50"][rng.below(6)]
+  ["{number}", "{number}.0", " {number} ", "\"{number}\""][rng.below(4)]
 }
 
 fn Case.time(self, at: Int) -> Text {

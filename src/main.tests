@@ -1,7 +1,7 @@
 // These tests run the real main on a simulated machine.
 import server/scenarios { CommandResult, run_command, write_file }
 import ./listener
-import ./made_up { Case, Limits }
+import ./made_up { Case, Grid, Limits }
 
 const beijing: Str = embed "../examples/beijing.json"
 const episode: Str = embed "../examples/episode.csv"
@@ -114,10 +114,10 @@ test "damaged input is written or refused, and never crashes" (
 
 data Texts { bulletin: Text, radio: Text, messages: List<Text> }
 
-fn texts_for(case: Case, limits: Limits, similar_hours: Int) -> Texts {
+fn texts_for(case: Case, grid: Grid, limits: Limits, similar_hours: Int) -> Texts {
   write_file("setup", case.setup(limits, similar_hours))
-  write_file("grid", case.csv())
-  ran = run_command("setup grid")
+  write_file("grid", grid.csv)
+  ran = run_command("setup grid {grid.arguments}")
   expect ran.exit_code == 0 and ran.stderr == ""
   [bulletin, radio, messages] = ran.stdout.split_text("\n\n").map(part => part.cut('\n').1 else "")
     else panic("there are three")
@@ -129,6 +129,7 @@ type Tolerance = Int where 0 <= it <= 12
 
 test "every sentence is true of the numbers, at any length" (
   seed: u64,
+  grid_seed: u64,
   bulletin: Limit,
   radio: Limit,
   message: Limit,
@@ -136,7 +137,8 @@ test "every sentence is true of the numbers, at any length" (
 ) with scenarios {
   case = made_up.case(seed)
   with_tool(() => {
-    texts = texts_for(case, Limits { bulletin, radio, message }, similar_hours)
+    limits = Limits { bulletin, radio, message }
+    texts = texts_for(case, case.grid(grid_seed), limits, similar_hours)
     listener.check_text(case, "bulletin", case.districts, texts.bulletin, bulletin)
     listener.check_text(case, "radio", case.districts, texts.radio, radio)
     expect texts.messages.size == case.districts.size
@@ -152,7 +154,7 @@ test "with room for everything and only exact merges, every hour is told" (seed:
     with scenarios {
   case = made_up.case(seed)
   with_tool(() => {
-    said = listener.hear_all(case, texts_for(case, roomy, 0).bulletin)[1..]
+    said = listener.hear_all(case, texts_for(case, case.grid(seed), roomy, 0).bulletin)[1..]
     for district in case.districts.bytes {
       for at, band in case.bands(district) {
         expect said.any(
@@ -163,5 +165,13 @@ test "with room for everything and only exact merges, every hour is told" (seed:
         )
       }
     }
+  })
+}
+
+test "the texts don't depend on how the grid is written" (seed: u64, one: u64, other: u64)
+    with scenarios {
+  case = made_up.case(seed)
+  with_tool(() => {
+    expect texts_for(case, case.grid(one), roomy, 6) == texts_for(case, case.grid(other), roomy, 6)
   })
 }
