@@ -130,19 +130,45 @@ pub fn check_text(case: Case, product: Str, about: Str, text: Str, limit: Int) {
   }
 
   every_band = about.bytes.flat_map(district => case.bands(district))
-  expect every_band.has(-1) == said.any(heard => heard.band == -1)
-  if every_band.max() == -1 {
+  if every_band.max() != -1 {
+    lead = said.remove(0)
+    check_lead(case, about, lead)
+    if lead.is_short() { expect said.size == Int(every_band.has(-1)) }
+  } else {
     expect said.size == 1
-    return
   }
 
-  lead = said[0]
+  if every_band.has(-1) { check_notice(case, about, said.remove(0)) }
+  expect said.all(detail => detail.kind is "rise" | "fall" | "steady" | "at_times" | "missing")
+  expect said.all(detail => not detail.is_short())
+  expect said.map(detail => detail.start).is_sorted()
+}
+
+// Returns the districts that have an hour in this band.
+fn reaching(case: Case, about: Str, band: Int) -> Text {
+  about.bytes.filter(district => case.bands(district).has(band)).utf8_lossy()
+}
+
+// Returns the first hour in which one of the districts is in this band, and the last.
+fn extent(case: Case, about: Str, band: Int) -> (Int, Int) {
+  all = about.bytes.map(district => case.bands(district))
+  hours = List.filled_by(case.size, at => at).filter(at => all.any(bands => bands[at] == band))
+  (hours[0], hours[hours.size - 1])
+}
+
+fn check_lead(case: Case, about: Str, lead: Heard) {
+  every_band = about.bytes.flat_map(district => case.bands(district))
   expect lead.kind.starts_with("worst") and lead.band == every_band.max()
-  if lead.is_short() { expect said[1..].size == Int(every_band.has(-1)) }
   expect every_band.has(-1) == (lead.kind == "worst_known")
-  for district in about.bytes {
-    for at, band in case.bands(district) {
-      if band == lead.band and not lead.is_short() { expect lead.covers(district, at) }
-    }
-  }
+  if lead.is_short() { return }
+  expect lead.districts == reaching(case, about, lead.band)
+  (first, last) = extent(case, about, lead.band)
+  expect lead.start <= first and last < lead.end
+}
+
+fn check_notice(case: Case, about: Str, notice: Heard) {
+  expect notice.kind is "missing" | "gaps"
+  if notice.is_short() { return }
+  expect notice.districts == reaching(case, about, -1)
+  expect extent(case, about, -1) == (notice.start, notice.end - 1)
 }

@@ -27,6 +27,7 @@ pub fn plan(districts: [District], starts_part: [Bool], timing: Timing) -> Plan 
   claim every detail in result.details { holds(districts, detail) }
   claim leads(districts, result.lead)
   claim (result.notice is not none) == has_gaps(districts)
+  claim if result.notice is some(notice) { is_notice(districts, notice) }
   claim if result.lead is some(lead) { (lead.finding is :worst_known(_)) == has_gaps(districts) }
 
   timelines =
@@ -35,7 +36,7 @@ pub fn plan(districts: [District], starts_part: [Bool], timing: Timing) -> Plan 
   missing = missing_in(districts, timelines)
   worsts = districts.map(district => worst_of(district.levels))
   lead = lead_for(districts, worsts, members, not missing.is_empty())
-  notice = notice_for(missing)
+  notice = notice_for(districts, missing)
   details = rank(districts, merging.merge(districts, members, timing), missing, worsts)
     .filter(detail => not repeats(detail, lead) and not repeats(detail, notice))
 
@@ -62,13 +63,17 @@ fn members_of(districts: [District], timelines: [List<Spell>], timing: Timing) -
 // Districts that are missing just the same hours share a statement.
 fn missing_in(districts: [District], timelines: [List<Spell>]) -> List<Statement> {
   proved require are_timelines(districts, timelines)
-  claim every gap in result { gap.finding is :missing and holds(districts, gap) }
+  claim are_gaps(districts, result)
   claim result.is_empty() == not has_gaps(districts)
 
   var gaps = Map<Span, List<Size>>()
   for at, timeline in timelines {
     invariant every span, within in gaps {
-      every each in within { merging.fair_for(districts, each, span, none) }
+      within.size > 0 and every each in within { merging.fair_for(districts, each, span, none) }
+    }
+
+    invariant every done in 0..at {
+      every spell in timelines[done] { lists(gaps, done, spell) }
     }
 
     invariant gaps.is_empty() == every done in 0..at { not districts[done].levels.has(none) }
@@ -79,12 +84,51 @@ fn missing_in(districts: [District], timelines: [List<Spell>]) -> List<Statement
     for seen, spell in timeline {
       invariant gaps.is_empty()
         == (had_none and every i in 0..seen { timeline[i].band is not none })
+      invariant every span, within in gaps {
+        within.size > 0 and every each in within { merging.fair_for(districts, each, span, none) }
+      }
+
+      invariant every done in 0..at {
+        every each in timelines[done] { lists(gaps, done, each) }
+      }
+
+      invariant every i in 0..seen { lists(gaps, at, timeline[i]) }
 
       if spell.band is none { gaps.get_or_insert(spell.span, []).push(at) }
     }
   }
 
-  gaps.map((span, within) => Statement { finding: :missing, districts: within, span })
+  found = gaps.map((span, within) => Statement { finding: :missing, districts: within, span })
+  prove every span, within in gaps {
+    any gap in found { gap.span == span and gap.districts == within }
+  }
+
+  prove every at, district in districts { has_all_gaps(found, at, district.levels) } by {
+    spells.has_every_hour(district.levels, timelines[at], district.levels.size)
+    prove every spell in timelines[at] {
+      spell.band is not none
+        or any gap in found { gap.span == spell.span and gap.districts.has(at) }
+    }
+  }
+
+  found
+}
+
+spec fn lists(gaps: Map<Span, List<Size>>, district: Int, spell: Spell) -> Bool {
+  spell.band is not none or (gaps.get(spell.span) is some(within) and within.has(district))
+}
+
+// The statements are about missing hours alone, and between them they have every one.
+spec fn are_gaps(districts: [District], gaps: [Statement]) -> Bool {
+  every gap in gaps {
+    gap.finding is :missing and gap.districts.size > 0 and holds(districts, gap)
+  } and every at, district in districts { has_all_gaps(gaps, at, district.levels) }
+}
+
+spec fn has_all_gaps(gaps: [Statement], district: Int, levels: [Band?]) -> Bool {
+  every hour, level in levels {
+    level is not none or any gap in gaps { gap.districts.has(district) and gap.span.has(hour) }
+  }
 }
 
 spec fn are_timelines(districts: [District], timelines: [List<Spell>]) -> Bool {
@@ -147,9 +191,20 @@ pub spec fn is_worst(districts: [District], band: Band) -> Bool {
   }
 }
 
+// The notice runs from the first missing hour to the last, and has just the districts that have
+// any. It says that all of its hours are missing only if they are.
+pub spec fn is_notice(districts: [District], notice: Statement) -> Bool {
+  Span { start, end } = notice.span
+  takes_in(districts, notice, none)
+    and any district in districts { district.levels.get(start) is some(none) }
+    and any district in districts { district.levels.get(end - 1) is some(none) }
+    and (notice.finding is :gaps or (notice.finding is :missing and holds(districts, notice)))
+}
+
 // The statement has just the districts that reach the band, and all the hours in which they do.
-pub spec fn takes_in(districts: [District], statement: Statement, band: Band) -> Bool {
-  every at, district in districts {
+// With no band, those are the missing hours.
+pub spec fn takes_in(districts: [District], statement: Statement, band: Band?) -> Bool {
+  every at in statement.districts { at < districts.size } and every at, district in districts {
     statement.districts.has(at) == district.levels.has(band)
       and every hour, level in district.levels {
         if level == band { statement.span.has(hour) }
@@ -211,17 +266,21 @@ fn lead_for(
   Statement { finding, districts: reached, span }
 }
 
-fn notice_for(missing: [Statement]) -> Statement? {
+fn notice_for(districts: [District], missing: [Statement]) -> Statement? {
+  proved require are_gaps(districts, missing)
   claim (result is none) == missing.is_empty()
+  claim if result is some(notice) { is_notice(districts, notice) }
 
   if missing.size <= 1 { return missing.first() }
-  districts = Set.of(missing.flat_map(gap => gap.districts)).keys()
-  Statement { finding: :gaps, districts, span: hull(missing.map(gap => gap.span)) }
+  within = Set.of(missing.flat_map(gap => gap.districts)).keys()
+  Statement { finding: :gaps, districts: within, span: hull(missing.map(gap => gap.span)) }
 }
 
 fn hull(spans: [Span]) -> Span {
   require spans.size > 0
   claim every span in spans { result.covers(span) }
+  claim any span in spans { span.start == result.start }
+  claim any span in spans { span.end == result.end }
 
   var whole = spans[0]
   for span in spans { whole = whole.hull(span) }
