@@ -162,8 +162,24 @@ fn check_lead(case: Case, about: Str, lead: Heard) {
   expect every_band.has(-1) == (lead.kind == "worst_known")
   if lead.is_short() { return }
   expect lead.districts == reaching(case, about, lead.band)
-  (first, last) = extent(case, about, lead.band)
-  expect lead.start <= first and last < lead.end
+  expect (lead.start, lead.end) == worst_times(case, about, lead.band)
+}
+
+// These go out from the band's first and last hours to the edges of their parts of the day, but
+// stop at a district's missing hours.
+fn worst_times(case: Case, about: Str, band: Int) -> (Int, Int) {
+  var earliest = case.size, latest = 0
+  for district in reaching(case, about, band).bytes {
+    bands = case.bands(district)
+    (first, last) = extent(case, "{Char(district)}", band)
+    var start = first, end = last + 1
+    while start > 0 and not case.starts_part(start) and bands[start - 1] != -1 { start -= 1 }
+    while end < case.size and not case.starts_part(end) and bands[end] != -1 { end += 1 }
+    earliest = min(earliest, start)
+    latest = max(latest, end)
+  }
+
+  (earliest, latest)
 }
 
 fn check_notice(case: Case, about: Str, notice: Heard) {

@@ -164,3 +164,5 @@ pub fn Case.bands(self, district: u8) -> List<Int> {
     else => 3
   })
 }
+
+pub fn Case.starts_part(self, at: Int) -> Bool { @part_starts.has((@first + at) % 24) }

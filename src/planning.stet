@@ -26,16 +26,17 @@ pub data Plan {
 pub fn plan(districts: [District], starts_part: [Bool], timing: Timing) -> Plan {
   claim every detail in result.details { holds(districts, detail) }
   claim leads(districts, result.lead)
+  claim if result.lead is some(lead) { is_tight(districts, starts_part, lead) }
   claim (result.notice is not none) == has_gaps(districts)
   claim if result.notice is some(notice) { is_notice(districts, notice) }
   claim if result.lead is some(lead) { (lead.finding is :worst_known(_)) == has_gaps(districts) }
 
   timelines =
     districts.map(district => spells.find(district.levels, starts_part, timing.lasting_hours))
-  members = members_of(districts, timelines, timing)
+  members = members_of(districts, starts_part, timelines, timing)
   missing = missing_in(districts, timelines)
   worsts = districts.map(district => worst_of(district.levels))
-  lead = lead_for(districts, worsts, members, not missing.is_empty())
+  lead = lead_for(districts, starts_part, worsts, members, not missing.is_empty())
   notice = notice_for(districts, missing)
   details = rank(districts, merging.merge(districts, members, timing), missing, worsts)
     .filter(detail => not repeats(detail, lead) and not repeats(detail, notice))
@@ -43,9 +44,20 @@ pub fn plan(districts: [District], starts_part: [Bool], timing: Timing) -> Plan 
   Plan { lead, notice, details }
 }
 
-fn members_of(districts: [District], timelines: [List<Spell>], timing: Timing) -> List<Member> {
+fn members_of(
+  districts: [District],
+  starts_part: [Bool],
+  timelines: [List<Spell>],
+  timing: Timing,
+) -> List<Member> {
   proved require are_timelines(districts, timelines)
-  claim are_fair(districts, result)
+  proved require every at, district in districts {
+    every spell in timelines[at] {
+      spells.snug(district.levels, starts_part, spell.span, spell.band)
+    }
+  }
+
+  claim are_fair(districts, result), are_snug(districts, starts_part, result)
   claim every at, district in districts { tells_all(result, at, district.levels) }
 
   var members = List<Member>()
@@ -143,6 +155,13 @@ spec fn are_fair(districts: [District], members: [Member]) -> Bool {
   }
 }
 
+spec fn are_snug(districts: [District], starts_part: [Bool], members: [Member]) -> Bool {
+  every member in members {
+    districts.get(member.district) is some(district)
+      and spells.snug(district.levels, starts_part, member.episode.span, member.episode.band)
+  }
+}
+
 // Each hour that has a forecast is in one of the district's episodes.
 spec fn tells_all(members: [Member], district: Int, levels: [Band?]) -> Bool {
   every hour, level in levels {
@@ -176,6 +195,15 @@ pub spec fn leads(districts: [District], lead: Statement?) -> Bool {
       every level in district.levels { level is none }
     }
   }
+}
+
+// The statement's times begin and end in parts of the day in which a district is in its band.
+pub spec fn is_tight(districts: [District], starts_part: [Bool], statement: Statement) -> Bool {
+  Span { start, end } = statement.span
+  band = statement.finding.band()
+  end <= starts_part.size
+    and any district in districts { spells.begins_in(district.levels, starts_part, start, band) }
+    and any district in districts { spells.ends_in(district.levels, starts_part, end, band) }
 }
 
 // The statement is fair to each of its districts.
@@ -228,13 +256,17 @@ fn worst_of(levels: [Band?]) -> Band? {
 // that's in the worst band of all, so nothing that's dropped can leave one of them out.
 fn lead_for(
   districts: [District],
+  starts_part: [Bool],
   worsts: [Band?],
   members: [Member],
   is_partial: Bool,
 ) -> Statement? {
   proved require are_worsts(districts, worsts), are_fair(districts, members)
   proved require every at, district in districts { tells_all(members, at, district.levels) }
+  proved require every district in districts { district.levels.size == starts_part.size }
+  proved require are_snug(districts, starts_part, members)
   claim leads(districts, result)
+  claim if result is some(lead) { is_tight(districts, starts_part, lead) }
   claim if result is some(lead) { (lead.finding is :worst_known(_)) == is_partial }
 
   band = try worst_of(worsts)

@@ -37,16 +37,41 @@ pub spec fn tile(levels: [Band?], spells: [Spell], end: Int) -> Bool {
     }
 }
 
+// The band is reached in the span's first part of the day, and in its last.
+pub spec fn snug(levels: [Band?], starts_part: [Bool], span: Span, band: Band?) -> Bool {
+  begins_in(levels, starts_part, span.start, band) and ends_in(levels, starts_part, span.end, band)
+}
+
+pub spec fn begins_in(levels: [Band?], starts_part: [Bool], start: Int, band: Band?) -> Bool {
+  any hour, level in levels {
+    level == band and start <= hour and in_one_part(starts_part, start, hour + 1)
+  }
+}
+
+pub spec fn ends_in(levels: [Band?], starts_part: [Bool], end: Int, band: Band?) -> Bool {
+  any hour, level in levels {
+    level == band and hour < end and in_one_part(starts_part, hour, end)
+  }
+}
+
+spec fn in_one_part(starts_part: [Bool], start: Int, end: Int) -> Bool {
+  every at, starts in starts_part {
+    if start < at < end { not starts }
+  }
+}
+
 // Every hour is in one spell. Spells change where a part of the day starts, and at the edges of
 // missing hours. A dip of less than `lasting` hours doesn't interrupt one.
 pub fn find(levels: [Band?], starts_part: [Bool], lasting: Int) -> List<Spell> {
   require starts_part.size == levels.size
   claim tile(levels, result, levels.size)
+  claim every spell in result { snug(levels, starts_part, spell.span, spell.band) }
 
   var spells = List<Spell>()
   pieces = by_part(levels, starts_part)
   for at, piece in pieces {
     invariant tile(levels, spells, if at == 0 { 0 } else { pieces[at - 1].span.end })
+    invariant every spell in spells { snug(levels, starts_part, spell.span, spell.band) }
 
     kept = spells.size - continued(spells, piece, lasting)
     start = if kept < spells.size { spells[kept].span.start } else { piece.span.start }
@@ -69,6 +94,7 @@ fn continued(spells: [Spell], piece: Spell, lasting: Int) -> Int {
 fn by_part(levels: [Band?], starts_part: [Bool]) -> List<Spell> {
   require starts_part.size == levels.size
   claim tile(levels, result, levels.size)
+  claim every piece in result { in_one_part(starts_part, piece.span.start, piece.span.end) }
 
   var pieces = List<Spell>()
   for at, level in levels {
