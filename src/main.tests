@@ -168,6 +168,24 @@ test "with room for everything and only exact merges, every hour is told" (seed:
   })
 }
 
+test "a dip that doesn't last isn't mentioned" (seed: u64) with scenarios {
+  case = made_up.case(seed)
+  with_tool(
+    () => for at, text in texts_for(case, case.grid(seed), roomy, 6).messages {
+      bands = case.bands(case.districts[at])
+      details = listener.hear_all(case, text)
+        .filter(heard => heard.kind is "rise" | "fall" | "steady" | "at_times")
+      for early in details {
+        for late in details.filter(late => late.band == early.band and early.end <= late.start) {
+          between = bands[early.end..late.start]
+          expect between.size >= case.lasting_hours
+            or between.any(band => band == -1 or band > early.band)
+        }
+      }
+    }
+  )
+}
+
 test "the texts don't depend on how the grid is written" (seed: u64, one: u64, other: u64)
     with scenarios {
   case = made_up.case(seed)

@@ -75,6 +75,7 @@ pub fn find(levels: [Band?], starts_part: [Bool], lasting: Int) -> List<Spell> {
 
     kept = spells.size - continued(spells, piece, lasting)
     start = if kept < spells.size { spells[kept].span.start } else { piece.span.start }
+    proof joins(levels, spells, kept, piece.span.start, piece.band)
     spells.truncate(kept)
     spells.push(Spell { span: Span { start, end: piece.span.end }, band: piece.band })
   }
@@ -84,11 +85,17 @@ pub fn find(levels: [Band?], starts_part: [Bool], lasting: Int) -> List<Spell> {
 
 // Returns how many of the latest spells are really the beginning of this piece.
 fn continued(spells: [Spell], piece: Spell, lasting: Int) -> Int {
-  last = spells.last() else return 0
-  if last.band == piece.band { return 1 }
-  before = spells.get(spells.size - 2) else return 0
-  (some(low), some(high)) = (last.band, piece.band) else return 0
-  if before.band == high and low < high and last.span.size() < lasting { 2 } else { 0 }
+  claim 0 <= result <= spells.size
+  claim if result > 0 { spells[spells.size - result].band == piece.band }
+  claim every at in spells.size - result..spells.size { is_within(spells[at].band, piece.band) }
+
+  for at, spell in reverse spells {
+    if spell.band == piece.band { return spells.size - at }
+    (some(low), some(high)) = (spell.band, piece.band) else break
+    if low > high or piece.span.start - spell.span.start >= lasting { break }
+  }
+
+  0
 }
 
 fn by_part(levels: [Band?], starts_part: [Bool]) -> List<Spell> {
@@ -121,4 +128,17 @@ pub proof fn has_every_hour(levels: [Band?], spells: [Spell], end: Int) {
   if spells.last() is some(last) {
     has_every_hour(levels, spells[..spells.size - 1], last.span.start)
   }
+}
+
+// If the spells from `first` on are all within a band, so are their hours.
+proof fn joins(levels: [Band?], spells: [Spell], first: Int, end: Int, band: Band?) {
+  require tile(levels, spells, end), 0 <= first <= spells.size
+  require every at in first..spells.size { is_within(spells[at].band, band) }
+  decreases spells.size - first
+  claim if first < spells.size {
+    spells[first].span.end <= end
+      and every hour in spells[first].span.start..end { is_within(levels[hour], band) }
+  }
+
+  if first < spells.size { joins(levels, spells, first + 1, end, band) }
 }

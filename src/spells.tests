@@ -22,6 +22,13 @@ test "a short dip doesn't interrupt a spell, but a lasting one does" {
   expect spells_of("222 000 222") == "0-3:2 3-6:0 6-9:2"
 }
 
+test "a short dip may pass through several bands" {
+  expect spells_of("222 1 0 222") == "0-8:2"
+  expect spells_of("222 1 00 222") == "0-3:2 3-4:1 4-6:0 6-9:2"
+  expect spells_of("222 0 3 222") == "0-3:2 3-4:0 4-5:3 5-8:2"
+  expect spells_of("222 . 0 222") == "0-3:2 3-4:missing 4-5:0 5-8:2"
+}
+
 test "a short spike or gap is never smoothed away" {
   expect spells_of("000 2 000") == "0-3:0 3-4:2 4-7:0"
   expect spells_of("222 . 222") == "0-3:2 3-4:missing 4-7:2"
