@@ -3,6 +3,9 @@
 ## Open questions
 - **Is a part of the day described by its worst hour?** The spec doesn't say. It is here, since an
   average could understate. So one bad hour can make a whole afternoon "heavy at times".
+- **When does the worst band "come and go"?** Here, when a district leaves it for `lasting_hours` in
+  a row and then comes back to it, even inside a part of the day. The lead is then `worst_at_times`.
+  A detail only has to last once, so its band may come and go in a `rise` or a `steady` sentence.
 - **When does a merged sentence "hold" for a district?** Here, when the district reaches the band
   within the sentence's times, and has no worse or missing hour in them. So one district may turn
   heavy up to `similar_hours` later than the sentence's start. Set that to 0 for exact times.

@@ -158,11 +158,33 @@ fn extent(case: Case, about: Str, band: Int) -> (Int, Int) {
 
 fn check_lead(case: Case, about: Str, lead: Heard) {
   every_band = about.bytes.flat_map(district => case.bands(district))
-  expect lead.kind.starts_with("worst") and lead.band == every_band.max()
-  expect every_band.has(-1) == (lead.kind == "worst_known")
+  expect lead.band == every_band.max() and lead.kind == lead_kind(case, about)
   if lead.is_short() { return }
   expect lead.districts == reaching(case, about, lead.band)
   expect (lead.start, lead.end) == worst_times(case, about, lead.band)
+}
+
+fn lead_kind(case: Case, about: Str) -> Str {
+  every_band = about.bytes.flat_map(district => case.bands(district))
+  if every_band.has(-1) { return "worst_known" }
+  band = every_band.max() else panic("a period has hours")
+  times = worst_times(case, about, band)
+  for district in reaching(case, about, band).bytes {
+    if worst_times(case, "{Char(district)}", band) != times { return "worst_at_times" }
+    if not is_sustained(case.bands(district)[times.0..times.1], band, case.lasting_hours) {
+      return "worst_at_times"
+    }
+  }
+
+  "worst"
+}
+
+// The band fills these hours, or else it lasts, and none of the breaks in it does.
+fn is_sustained(bands: [Int], band: Int, lasting: Int) -> Bool {
+  picture = bands.map(each => if each == band { "#" } else { "." }).join("")
+  not picture.has('.')
+    or (picture.contains("#".repeat(lasting))
+      and not picture.trim_chars(".").contains(".".repeat(lasting)))
 }
 
 // These go out from the band's first and last hours to the edges of their parts of the day, but

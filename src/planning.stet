@@ -27,6 +27,10 @@ pub fn plan(districts: [District], starts_part: [Bool], timing: Timing) -> Plan 
   claim every detail in result.details { holds(districts, detail) }
   claim leads(districts, result.lead)
   claim if result.lead is some(lead) { is_tight(districts, starts_part, lead) }
+  claim if result.lead is some(lead) {
+    earns_worst(districts, starts_part, lead, timing.lasting_hours)
+  }
+
   claim (result.notice is not none) == has_gaps(districts)
   claim if result.notice is some(notice) { is_notice(districts, notice) }
   claim if result.lead is some(lead) { (lead.finding is :worst_known(_)) == has_gaps(districts) }
@@ -36,7 +40,8 @@ pub fn plan(districts: [District], starts_part: [Bool], timing: Timing) -> Plan 
   members = members_of(districts, starts_part, timelines, timing)
   missing = missing_in(districts, timelines)
   worsts = districts.map(district => worst_of(district.levels))
-  lead = lead_for(districts, starts_part, worsts, members, not missing.is_empty())
+  lead =
+    lead_for(districts, starts_part, worsts, members, timing.lasting_hours, not missing.is_empty())
   notice = notice_for(districts, missing)
   details = rank(districts, merging.merge(districts, members, timing), missing, worsts)
     .filter(detail => not repeats(detail, lead) and not repeats(detail, notice))
@@ -58,6 +63,7 @@ fn members_of(
   }
 
   claim are_fair(districts, result), are_snug(districts, starts_part, result)
+  claim earn_trends(districts, result, timing.lasting_hours)
   claim every at, district in districts { tells_all(result, at, district.levels) }
 
   var members = List<Member>()
@@ -162,6 +168,13 @@ spec fn are_snug(districts: [District], starts_part: [Bool], members: [Member]) 
   }
 }
 
+spec fn earn_trends(districts: [District], members: [Member], lasting: Int) -> Bool {
+  every member in members {
+    districts.get(member.district) is some(district)
+      and story.earns_trend(district.levels, member.episode, lasting)
+  }
+}
+
 // Each hour that has a forecast is in one of the district's episodes.
 spec fn tells_all(members: [Member], district: Int, levels: [Band?]) -> Bool {
   every hour, level in levels {
@@ -204,6 +217,24 @@ pub spec fn is_tight(districts: [District], starts_part: [Bool], statement: Stat
   end <= starts_part.size
     and any district in districts { spells.begins_in(district.levels, starts_part, start, band) }
     and any district in districts { spells.ends_in(district.levels, starts_part, end, band) }
+}
+
+// A lead is plainly `worst` only if its times suit each of its districts, and in each the band
+// lasts and doesn't come and go.
+pub spec fn earns_worst(
+  districts: [District],
+  starts_part: [Bool],
+  lead: Statement,
+  lasting: Int,
+) -> Bool {
+  :worst(band) = lead.finding else return true
+  every at in lead.districts {
+    districts.get(at) is some(district)
+      and spells.fair(district.levels, lead.span, band)
+      and spells.snug(district.levels, starts_part, lead.span, band)
+      and story.lasts_in(district.levels, lead.span, band, lasting)
+      and not story.comes_and_goes(district.levels, band, lasting)
+  }
 }
 
 // The statement is fair to each of its districts.
@@ -259,14 +290,16 @@ fn lead_for(
   starts_part: [Bool],
   worsts: [Band?],
   members: [Member],
+  lasting: Int,
   is_partial: Bool,
 ) -> Statement? {
   proved require are_worsts(districts, worsts), are_fair(districts, members)
   proved require every at, district in districts { tells_all(members, at, district.levels) }
   proved require every district in districts { district.levels.size == starts_part.size }
-  proved require are_snug(districts, starts_part, members)
+  proved require are_snug(districts, starts_part, members), earn_trends(districts, members, lasting)
   claim leads(districts, result)
   claim if result is some(lead) { is_tight(districts, starts_part, lead) }
+  claim if result is some(lead) { earns_worst(districts, starts_part, lead, lasting) }
   claim if result is some(lead) { (lead.finding is :worst_known(_)) == is_partial }
 
   band = try worst_of(worsts)
@@ -278,9 +311,12 @@ fn lead_for(
     if member.episode.band == band { span.covers(member.episode.span) }
   }
 
+  // A part of the day goes by its worst hour, so even one spell may have long breaks in it.
+  is_one_spell = peaks.all(peak => peak.span == span and peak.trend != :at_times)
+    and not districts.any(district => story.comes_back(district.levels, band, lasting))
   finding: Finding = if is_partial {
     :worst_known(band)
-  } else if peaks.all(peak => peak.span == span and peak.trend != :at_times) {
+  } else if is_one_spell {
     :worst(band)
   } else {
     :worst_at_times(band)

@@ -19,6 +19,12 @@ test "one bad hour in one district is still the lead" {
   expect planned(["222 222", "000 040"])[0] == "worst_at_times(4) B 3-6"
 }
 
+test "the worst band is at times if it's away for as long as a change takes to last" {
+  expect planned(["333300 333333"])[0] == "worst(3) A 0-12"
+  expect planned(["333000 333333"])[0] == "worst_at_times(3) A 0-12"
+  expect planned(["333333 333333", "333000 000003"])[0] == "worst_at_times(3) AB 0-12"
+}
+
 test "the lead covers every district and hour in the worst band" {
   expect planned(["333 000 000", "000 000 333", "111 111 111"])[0] == "worst_at_times(3) AB 0-9"
 }

@@ -18,6 +18,7 @@ pub data Episode { span: Span, band: Band, trend: Trend, shape: Shape }
 // A change is lasting if it holds for `lasting` hours in a row. Nothing is known of how the air
 // changes across missing hours, so the story starts afresh after them.
 pub fn episodes(levels: [Band?], all: [Spell], lasting: Int) -> List<Episode> {
+  proved require every spell in all { spells.fair(levels, spell.span, spell.band) }
   claim every episode in result {
     any spell in all { retells(episode, spell) }
   }
@@ -25,6 +26,8 @@ pub fn episodes(levels: [Band?], all: [Spell], lasting: Int) -> List<Episode> {
   claim every spell in all {
     spell.band is none or any episode in result { retells(episode, spell) }
   }
+
+  claim every episode in result { earns_trend(levels, episode, lasting) }
 
   var told = List<Episode>(), settled: Band? = none  // This is the latest band that lasted.
   for at, spell in all {
@@ -61,6 +64,67 @@ pub fn episodes(levels: [Band?], all: [Spell], lasting: Int) -> List<Episode> {
 
 pub spec fn retells(episode: Episode, spell: Spell) -> Bool {
   episode.span == spell.span and spell.band == episode.band
+}
+
+// An episode that isn't at times either lasts or is in its band throughout. It may last by staying
+// at most in its band, but only if there's worse air to have come down from.
+pub spec fn earns_trend(levels: [Band?], episode: Episode, lasting: Int) -> Bool {
+  episode.trend is :at_times
+    or lasts_in(levels, episode.span, episode.band, lasting)
+    or any level in levels { (level else 0) > episode.band }
+}
+
+// The band fills the span, or the air is at least that bad for `lasting` hours from some hour of
+// it.
+pub spec fn lasts_in(levels: [Band?], span: Span, band: Band, lasting: Int) -> Bool {
+  every at in span.start..span.end { levels.get(at) is some(some(each)) and each == band }
+    or any start in span.start..span.end {
+      every at in start..start + lasting { levels.get(at) is some(some(each)) and each >= band }
+    }
+}
+
+// Returns true if the air leaves this band for `lasting` hours in a row, and then comes back to it.
+pub fn comes_back(levels: [Band?], band: Band, lasting: Int) -> Bool {
+  claim result == comes_and_goes(levels, band, lasting)
+
+  var latest: Size? = none
+  for at, level in levels {
+    invariant if latest is some(before) {
+      before < at
+        and levels[before] == band
+        and every each in before + 1..at { levels[each] != band }
+    } else {
+      every each in 0..at { levels[each] != band }
+    }
+
+    invariant every left in 0..at {
+      every back in 0..at { not is_break(levels, band, left, back, lasting) }
+    }
+
+    if level != band { continue }
+    if latest is some(before) and at - before - 1 >= lasting {
+      prove is_break(levels, band, before, at, lasting)
+      return true
+    }
+
+    latest = at
+  }
+
+  false
+}
+
+pub spec fn comes_and_goes(levels: [Band?], band: Band, lasting: Int) -> Bool {
+  any left in 0..levels.size {
+    any back in 0..levels.size { is_break(levels, band, left, back, lasting) }
+  }
+}
+
+spec fn is_break(levels: [Band?], band: Band, left: Int, back: Int, lasting: Int) -> Bool {
+  0 <= left < back < levels.size
+    and back - left > lasting
+    and levels[left] == band
+    and levels[back] == band
+    and every at in left + 1..back { levels[at] != band }
 }
 
 fn shape_of(previous: Band, band: Band, next: Band) -> Shape {
