@@ -22,6 +22,12 @@ pub fn fit(required: [Sentence], optional: [Sentence], separator: Str, limit: Si
     }
   }
 
+  claim if succeeds {
+    any told: List<Text> {
+      result == told.join(separator) and is_selection(told, required, optional)
+    }
+  }
+
   claim fails == (least_width(required, separator.char_count()) - separator.char_count() > limit)
 
   gap = separator.char_count()
@@ -46,6 +52,7 @@ pub fn fit(required: [Sentence], optional: [Sentence], separator: Str, limit: Si
     invariant chosen.size >= required.size and room >= 0
     invariant room + width(chosen, gap) == limit + gap
     invariant every i in 0..required.size { required[i].wordings.has(chosen[i].text) }
+    invariant every each in chosen { offers(required, each.text) or offers(optional, each.text) }
 
     if is_top_shortened { break }
 
@@ -57,6 +64,17 @@ pub fn fit(required: [Sentence], optional: [Sentence], separator: Str, limit: Si
 
   chosen.sort_by(each => each.position)
   join(chosen, separator)
+}
+
+// What's told has a wording of each required sentence, and nothing that wasn't offered.
+pub spec fn is_selection(told: [Text], required: [Sentence], optional: [Sentence]) -> Bool {
+  every sentence in required {
+    any text in told { sentence.wordings.has(text) }
+  } and every text in told { offers(required, text) or offers(optional, text) }
+}
+
+spec fn offers(sentences: [Sentence], text: Text) -> Bool {
+  any sentence in sentences { sentence.wordings.has(text) }
 }
 
 fn shortest(wordings: Wordings) -> Text {
@@ -78,9 +96,12 @@ fn join(chosen: [Chosen], separator: Str) -> Text {
   }
 
   claim every each in chosen { result.contains(each.text) }
+  claim result == chosen.map(each => each.text).join(separator)
 
   var joined = ""
   for at, each in chosen {
+    invariant joined == chosen[..at].map(done => done.text).join(separator)
+
     if at > 0 { joined.add(separator) }
     spec middle = joined
     joined.add(each.text)
