@@ -4,6 +4,8 @@ import time
 import ./period { Hour, Period, Span }
 import ./template { Name, Template, Words }
 
+part time_meanings
+
 // A part lasts until the next one starts. The last runs past midnight, and belongs to the day on
 // which it began, so 02:00 on Saturday may be Friday night.
 pub data Part { name: Name, start: time.Hour }
@@ -46,6 +48,8 @@ pub type DayNames = weekdays | dates
 
 // Weekdays alone will do unless the period could mention one of them in two different weeks.
 pub fn Calendar.day_names(self, period: Period) -> DayNames {
+  claim (result is :weekdays) == @is_within_a_week(period)
+
   first = @part_at(period.first).date
   last = period.first.plus(period.size).date()
   if time.days_between(first, last) < 7 { :weekdays } else { :dates }
@@ -58,6 +62,8 @@ pub fn Calendar.starts_part(self, hour: Hour) -> Bool {
 // Names exactly the hours of the span. An end that's inside a part of the day is given by the
 // clock, since the part's name would take in hours that may be worse, or missing.
 pub fn Calendar.describe(self, period: Period, span: Span, days: DayNames) -> Text {
+  claim @stands_for(result, period.first.number + span.start, period.first.number + span.end, days)
+
   start = period.first.plus(span.start)
   end = period.first.plus(span.end)
   last = end.plus(-1)
@@ -79,12 +85,18 @@ pub fn Calendar.describe(self, period: Period, span: Span, days: DayNames) -> Te
     @name_hour(@until_hour, end, days)
   }
 
+  prove @is_start(opening, start.number, days) and @is_end(closing, end.number, days)
   "{opening}{@space}{closing}"
 }
 
 data DatedPart { date: time.Date, name: Text }
 
 fn Calendar.part_at(self, hour: Hour) -> DatedPart {
+  claim if @starts_part(hour) { @starts_at(result, hour.number) }
+  claim if any part in @parts { part.start == (hour.number + 1).floor_mod(24) } {
+    @ends_at(result, hour.number + 1)
+  }
+
   if @parts.last_where(part => part.start <= hour.of_day()) is some(part) {
     return DatedPart { date: hour.date(), name: part.name }
   }
@@ -93,19 +105,25 @@ fn Calendar.part_at(self, hour: Hour) -> DatedPart {
 }
 
 fn Calendar.name_part(self, phrase: AtPart, hour: Hour, days: DayNames) -> Text {
+  claim result == @part_words(phrase, @part_at(hour), days)
+
   part = @part_at(hour)
   phrase.fill(slot => if slot is :day { @name_day(part.date, days) } else { part.name })
 }
 
 fn Calendar.name_hour(self, phrase: AtHour, hour: Hour, days: DayNames) -> Text {
-  phrase.fill(slot => if slot is :day {
-    @name_day(hour.date(), days)
-  } else {
-    hour.of_day().zero_pad(2)
-  })
+  claim @is_clock_time(result, phrase, hour.number, days)
+
+  date = hour.date()
+  (day, clock) = (@name_day(date, days), hour.of_day().zero_pad(2))
+  words = phrase.fill(slot => if slot is :day { day } else { clock })
+  prove words == @clock_words(phrase, date, hour.number.floor_mod(24), days)
+  words
 }
 
 fn Calendar.name_day(self, date: time.Date, days: DayNames) -> Text {
+  claim result == @day_words(date, days)
+
   weekday = @weekdays[date.weekday() - 1]
   if days is :weekdays { return weekday }
   @dated_day.fill(slot => match slot {

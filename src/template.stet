@@ -57,3 +57,11 @@ pub fn Template.fill(self, words_for: fn(Slot) -> Text) -> Text {
 
   filled
 }
+
+// What the template reads as, once each slot has its words.
+pub spec fn Template.filled(self, words_for: fn(Slot) -> [u8]) -> [u8] {
+  @pieces.flat_map(piece => match piece {
+    :words(words) => words.bytes
+    :slot(slot) => words_for(slot)
+  })
+}
