@@ -78,6 +78,7 @@ pub fn Places.describe(self, districts: [Name]) -> Text {
 
 // The words are a list of whole regions and single districts, which add up to just these districts.
 pub spec fn Places.stands_for(self, words: [u8], districts: [Name]) -> Bool {
+  opaque
   any named: Cover {
     names = named.regions.map(region => region.name) + named.others
     is_cover(named, @regions, districts) and words == @listed(names, names.size)

@@ -24,16 +24,11 @@ pub data Plan {
 }
 
 pub fn plan(districts: [District], starts_part: [Bool], timing: Timing) -> Plan {
-  claim every detail in result.details { holds(districts, detail) }
+  claim every detail in result.details { is_detail(districts, detail) }
   claim leads(districts, result.lead)
-  claim if result.lead is some(lead) { is_tight(districts, starts_part, lead) }
-  claim if result.lead is some(lead) {
-    earns_worst(districts, starts_part, lead, timing.lasting_hours)
-  }
-
+  claim if result.lead is some(lead) { is_lead(districts, starts_part, lead, timing.lasting_hours) }
   claim (result.notice is not none) == has_gaps(districts)
   claim if result.notice is some(notice) { is_notice(districts, notice) }
-  claim if result.lead is some(lead) { (lead.finding is :worst_known(_)) == has_gaps(districts) }
 
   timelines =
     districts.map(district => spells.find(district.levels, starts_part, timing.lasting_hours))
@@ -197,6 +192,23 @@ spec fn is_worst_of(levels: [Band?], worst: Band?) -> Bool {
   }
 }
 
+pub spec fn is_lead(
+  districts: [District],
+  starts_part: [Bool],
+  lead: Statement,
+  lasting: Int,
+) -> Bool {
+  lead.finding is :worst(_) | :worst_at_times(_) | :worst_known(_)
+    and (lead.finding is :worst_known(_)) == has_gaps(districts)
+    and leads(districts, lead)
+    and is_tight(districts, starts_part, lead)
+    and earns_worst(districts, starts_part, lead, lasting)
+}
+
+pub spec fn is_detail(districts: [District], detail: Statement) -> Bool {
+  detail.finding is :air(_, _) | :missing and holds(districts, detail)
+}
+
 // The lead names the worst band, and is none only if no hour has one.
 pub spec fn leads(districts: [District], lead: Statement?) -> Bool {
   if lead is some(first) {
@@ -211,7 +223,7 @@ pub spec fn leads(districts: [District], lead: Statement?) -> Bool {
 }
 
 // The statement's times begin and end in parts of the day in which a district is in its band.
-pub spec fn is_tight(districts: [District], starts_part: [Bool], statement: Statement) -> Bool {
+spec fn is_tight(districts: [District], starts_part: [Bool], statement: Statement) -> Bool {
   Span { start, end } = statement.span
   band = statement.finding.band()
   end <= starts_part.size
@@ -221,7 +233,7 @@ pub spec fn is_tight(districts: [District], starts_part: [Bool], statement: Stat
 
 // A lead is plainly `worst` only if its times suit each of its districts, and in each the band
 // lasts and doesn't come and go.
-pub spec fn earns_worst(
+spec fn earns_worst(
   districts: [District],
   starts_part: [Bool],
   lead: Statement,
@@ -238,7 +250,7 @@ pub spec fn earns_worst(
 }
 
 // The statement is fair to each of its districts.
-pub spec fn holds(districts: [District], statement: Statement) -> Bool {
+spec fn holds(districts: [District], statement: Statement) -> Bool {
   every at in statement.districts {
     merging.fair_for(districts, at, statement.span, statement.finding.band())
   }
@@ -262,7 +274,7 @@ pub spec fn is_notice(districts: [District], notice: Statement) -> Bool {
 
 // The statement has just the districts that reach the band, and all the hours in which they do.
 // With no band, those are the missing hours.
-pub spec fn takes_in(districts: [District], statement: Statement, band: Band?) -> Bool {
+spec fn takes_in(districts: [District], statement: Statement, band: Band?) -> Bool {
   every at in statement.districts { at < districts.size } and every at, district in districts {
     statement.districts.has(at) == district.levels.has(band)
       and every hour, level in district.levels {
@@ -297,10 +309,9 @@ fn lead_for(
   proved require every at, district in districts { tells_all(members, at, district.levels) }
   proved require every district in districts { district.levels.size == starts_part.size }
   proved require are_snug(districts, starts_part, members), earn_trends(districts, members, lasting)
+  proved require is_partial == has_gaps(districts)
   claim leads(districts, result)
-  claim if result is some(lead) { is_tight(districts, starts_part, lead) }
-  claim if result is some(lead) { earns_worst(districts, starts_part, lead, lasting) }
-  claim if result is some(lead) { (lead.finding is :worst_known(_)) == is_partial }
+  claim if result is some(first) { is_lead(districts, starts_part, first, lasting) }
 
   band = try worst_of(worsts)
   peaks = members.filter(member => member.episode.band == band).map(member => member.episode)
@@ -331,7 +342,11 @@ fn lead_for(
     if worst == band { reached.push(at) }
   }
 
-  Statement { finding, districts: reached, span }
+  lead = Statement { finding, districts: reached, span }
+  prove leads(districts, lead)
+  prove is_tight(districts, starts_part, lead)
+  prove earns_worst(districts, starts_part, lead, lasting)
+  lead
 }
 
 fn notice_for(districts: [District], missing: [Statement]) -> Statement? {
@@ -395,8 +410,8 @@ fn rank(
   worsts: [Band?],
 ) -> List<Statement> {
   proved require every group in groups { merging.is_fair_to_all(districts, group) }
-  proved require every gap in missing { holds(districts, gap) }
-  claim every statement in result { holds(districts, statement) }
+  proved require every gap in missing { is_detail(districts, gap) }
+  claim every statement in result { is_detail(districts, statement) }
 
   worst = worst_of(worsts)
   var rated = missing.map(gap => (Worth.gap_detail, gap))

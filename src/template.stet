@@ -43,12 +43,8 @@ pub fn Template.takes(self, needed: [Slot], optional: [Slot] = []) -> Bool {
 }
 
 pub fn Template.fill(self, words_for: fn(Slot) -> Text) -> Text {
-  claim if @has(:band) { result.contains(words_for(:band)) }
-
   var filled = ""
-  for at, piece in @pieces {
-    invariant if @pieces[..at].has(:slot(:band)) { filled.contains(words_for(:band)) }
-
+  for piece in @pieces {
     match piece {
       :words(words) => filled.add(words)
       :slot(slot) => filled.add(words_for(slot))
@@ -58,10 +54,26 @@ pub fn Template.fill(self, words_for: fn(Slot) -> Text) -> Text {
   filled
 }
 
+// Fills in the template of a sentence.
+pub fn Template.say(self, band: Str, places: Str, when: Str) -> Text {
+  claim result == @said(band, places, when)
+  claim if @has(:band) { result.contains(band) }
+
+  @fill(slot => match slot {
+    :band => band
+    :places => places
+    else => when
+  })
+}
+
 // What the template reads as, once each slot has its words.
 pub spec fn Template.filled(self, words_for: fn(Slot) -> [u8]) -> [u8] {
   @pieces.flat_map(piece => match piece {
     :words(words) => words.bytes
     :slot(slot) => words_for(slot)
   })
+}
+
+pub spec fn Template.said(self, band: [u8], places: [u8], when: [u8]) -> [u8] {
+  @filled(slot => if slot is :band { band } else if slot is :places { places } else { when })
 }

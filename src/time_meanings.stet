@@ -3,6 +3,7 @@ part of calendar
 
 // The words mean just the hours from `start` up to `end`.
 pub spec fn Calendar.stands_for(self, words: [u8], start: Int, end: Int, days: DayNames) -> Bool {
+  opaque
   any part: DatedPart {
     words == @part_words(@in_part, part, days) and @starts_at(part, start) and @ends_at(part, end)
   }

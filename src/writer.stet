@@ -1,11 +1,14 @@
 // Puts a plan into the forecasters' words, within their lengths.
+import ./calendar { DayNames }
 import ./fitting { Sentence, Wordings }
 import ./forecast { District, Forecast }
 import ./merging { Timing }
-import ./period { Period }
+import ./period { Period, Span }
 import ./planning { Finding, Statement }
 import ./setup { Setup, Style }
-import ./template { Template }
+import ./template { Name, Template }
+
+part promises
 
 // `what` names a text whose limit has no room for what must be said.
 pub data NoRoom { what: Text, limit: Size, needed: Int }
@@ -18,7 +21,7 @@ pub NoRoom is Shown {
 
 pub fn bulletin(given: Setup, predicted: Forecast) -> Text {
   claim if succeeds {
-    keeps_promises(result, given, given.bulletin, predicted.districts)
+    keeps_promises(result, given, given.bulletin, predicted.period, predicted.districts)
   }
 
   write("the bulletin", given, given.bulletin, predicted.period, predicted.districts)
@@ -26,7 +29,7 @@ pub fn bulletin(given: Setup, predicted: Forecast) -> Text {
 
 pub fn radio_script(given: Setup, predicted: Forecast) -> Text {
   claim if succeeds {
-    keeps_promises(result, given, given.radio, predicted.districts)
+    keeps_promises(result, given, given.radio, predicted.period, predicted.districts)
   }
 
   write("the radio script", given, given.radio, predicted.period, predicted.districts)
@@ -34,16 +37,11 @@ pub fn radio_script(given: Setup, predicted: Forecast) -> Text {
 
 // A message is planned for its district alone, so its times owe nothing to a merge.
 pub fn message(given: Setup, hours: Period, district: District) -> Text {
-  claim if succeeds { keeps_promises(result, given, given.message, [district]) }
+  claim if succeeds {
+    keeps_promises(result, given, given.message, hours, [district])
+  }
 
   write("the message for {district.name}", given, given.message, hours, [district])
-}
-
-// The text is within its limit, and has the name of the worst band in these districts.
-spec fn keeps_promises(text: Str, given: Setup, style: Style, districts: [District]) -> Bool {
-  text.char_count() <= style.limit and every band, step in given.bands {
-    if planning.is_worst(districts, band) { text.contains(step.name) }
-  }
 }
 
 // Where each sentence is told. Details follow the notice in order of time.
@@ -52,7 +50,7 @@ const lead_position = -2
 const notice_position = -1
 
 fn write(what: Str, given: Setup, style: Style, hours: Period, districts: [District]) -> Text {
-  claim if succeeds { keeps_promises(result, given, style, districts) }
+  claim if succeeds { keeps_promises(result, given, style, hours, districts) }
 
   starts_part = List.filled_by(hours.size, at => given.times.starts_part(hours.first.plus(at)))
   timing = Timing { lasting_hours: given.lasting_hours, similar_hours: given.similar_hours }
@@ -65,6 +63,21 @@ fn write(what: Str, given: Setup, style: Style, hours: Period, districts: [Distr
   if context.frame(style.opening, opening_position) is some(opening) { required.push(opening) }
   if context.frame(style.closing, hours.size) is some(closing) { required.push(closing) }
   details = plan.details.map(detail => context.sentence(detail, detail.span.start))
+
+  prove starts_part == context.part_starts()
+  prove if plan.lead is not none {
+    every wording in required[0].wordings { context.is_lead(wording) }
+  }
+
+  prove every sentence in details {
+    every wording in sentence.wordings { context.is_detail(wording) }
+  }
+
+  prove context.are_true(required) and context.are_true(details)
+  prove context.has_essentials(required)
+  prove every told: List<Text> {
+    if fitting.is_selection(told, required, details) { context.is_whole_truth(told) }
+  }
 
   fitting.fit(required, details, style.separator, style.limit) catch e {
     fail NoRoom { what, limit: style.limit, needed: e.needed }
@@ -79,6 +92,9 @@ fn Context.sentence(self, statement: Statement, position: Int) -> Sentence {
 
 // What's missing throughout also has gaps, and those wordings may leave out the place and time.
 fn Context.notice(self, statement: Statement) -> Sentence {
+  proved require planning.is_notice(@districts, statement)
+  claim every wording in result.wordings { @is_notice(wording) }
+
   vague = @wordings(Statement { ..statement, finding: :gaps })
   wordings = if statement.finding is :missing { @wordings(statement) + vague } else { vague }
   Sentence { wordings, position: notice_position }
@@ -86,35 +102,41 @@ fn Context.notice(self, statement: Statement) -> Sentence {
 
 // An opening or a closing is about all the districts and the whole period, and gives its dates.
 fn Context.frame(self, phrase: [Template], position: Int) -> Sentence? {
+  claim (result is none) == phrase.is_empty()
+  claim if result is some(sentence) {
+    every wording in sentence.wordings { @is_frame(wording, phrase) }
+  }
+
   if phrase.is_empty() { return none }
   places = @given.places.describe(@districts.map(district => district.name))
   when = @given.times.describe(@hours, @hours.whole(), :dates)
-  wordings =
-    phrase.map(wording => wording.fill(slot => if slot is :places { places } else { when }))
+  wordings = phrase.map(wording => wording.say("", places, when))
   Sentence { wordings, position }
 }
 
 fn Context.wordings(self, statement: Statement) -> Wordings {
+  claim every wording in result { @tells(wording, statement) }
   claim if statement.finding.band() is some(band) {
     band < @given.bands.size
       and every wording in result { wording.contains(@given.bands[band].name) }
   }
 
-  places = @given.places.describe(statement.districts.sorted().map(at => @districts[at].name))
+  names = statement.districts.sorted().map(at => @districts[at].name)
+  places = @given.places.describe(names)
+  prove every at in statement.districts {
+    @districts.get(at) is some(district) and names.has(district.name)
+  }
+
+  prove @names(places, statement.districts)
   when = @given.times.describe(@hours, statement.span, @given.times.day_names(@hours))
   band = statement.finding.band().map(each => @given.bands[each].name)
-  phrase_for(@style, statement.finding).map(wording => wording.fill(slot => match slot {
-    :band => band else panic("only a band's phrase has this slot")
-    :places => places
-    else => when
-  }))
+  phrase_for(@style, statement.finding).map(wording => wording.say(band else "", places, when))
 }
 
 fn phrase_for(style: Style, finding: Finding) -> List<Template> {
+  claim result == promised_phrase(style, finding)
   claim result.size > 0
-  claim if finding.band() is not none {
-    every wording in result { wording.has(:band) }
-  }
+  claim every wording in result { wording.has(:band) == (finding.band() is not none) }
 
   match finding {
     :worst(_) => style.worst
@@ -127,4 +149,25 @@ fn phrase_for(style: Style, finding: Finding) -> List<Template> {
     :missing => style.missing
     :gaps => style.gaps
   }
+}
+
+spec fn Context.are_true(self, sentences: [Sentence]) -> Bool {
+  every sentence in sentences {
+    every wording in sentence.wordings { @is_true(wording) }
+  }
+}
+
+spec fn Context.has_essentials(self, required: [Sentence]) -> Bool {
+  (planning.leads(@districts, none) or any sentence in required {
+    every wording in sentence.wordings { @is_lead(wording) }
+  })
+    and (not planning.has_gaps(@districts) or any sentence in required {
+      every wording in sentence.wordings { @is_notice(wording) }
+    })
+    and (@style.opening.is_empty() or any sentence in required {
+      every wording in sentence.wordings { @is_frame(wording, @style.opening) }
+    })
+    and (@style.closing.is_empty() or any sentence in required {
+      every wording in sentence.wordings { @is_frame(wording, @style.closing) }
+    })
 }

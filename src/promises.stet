@@ -1,0 +1,129 @@
+// What's promised of every finished text. Only claims use these.
+part of writer
+
+pub spec fn keeps_promises(
+  text: Str,
+  given: Setup,
+  style: Style,
+  hours: Period,
+  districts: [District],
+) -> Bool {
+  context = Context { given, style, hours, districts }
+  text.char_count() <= style.limit
+    and every band, step in given.bands {
+      if planning.is_worst(districts, band) { text.contains(step.name) }
+    }
+    and any told: List<Text> {
+      text == told.join(style.separator) and context.is_whole_truth(told)
+    }
+}
+
+// The sentences have all that must be said, and each of them is true.
+spec fn Context.is_whole_truth(self, told: [Text]) -> Bool {
+  (planning.leads(@districts, none) or any sentence in told { @is_lead(sentence) })
+    and (not planning.has_gaps(@districts) or any sentence in told { @is_notice(sentence) })
+    and (@style.opening.is_empty() or any sentence in told { @is_frame(sentence, @style.opening) })
+    and (@style.closing.is_empty() or any sentence in told { @is_frame(sentence, @style.closing) })
+    and every sentence in told { @is_true(sentence) }
+}
+
+spec fn Context.is_true(self, sentence: [u8]) -> Bool {
+  @is_lead(sentence)
+    or @is_notice(sentence)
+    or @is_detail(sentence)
+    or @is_frame(sentence, @style.opening)
+    or @is_frame(sentence, @style.closing)
+}
+
+spec fn Context.is_lead(self, sentence: [u8]) -> Bool {
+  any lead: Statement {
+    planning.is_lead(@districts, @part_starts(), lead, @given.lasting_hours)
+      and @tells(sentence, lead)
+  }
+}
+
+spec fn Context.is_notice(self, sentence: [u8]) -> Bool {
+  any notice: Statement {
+    planning.is_notice(@districts, notice) and @tells(sentence, notice)
+  }
+}
+
+spec fn Context.is_detail(self, sentence: [u8]) -> Bool {
+  any detail: Statement {
+    planning.is_detail(@districts, detail) and @tells(sentence, detail)
+  }
+}
+
+// Says for each hour of the period whether a part of the day starts there.
+spec fn Context.part_starts(self) -> [Bool] {
+  range_list(0, @hours.size).map(at => any part in @given.times.parts {
+    part.start == (@hours.first.number + at).floor_mod(24)
+  })
+}
+
+// The sentence is a wording of the right phrase, with the statement's band, districts and times.
+spec fn Context.tells(self, sentence: [u8], statement: Statement) -> Bool {
+  opaque
+  if statement.finding.band() is some(each) and each >= @given.bands.size { return false }
+  band = if statement.finding.band() is some(each) { @given.bands[each].name } else { "" }
+  days: DayNames = if @given.times.is_within_a_week(@hours) { :weekdays } else { :dates }
+  any places: Text {
+    any when: Text {
+      @names(places, statement.districts)
+        and @times(when, statement.span, days)
+        and any wording in promised_phrase(@style, statement.finding) {
+          sentence == wording.said(band, places, when)
+        }
+    }
+  }
+}
+
+// The words mean just these hours of the period.
+spec fn Context.times(self, when: [u8], span: Span, days: DayNames) -> Bool {
+  first = @hours.first.number
+  @given.times.stands_for(when, first + span.start, first + span.end, days)
+}
+
+// The words name just the districts at these positions.
+spec fn Context.names(self, places: [u8], positions: [Size]) -> Bool {
+  any names: List<Name> {
+    @given.places.stands_for(places, names)
+      and every at in positions {
+        @districts.get(at) is some(district) and names.has(district.name)
+      }
+      and every name in names {
+        any at in positions {
+          @districts.get(at) is some(district) and district.name == name
+        }
+      }
+  }
+}
+
+// The sentence is a wording of this opening or closing, about all the districts and the whole
+// period.
+spec fn Context.is_frame(self, sentence: [u8], phrase: [Template]) -> Bool {
+  opaque
+  any places: Text {
+    any when: Text {
+      @given.places.stands_for(places, @districts.map(district => district.name))
+        and @times(when, Span { start: 0, end: @hours.size }, :dates)
+        and any wording in phrase { sentence == wording.said("", places, when) }
+    }
+  }
+}
+
+spec fn promised_phrase(style: Style, finding: Finding) -> [Template] {
+  match finding {
+    :missing => style.missing
+    :gaps => style.gaps
+    :worst(_) => style.worst
+    :worst_at_times(_) => style.worst_at_times
+    :worst_known(_) => style.worst_known
+    :air(trend, _) => match trend {
+      :rise => style.rise
+      :fall => style.fall
+      :steady => style.steady
+      :at_times => style.at_times
+    }
+  }
+}
