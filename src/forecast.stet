@@ -42,6 +42,15 @@ data Row { line: Size, levels: Map<Text, Band> }
 // The period begins at `first`, or else at the earliest row. Rows outside it are left out only if
 // `first` was given, so that a late peak is never lost unless someone chose that.
 pub fn parse(text: Str, layout: Layout, first: Hour?) -> Forecast {
+  // No district of the setup is left out, and no hour of the period, even if the grid lacks them.
+  claim if succeeds {
+    result.period.size == layout.hours
+      and result.districts.size == layout.districts.size
+      and every at, district in result.districts {
+        district.name == layout.districts[at] and district.levels.size == layout.hours
+      }
+  }
+
   rows = read_rows(text, layout)
   earliest = rows.keys().min_by(hour => hour.number)
   covered = Period { first: first else earliest else fail Problem.no_rows, size: layout.hours }

@@ -32,6 +32,18 @@ fn read_file(file: cli.File) -> Text {
 }
 
 fn run(options: Options) {
+  claim if succeeds {
+    any setup.parse(_) returned parsed {
+      any forecast.parse(_, _, _) returned grid {
+        any text: Text {
+          io.printed() == "{text}\n".bytes and is_output(text, parsed, grid, options.only)
+        }
+      }
+    }
+  }
+
+  claim if fails Failure.bad_input(_) or fails Failure.no_room(_) { io.write_stdout never called }
+
   setup_text = read_file(options.setup_file)
   given = setup.parse(setup_text) catch e { fail Failure.bad_input("in the setup, {e}") }
   layout = Layout {
@@ -52,6 +64,8 @@ fn run(options: Options) {
 }
 
 fn write_all(given: Setup, predicted: Forecast, only: Product?) -> Text {
+  claim if succeeds { is_output(result, given, predicted, only) }
+
   if only is some(product) { return write(given, predicted, product) }
   Product.all
     .map(product => "== {product.title} ==\n{write(given, predicted, product)}")
@@ -59,12 +73,50 @@ fn write_all(given: Setup, predicted: Forecast, only: Product?) -> Text {
 }
 
 fn write(given: Setup, predicted: Forecast, product: Product) -> Text {
+  claim if succeeds { is_product(result, given, predicted, product) }
+
   match product {
     :bulletin => writer.bulletin(given, predicted)
     :radio => writer.radio_script(given, predicted)
     :messages => predicted.districts
       .map(district => writer.message(given, predicted.period, district))
       .join("\n")
+  }
+}
+
+// The output is the product that was asked for, or else all three under their titles.
+spec fn is_output(output: [u8], given: Setup, predicted: Forecast, only: Product?) -> Bool {
+  if only is some(product) {
+    return any text: Text {
+      output == text.bytes and is_product(text, given, predicted, product)
+    }
+  }
+
+  any sections: List<Text> {
+    output == sections.join("\n\n").bytes
+      and sections.size == Product.all.size
+      and every at, product in Product.all {
+        any text: Text {
+          sections[at] == "== {product.title} ==\n{text}"
+            and is_product(text, given, predicted, product)
+        }
+      }
+  }
+}
+
+spec fn is_product(text: Text, given: Setup, predicted: Forecast, product: Product) -> Bool {
+  opaque
+  Forecast { period: hours, districts } = predicted
+  match product {
+    :bulletin => writer.keeps_promises(text, given, given.bulletin, hours, districts)
+    :radio => writer.keeps_promises(text, given, given.radio, hours, districts)
+    :messages => any messages: List<Text> {
+      text == messages.join("\n")
+        and messages.size == districts.size
+        and every at, district in districts {
+          writer.keeps_promises(messages[at], given, given.message, hours, [district])
+        }
+    }
   }
 }
 

@@ -8,6 +8,7 @@ pub spec fn keeps_promises(
   hours: Period,
   districts: [District],
 ) -> Bool {
+  opaque
   context = Context { given, style, hours, districts }
   text.char_count() <= style.limit
     and every band, step in given.bands {
