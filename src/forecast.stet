@@ -102,7 +102,9 @@ fn read_rows(text: Str, layout: Layout) -> Map<Hour, Row> {
 fn is_missing(cell: Str, marks: [Text]) -> Bool {
   number = cell.to_float()
   cell.is_empty()
-    or marks.any(mark => mark == cell or (number is not none and mark.to_float() == number))
+    or marks.any(
+      mark => mark.trim() == cell or (number is not none and mark.trim().to_float() == number)
+    )
 }
 
 // A negative number is refused, since a mark such as -999 would otherwise pass for clean air.

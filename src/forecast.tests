@@ -2,7 +2,7 @@
 fn levels(text: Str, first: Str = "") -> List<Levels> {
   scale: Scale = [bands.Step { name: "low", up_to: 35.0 }, bands.Step { name: "high", up_to: none }]
   districts: List<Name> = ["A", "B"]
-  missing_marks: List<Text> = ["NA", "9999"]
+  missing_marks: List<Text> = ["NA", "9999", " 0 ", "-- "]
   layout = Layout { districts, scale, missing_marks, hours: 4 }
   parse(text, layout, Hour.read(first)).districts.map(district => district.levels)
 }
@@ -19,6 +19,10 @@ test "an empty cell, a mark, an absent row and an absent column are all missing"
 
 test "a mark that's a number is missing in any spelling" {
   expect levels("time,A\n2027-01-08T00:00,{each("9999.0", "9.999e3")}")[0][0] is none
+}
+
+test "spaces around a mark are ignored, as they are around a cell" {
+  expect levels("time,A\n2027-01-08T00:00,{each(" 0 ", "0.0", "--")}")[0][0] is none
 }
 
 test "a value that could pass for clean air is refused" {
