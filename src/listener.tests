@@ -144,6 +144,16 @@ pub fn check_text(case: Case, product: Str, about: Str, text: Str, limit: Int) {
   expect said.map(detail => detail.start).is_sorted()
 }
 
+// Returns the text in its shortest wordings, with nothing but what must be said.
+pub fn barest_text(case: Case, product: Str, about: Str) -> Text {
+  every_band = about.bytes.flat_map(district => case.bands(district))
+  var said: List<Text> = [if product == "message" { "message||{about}" } else { "{product}|" }]
+  if every_band.max() is some(band) and band >= 0 { said.push("{lead_kind(case, about)}|{band}") }
+  if every_band.has(-1) { said.push("gaps|") }
+  if product == "radio" { said.push("end|") }
+  said.join(";")
+}
+
 // Returns the districts that have an hour in this band.
 fn reaching(case: Case, about: Str, band: Int) -> Text {
   about.bytes.filter(district => case.bands(district).has(band)).utf8_lossy()

@@ -53,6 +53,16 @@ test "hours past the last row are missing, and not clean" with scenarios {
   })
 }
 
+test "a year can be told from the earliest hour that's read, and from the latest" with scenarios {
+  with_tool(() => {
+    write_file("setup", beijing.replace(`"hours": 48`, `"hours": 8760`))
+    expect first_message("--from 0001-01-01T00:00")
+      == "Dongcheng smog: No forecast from 00:00 on Monday (1 January) until 00:00 on Tuesday (1 January)."
+    expect first_message("--from 9997-12-31T23:00")
+      == "Dongcheng smog: No forecast from 23:00 on Wednesday (31 December) until 23:00 on Thursday (31 December)."
+  })
+}
+
 test "the shortest message still has the worst band" with scenarios {
   with_tool(() => {
     write_file("setup", beijing.replace(`"limit": 160`, `"limit": 29`))
@@ -144,6 +154,31 @@ test "every sentence is true of the numbers, at any length" (
     expect texts.messages.size == case.districts.size
     for at, text in texts.messages {
       listener.check_text(case, "message", case.districts[at..at + 1], text, message)
+    }
+  })
+}
+
+test "a limit is refused only if it has no room for what must be said" (seed: u64) with scenarios {
+  case = made_up.case(seed)
+  grid = case.grid(seed)
+  bulletin = listener.barest_text(case, "bulletin", case.districts)
+  radio = listener.barest_text(case, "radio", case.districts)
+  messages =
+    case.districts.bytes.map(district => listener.barest_text(case, "message", "{Char(district)}"))
+  longest = messages.map(text => text.size).max() else panic("there's a district")
+  least = Limits { bulletin: bulletin.size, radio: radio.size, message: longest }
+  with_tool(() => {
+    texts = texts_for(case, grid, least, 6)
+    expect texts.bulletin == bulletin and texts.radio == radio
+    for (needed, limits) in [
+      (least.bulletin, Limits { ..least, bulletin: least.bulletin - 1 }),
+      (least.radio, Limits { ..least, radio: least.radio - 1 }),
+      (least.message, Limits { ..least, message: least.message - 1 }),
+    ] {
+      write_file("setup", case.setup(limits, 6))
+      ran = run_command("setup grid {grid.arguments}")
+      expect ran.exit_code == 1 and ran.stdout == ""
+      expect ran.stderr.contains("needs at least {needed} characters")
     }
   })
 }
