@@ -14,9 +14,27 @@ pub spec fn keeps_promises(
     and every band, step in given.bands {
       if planning.is_worst(districts, band) { text.contains(step.name) }
     }
+    and says_when_and_where(style, districts)
     and any told: List<Text> {
       text == told.join(style.separator) and context.is_whole_truth(told)
     }
+}
+
+// A detail with no time or place would seem to cover worse hours, or missing ones. Only a text
+// about one district can leave its place to the opening.
+spec fn says_when_and_where(style: Style, districts: [District]) -> Bool {
+  details_have(style, :when)
+    and (details_have(style, :places)
+      or (districts.size == 1 and style.opening.size > 0 and all_have(style.opening, :places)))
+}
+
+spec fn details_have(style: Style, slot: Slot) -> Bool {
+  all_have(style.missing, slot)
+    and every trend: Trend { all_have(promised_phrase(style, :air(trend, 0)), slot) }
+}
+
+spec fn all_have(phrase: [Template], slot: Slot) -> Bool {
+  every wording in phrase { wording.has(slot) }
 }
 
 // The sentences have all that must be said, and each of them is true.

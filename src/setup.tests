@@ -23,6 +23,18 @@ test "a wording that would drop the worst band, or a detail's time or place, is 
     == `"message.missing[0]": needs {when}, and may have {places}`
 }
 
+test "each of a bulletin's details needs its places" {
+  wording = each(
+    `It will build to {band} levels in {places}`,
+    `It will have eased to {band} levels in {places}`,
+    `It will be {band} in {places}`,
+    `It will touch {band} levels in {places}`,
+    `There is no forecast for {places}`,
+  )
+  expect complaint(wording, wording.replace(`{places}`, "town"))
+    == `"bulletin": needs {places} in each wording of rise, fall, steady, at_times and missing`
+}
+
 test "a notice of missing hours can't be made blank" {
   expect complaint(`"Forecast has gaps."`, `""`)
     == `"message.gaps[1]": must be one line of words, with braces only around the name of a slot`
@@ -33,6 +45,7 @@ test "a message is one line that names its district" {
   unaddressed =
     `"message": needs {places} in each wording of its opening, and no line break in its separator`
   expect complaint(`"{places}:"`, `"Smog:"`) == unaddressed
+  expect complaint(`["{places} smog:", "{places}:"]`, "[]") == unaddressed
   expect complaint("160,\n    \"separator\": \" \"", `160, "separator": "\n"`) == unaddressed
 }
 

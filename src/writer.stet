@@ -6,7 +6,8 @@ import ./merging { Timing }
 import ./period { Period, Span }
 import ./planning { Finding, Statement }
 import ./setup { Setup, Style }
-import ./template { Name, Template }
+import ./story { Trend }
+import ./template { Name, Slot, Template }
 
 part promises
 
@@ -50,6 +51,7 @@ const lead_position = -2
 const notice_position = -1
 
 fn write(what: Str, given: Setup, style: Style, hours: Period, districts: [District]) -> Text {
+  proved require says_when_and_where(style, districts)
   claim if succeeds { keeps_promises(result, given, style, hours, districts) }
 
   starts_part = List.filled_by(hours.size, at => given.times.starts_part(hours.first.plus(at)))
