@@ -26,7 +26,7 @@ test "spaces around a mark are ignored, as they are around a cell" {
 }
 
 test "a value that could pass for clean air is refused" {
-  cell = each("-999", "nan", "inf", "n/a", "1e999")
+  cell = each("-999", "-0.1", "nan", "inf", "n/a", "1e999")
   expect levels("time,A\n2027-01-08T00:00,{cell}") fails Problem.bad_value(2, "A", _)
 }
 

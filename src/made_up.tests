@@ -18,7 +18,7 @@ pub data Case {
   values: List<List<Int?>>,  // Each district has one for each hour, or none if that's missing.
 }
 
-const december_2027 = 21_153 * 24
+pub const december_2027 = 21_153 * 24
 
 pub fn case(seed: u64) -> Case {
   var rng = random.new(seed)

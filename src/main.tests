@@ -221,6 +221,28 @@ test "a dip that doesn't last isn't mentioned" (seed: u64) with scenarios {
   )
 }
 
+test "the setup's similar_hours says how far apart merged districts may be" with scenarios {
+  values = [8, 16].map(start => List.filled_by(24, at => some(if at < start { 5 } else { 25 })))
+  case = Case {
+    districts: "ABC",
+    regions: [],
+    part_starts: [0, 8, 16],
+    first: made_up.december_2027,
+    size: 24,
+    lasting_hours: 3,
+    values: values + [List.filled(24, some(35))],
+  }
+
+  with_tool(() => {
+    rises = [7, 8].map(similar_hours => {
+      said = listener.hear_all(case, texts_for(case, case.grid(0), roomy, similar_hours).bulletin)
+      said.filter(heard => heard.kind == "rise").map(heard => heard.districts).join(" ")
+    })
+
+    expect rises == ["A B", "AB"]
+  })
+}
+
 test "the texts don't depend on how the grid is written" (seed: u64, one: u64, other: u64)
     with scenarios {
   case = made_up.case(seed)

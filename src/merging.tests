@@ -28,6 +28,10 @@ test "a rise is told from the first district's, and a fall from the last's" {
   expect merged(:fall, staggered) == "AB 12-15"
 }
 
+test "a spike is told from the first district's start to the last one's end" {
+  expect merged(:at_times, ["000 020 020 000", "000 000 020 020"]) == "AB 3-12"
+}
+
 test "episodes that are further apart than similar_hours stay apart" {
   expect merged(:rise, staggered, similar_hours: 2) == "A 3-9, B 6-12"
   expect merged(:rise, ["000 222", "000 222"], similar_hours: 0) == "AB 3-6"

@@ -56,3 +56,27 @@ test "a second peak outranks relief, which outranks the steps on the way" {
     "air(steady, 0) A 0-3",
   ]
 }
+
+test "relief outranks closer times for the lead, then for the notice, and then the rest" {
+  expect planned([".444 000 444 333 222."]) == [
+    "worst_known(4) A 1-10",
+    "gaps A 0-17",
+    "air(fall, 2) A 13-16",
+    "air(fall, 0) A 4-7",
+    "air(steady, 4) A 1-4",
+    "air(rise, 4) A 7-10",
+    "missing A 0-1",
+    "missing A 16-17",
+    "air(fall, 3) A 10-13",
+  ]
+}
+
+test "a merged detail ranks as a warning if it's the worst air of any of its districts" {
+  expect planned(["444 444 444", "000 222 000", "000 222 333"]) == [
+    "worst(4) A 0-9",
+    "air(rise, 3) C 6-9",
+    "air(rise, 2) BC 3-6",
+    "air(fall, 0) B 6-9",
+    "air(steady, 0) BC 0-3",
+  ]
+}

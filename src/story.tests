@@ -38,6 +38,7 @@ test "a change that's cut short by a gap or by the end isn't known to last" {
 
 test "there's no rise or fall across missing hours" {
   expect story_of("222 ... 000 ... 222") == "steady 2, steady 0, steady 2"
+  expect story_of("333 . 11 000") == "steady 3, steady 1, steady 0"
 }
 
 test "recovering from a short dip isn't a rise" {
