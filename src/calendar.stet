@@ -114,11 +114,9 @@ fn Calendar.name_part(self, phrase: AtPart, hour: Hour, days: DayNames) -> Text 
 fn Calendar.name_hour(self, phrase: AtHour, hour: Hour, days: DayNames) -> Text {
   claim @is_clock_time(result, phrase, hour.number, days)
 
-  date = hour.date()
-  (day, clock) = (@name_day(date, days), hour.of_day().zero_pad(2))
-  words = phrase.fill(slot => if slot is :day { day } else { clock })
-  prove words == @clock_words(phrase, date, hour.number.floor_mod(24), days)
-  words
+  day = @name_day(hour.date(), days)
+  clock = hour.of_day().zero_pad(2)
+  phrase.fill(slot => if slot is :day { day } else { clock })
 }
 
 fn Calendar.name_day(self, date: time.Date, days: DayNames) -> Text {

@@ -100,8 +100,6 @@ fn join(chosen: [Chosen], separator: Str) -> Text {
 
   var joined = ""
   for at, each in chosen {
-    invariant joined == chosen[..at].map(done => done.text).join(separator)
-
     if at > 0 { joined.add(separator) }
     spec middle = joined
     joined.add(each.text)

@@ -118,8 +118,7 @@ spec fn Context.names(self, places: [u8], positions: [Size]) -> Bool {
   }
 }
 
-// The sentence is a wording of this opening or closing, about all the districts and the whole
-// period.
+// The sentence is a wording of this opening or closing, about every district and the whole period.
 spec fn Context.is_frame(self, sentence: [u8], phrase: [Template]) -> Bool {
   opaque
   any places: Text {

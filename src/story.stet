@@ -74,8 +74,7 @@ pub spec fn earns_trend(levels: [Band?], episode: Episode, lasting: Int) -> Bool
     or any level in levels { (level else 0) > episode.band }
 }
 
-// The band fills the span, or the air is at least that bad for `lasting` hours from some hour of
-// it.
+// The band fills the span, or a run of `lasting` hours that are at least that bad begins in it.
 pub spec fn lasts_in(levels: [Band?], span: Span, band: Band, lasting: Int) -> Bool {
   every at in span.start..span.end { levels.get(at) is some(some(each)) and each == band }
     or any start in span.start..span.end {
@@ -97,16 +96,8 @@ pub fn comes_back(levels: [Band?], band: Band, lasting: Int) -> Bool {
       every each in 0..at { levels[each] != band }
     }
 
-    invariant every left in 0..at {
-      every back in 0..at { not is_break(levels, band, left, back, lasting) }
-    }
-
     if level != band { continue }
-    if latest is some(before) and at - before - 1 >= lasting {
-      prove is_break(levels, band, before, at, lasting)
-      return true
-    }
-
+    if latest is some(before) and at - before - 1 >= lasting { return true }
     latest = at
   }
 

@@ -66,6 +66,7 @@ fn write(what: Str, given: Setup, style: Style, hours: Period, districts: [Distr
   if context.frame(style.closing, hours.size) is some(closing) { required.push(closing) }
   details = plan.details.map(detail => context.sentence(detail, detail.span.start))
 
+  // Every wording is true, so the promises are kept whichever of them there's room for.
   prove starts_part == context.part_starts()
   prove if plan.lead is not none {
     every wording in required[0].wordings { context.is_lead(wording) }
@@ -125,10 +126,6 @@ fn Context.wordings(self, statement: Statement) -> Wordings {
 
   names = statement.districts.sorted().map(at => @districts[at].name)
   places = @given.places.describe(names)
-  prove every at in statement.districts {
-    @districts.get(at) is some(district) and names.has(district.name)
-  }
-
   prove @names(places, statement.districts)
   when = @given.times.describe(@hours, statement.span, @given.times.day_names(@hours))
   band = statement.finding.band().map(each => @given.bands[each].name)
@@ -159,6 +156,7 @@ spec fn Context.are_true(self, sentences: [Sentence]) -> Bool {
   }
 }
 
+// All that must be said is required, and is said by each of its wordings.
 spec fn Context.has_essentials(self, required: [Sentence]) -> Bool {
   (planning.leads(@districts, none) or any sentence in required {
     every wording in sentence.wordings { @is_lead(wording) }
