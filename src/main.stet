@@ -42,7 +42,7 @@ fn run(options: Options) {
     }
   }
 
-  claim if fails Failure.bad_input(_) or fails Failure.no_room(_) { io.write_stdout never called }
+  claim if fails Failure.bad_input(_) or fails Failure.no_room(_) { io.printed() == "".bytes }
 
   setup_text = read_file(options.setup_file)
   given = setup.parse(setup_text) catch e { fail Failure.bad_input("in the setup, {e}") }
