@@ -65,19 +65,43 @@ a message but its opening.
 | `gaps` | Some hours are missing. If any are, this or `missing` is always said. | [`{places}` `{when}`] |
 
 ## What's proved, and what's tested
-These are proved for every input on which the program doesn't crash:
-- No bulletin, script or message is longer than its limit, and each has the name of the worst band
-  that's forecast for its districts.
-- A value goes in the first band whose top it doesn't pass.
-- The lead is about exactly the districts that reach the worst band, and its times take in every
-  hour that does.
-- A detail that names a band holds for each of its districts: in its hours, none is missing or
-  worse, and at least one is in that band.
-- The plan for a text has a notice of missing hours, and its lead is `worst_known`, exactly when an
-  hour is missing. Shortening keeps every required sentence, and fails only if they can't fit.
-- When districts are grouped into regions, each region is whole, and no district is added or lost.
+These are proved of the printed words, for every run that doesn't crash. The proofs start from the
+setup and the hourly bands as they were read. [src/promises.stet](src/promises.stet) has the claims.
+- No bulletin, script or message is longer than its limit, and there's a message for each district.
+- However short a text is, it has its opening and closing, a lead that names the worst band if any
+  hour has a forecast, and a notice if any hour is missing. It has nothing else but details.
+- The lead is about just the districts that reach the worst band. Its times take in every hour that
+  does, and begin and end in parts of the day that have such an hour.
+- The lead is `worst_known` exactly when an hour is missing. It's plainly `worst` only if its times
+  suit each of its districts, and in each the band fills them, or else lasts for `lasting_hours` and
+  has no break as long as that.
+- The notice is about just the districts with missing hours, from the first such hour to the last.
+  It's `missing` only if all of those hours are.
+- A detail gives its time, and its place unless a message's opening does. It holds for each of its
+  districts: in its hours, none is missing or worse, and at least one is in its band. If it's
+  `missing`, all of them are.
+- A sentence's `{places}` name just its districts, and a region only if it has the whole region. Its
+  `{when}` names just its hours. A short wording of the lead or the notice may leave these out.
+- Days have dates wherever the period could mention one weekday in two weeks.
+- If a file is refused, or a limit has no room, no text is printed.
 
-Reading the files, telling a rise from a fall, the ranking, putting places and times into words, and
-getting the notice from the plan into the text are only tested. So is the absence of crashes. The
-main test writes texts for random forecasts at random limits, reads the words back, and checks each
-sentence against the numbers. Nothing checks that the forecasters' own wordings mean what they should.
+These are proved of one step, and only tests check that the command passes it the right things:
+- A value goes in the first band whose top it doesn't pass.
+- Reading the grid leaves out no district, and no hour of the period.
+- The check of the regions passes just those with known districts and a name of their own.
+- Shortening fails only if the required sentences can't fit.
+
+These are only tested:
+- Reading the files and the options, including which cells are missing and which hour a row is for.
+- Whether a detail is a rise, a fall, steady or at times, and which districts are merged.
+- Which details are told, how they're ranked, and the order of the sentences.
+- That the lead is `worst`, and the notice `missing`, where they can be.
+- The exit codes, and the absence of crashes.
+
+The main tests run the command on random setups and grids, read the words of all three kinds of text
+back, and check each sentence against the numbers. They vary the limits, the parts of the day, the
+regions, `lasting_hours`, `similar_hours` and `--from`, and shuffle or leave out rows and columns.
+Their periods have up to 200 hours and 6 districts. A script runs a year, and 2,000 districts.
+
+Nothing checks that the forecasters' own wordings and names mean what they should. For instance, two
+weekdays may be given the same name.
