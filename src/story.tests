@@ -43,4 +43,13 @@ test "there's no rise or fall across missing hours" {
 
 test "recovering from a short dip isn't a rise" {
   expect story_of("333 0 222") == "steady 3, steady 0, steady 2"
+  expect story_of("555 0 2 444") == "steady 5, steady 0, steady 2, steady 4"
+}
+
+test "a spike after a worse one is still just a spike" {
+  expect story_of("000000 005000 0400 00000000") == "steady 0, at_times 5, at_times 4, steady 0"
+}
+
+test "spikes on top of lasting smog don't hide its end" {
+  expect story_of("000000 444445 4445 000000") == "steady 0, at_times 5, fall 0"
 }
