@@ -104,6 +104,40 @@ fn check_sentence(case: Case, heard: Heard, district: u8) {
   }
 }
 
+// Checks the trend of a detail that wasn't merged against the runs of hours that last.
+pub fn check_trend(case: Case, heard: Heard, district: u8) {
+  bands = case.bands(district)
+  Heard { kind, band, start, end, .. } = heard
+  runs = lasting_runs(bands, start, case.lasting_hours)
+  earlier = runs.filter(run => run.start < start)
+  lasts = runs.any(run => start <= run.start < end and run.best >= band)
+  fills = bands[start..end].all(each => each == band)
+  if kind != "fall" { expect (kind != "at_times") == (lasts or fills) }
+  if kind == "fall" { expect earlier.any(run => run.best > band) }
+  if kind == "rise" and earlier.last_where(run => run.best >= band) is some(as_bad) {
+    expect earlier.any(run => run.start > as_bad.start and run.worst < band)
+  }
+
+  was_worse = runs.any(run => run.start == start - case.lasting_hours and run.best > band)
+  stays_down = runs.any(run => run.start == start and run.worst <= band)
+  if was_worse and stays_down { expect kind == "fall" }
+}
+
+data Run { start: Int, best: Int, worst: Int }
+
+// Returns each run of `lasting` hours that no missing hour parts from this one.
+fn lasting_runs(bands: [Int], hour: Int, lasting: Int) -> List<Run> {
+  first = (bands[..hour].find_last_where(band => band == -1) else -1) + 1
+  var runs = List<Run>()
+  for start in first..=bands.size - lasting {
+    hours = bands[start..start + lasting].sorted()
+    if hours.has(-1) { break }
+    runs.push(Run { start, best: hours[0], worst: hours[lasting - 1] })
+  }
+
+  runs
+}
+
 fn check_frame(case: Case, about: Str, heard: Heard) {
   if heard.kind == "message" or not heard.is_short() { expect heard.districts == about }
   if not heard.is_short() { expect heard.start == 0 and heard.end == case.size }

@@ -203,6 +203,19 @@ test "with room for everything and only exact merges, every hour is told" (seed:
   })
 }
 
+test "each trend goes by the air that lasts" (seed: u64) with scenarios {
+  case = made_up.case(seed)
+  with_tool(
+    () => for at, text in texts_for(case, case.grid(seed), roomy, 6).messages {
+      for heard in listener.hear_all(case, text) {
+        if heard.kind is "rise" | "fall" | "steady" | "at_times" {
+          listener.check_trend(case, heard, case.districts[at])
+        }
+      }
+    }
+  )
+}
+
 test "a dip that doesn't last isn't mentioned" (seed: u64) with scenarios {
   case = made_up.case(seed)
   with_tool(

@@ -66,12 +66,13 @@ pub spec fn retells(episode: Episode, spell: Spell) -> Bool {
   episode.span == spell.span and spell.band == episode.band
 }
 
-// An episode that isn't at times either lasts or is in its band throughout. It may last by staying
-// at most in its band, but only if there's worse air to have come down from.
+// A band that's only touched is neither a rise nor steady, and a fall has worse air to come from.
 pub spec fn earns_trend(levels: [Band?], episode: Episode, lasting: Int) -> Bool {
-  episode.trend is :at_times
-    or lasts_in(levels, episode.span, episode.band, lasting)
-    or any level in levels { (level else 0) > episode.band }
+  match episode.trend {
+    :rise | :steady => lasts_in(levels, episode.span, episode.band, lasting)
+    :fall => any level in levels { (level else 0) > episode.band }
+    :at_times => true
+  }
 }
 
 // The band fills the span, or a run of `lasting` hours that are at least that bad begins in it.
