@@ -34,7 +34,8 @@
 - Room for longer wordings goes to the lead, then the notice, the opening and the closing.
 - A dip shorter than `lasting_hours` between two spells of one band isn't mentioned. A spike is
   never smoothed away.
-- No rise or fall is claimed across missing hours, or unless it's known to last.
+- No rise or fall is claimed across missing hours, or unless it's known to last. Each is measured
+  from the air that lasted, so a spike isn't followed by a fall, but smog with spikes on top is.
 - Only details with the same band and trend, and an hour in common, are merged. A merged rise or
   spike runs from the first district's start to the last one's end. A merged fall or steady spell
   has just the hours that all its districts share.

@@ -29,7 +29,8 @@ pub fn episodes(levels: [Band?], all: [Spell], lasting: Int) -> List<Episode> {
 
   claim every episode in result { earns_trend(levels, episode, lasting) }
 
-  var told = List<Episode>(), settled: Band? = none  // This is the latest band that lasted.
+  var told = List<Episode>()
+  var settled: Band? = none  // This is the worst band to have lasted since the air last came down.
   for at, spell in all {
     band = spell.band else {
       settled = none
@@ -39,15 +40,12 @@ pub fn episodes(levels: [Band?], all: [Spell], lasting: Int) -> List<Episode> {
     previous = all.get(at - 1)?.band else band
     next = all.get(at + 1)?.band else band
     span = spell.span
-    lasts = if band < previous {
-      stays_at_most(levels, span.start, band, lasting)
-    } else {
-      stays_at_least(levels, span, band, lasting)
-    }
-
+    lasted = worst_lasting(levels, span, band, lasting)
+    lasts = lasted == band
+    comes_down = band < (settled else band) and stays_at_most(levels, span.start, band, lasting)
     trend: Trend = if lasts and band > previous and band > (settled else previous) {
       :rise
-    } else if lasts and band < previous and band < (settled else band) {
+    } else if comes_down and band < previous {
       :fall
     } else if lasts or levels[span.start..span.end].all(level => level == band) {
       :steady
@@ -55,7 +53,7 @@ pub fn episodes(levels: [Band?], all: [Spell], lasting: Int) -> List<Episode> {
       :at_times
     }
 
-    if lasts { settled = band }
+    settled = if comes_down { band } else { spells.worse(settled, lasted) }
     told.push(Episode { span, band, trend, shape: shape_of(previous, band, next) })
   }
 
@@ -127,6 +125,17 @@ fn shape_of(previous: Band, band: Band, next: Band) -> Shape {
   } else {
     :step
   }
+}
+
+// A spell's own band may be just a spike, on top of a lower band that lasts.
+fn worst_lasting(levels: [Band?], span: Span, top: Band, hours: Int) -> Band? {
+  claim if result is some(band) { lasts_in(levels, span, band, hours) }
+
+  for band in reverse 0..=top {
+    if stays_at_least(levels, span, band, hours) { return band }
+  }
+
+  none
 }
 
 // The run has to begin in the span, but may go on into a worse spell.
