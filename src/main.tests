@@ -203,6 +203,24 @@ test "with room for everything and only exact merges, every hour is told" (seed:
   })
 }
 
+test "with room for everything, each hour of a district's worst air is told, however it's merged" (
+  seed: u64,
+  similar_hours: Tolerance,
+) with scenarios {
+  case = made_up.case(seed)
+  with_tool(() => {
+    said = listener.hear_all(case, texts_for(case, case.grid(seed), roomy, similar_hours).bulletin)
+    for district in case.districts.bytes {
+      bands = case.bands(district)
+      for at, band in bands {
+        if band >= 0 and band == bands.max() {
+          expect said.any(heard => heard.band == band and heard.covers(district, at))
+        }
+      }
+    }
+  })
+}
+
 test "each trend goes by the air that lasts" (seed: u64) with scenarios {
   case = made_up.case(seed)
   with_tool(

@@ -32,6 +32,10 @@ pub fn merge(districts: [District], members: [Member], timing: Timing) -> List<G
   }
 
   claim every group in result { is_fair_to_all(districts, group) }
+  claim every group in result { keeps_worst_air(districts, group) }
+  claim every member in members {
+    any group in result { group.members.has(member) }
+  }
 
   var groups = List<Group>()
   for member in members.sorted_by(each => (each.episode.span.start, each.episode.span.end)) {
@@ -53,6 +57,15 @@ pub spec fn fair_for(districts: [District], at: Int, span: Span, band: Band?) ->
 pub spec fn is_fair_to_all(districts: [District], group: Group) -> Bool {
   every member in group.members {
     fair_for(districts, member.district, group.span(), group.band)
+  }
+}
+
+// If an episode is the worst air of its district, all of its hours are told.
+spec fn keeps_worst_air(districts: [District], group: Group) -> Bool {
+  every member in group.members {
+    group.span().covers(member.episode.span)
+      or (districts.get(member.district) is some(district)
+        and any level in district.levels { (level else 0) > member.episode.band })
   }
 }
 
