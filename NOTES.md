@@ -38,7 +38,8 @@
   from the air that lasted, so a spike isn't followed by a fall, but smog with spikes on top is.
 - Only details with the same band and trend, and an hour in common, are merged. A merged rise or
   spike runs from the first district's start to the last one's end. A merged fall or steady spell
-  has just the hours that all its districts share.
+  has just the hours that all its districts share, so there's no merge if that would cut short a
+  district's worst air.
 - Larger regions are named first, and a region is used only where it replaces two districts or more.
 - A time that starts or ends inside a part of the day, as at missing hours, is given by the clock.
 - Days go by their weekdays, but have dates in an opening or a closing, and wherever the period

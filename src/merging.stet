@@ -38,7 +38,12 @@ pub fn merge(districts: [District], members: [Member], timing: Timing) -> List<G
   }
 
   var groups = List<Group>()
-  for member in members.sorted_by(each => (each.episode.span.start, each.episode.span.end)) {
+  in_order = members.sorted_by(each => (each.episode.span.start, each.episode.span.end))
+  for done, member in in_order {
+    invariant every i in 0..done {
+      any group in groups { group.members.has(in_order[i]) }
+    }
+
     if find_group(districts, groups, member, timing) is some((at, joined)) {
       groups[at] = joined
     } else {
@@ -77,12 +82,16 @@ fn find_group(
   timing: Timing,
 ) -> (Size, Group)? {
   claim if result is some((_, joined)) { is_fair_to_all(districts, joined) }
+  claim if result is some((_, joined)) { keeps_worst_air(districts, joined) }
+  claim if result is some((at, joined)) {
+    at < groups.size and joined.members == groups[at].members + [member]
+  }
 
   for at, group in reverse groups {
     // Groups are in order of their starts, so the rest are further off still.
     if member.episode.span.start - group.hull.start > timing.similar_hours { break }
     joined = with_member(group, member, timing.similar_hours) else continue
-    if joined.members.all(each => holds(joined, districts[each.district], timing)) {
+    if joined.members.all(each => suits(joined, each.episode, districts[each.district], timing)) {
       return (at, joined)
     }
   }
@@ -101,9 +110,13 @@ fn with_member(group: Group, member: Member, similar_hours: Int) -> Group? {
   Group { ..group, members: group.members + [member], hull, core }
 }
 
-fn holds(group: Group, district: District, timing: Timing) -> Bool {
+// The group's statement has to hold for the district, and may cut its episode short only if the
+// district has worse air to be warned of.
+fn suits(group: Group, episode: Episode, district: District, timing: Timing) -> Bool {
   span = group.span()
+  is_told_in_full = span.hull(episode.span) == span
   is_fair(district.levels, span, group.band)
+    and (is_told_in_full or district.levels.any(level => (level else 0) > episode.band))
     and (group.trend != :fall
       or story.stays_at_most(district.levels, span.start, group.band, timing.lasting_hours))
 }

@@ -58,9 +58,15 @@ test "a merged fall has to last in every district" {
 
 test "a merge never names a band that a district doesn't reach in those hours" {
   expect merged(:steady, ["1111 00 1111", ".... 11 ...."], similar_hours: 9) == "A 0-10, B 4-6"
+  expect merged(:steady, ["1111 00 1111 222", ".... 11 2222 222"], similar_hours: 9)
+    == "A 0-10, B 4-6"
 }
 
 test "a merge never cuts short a district's worst air" {
   expect merged(:steady, ["444 444 000", "444 000 000"]) == "B 0-3, A 0-6"
   expect merged(:steady, ["004 444 000", "444 000 000"]) == "B 0-3, A 0-6"
+}
+
+test "milder air is told for just the hours that its districts share" {
+  expect merged(:steady, ["111 111 444", "111 444 444"]) == "AB 0-3"
 }
