@@ -70,6 +70,16 @@ test "the shortest message still has the worst band" with scenarios {
   })
 }
 
+test "a setup whose lead could never say where or when is refused" with scenarios {
+  with_tool(() => {
+    write_file("setup", beijing.replace(`"Pollution will be {band} in {places} {when}.", `, ""))
+    expect run_command("setup grid --only bulletin") == CommandResult {
+      exit_code: 2,
+      stderr: "smog: in the setup, \"bulletin.worst\": needs a first wording that has \{when}\n",
+    }
+  })
+}
+
 test "a limit with no room for the worst band fails, and nothing is printed" with scenarios {
   with_tool(() => {
     write_file("setup", beijing.replace(`"limit": 160`, `"limit": 26`))
