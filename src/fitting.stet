@@ -53,6 +53,11 @@ pub fn fit(required: [Sentence], optional: [Sentence], separator: Str, limit: Si
     invariant room + width(chosen, gap) == limit + gap
     invariant every i in 0..required.size { required[i].wordings.has(chosen[i].text) }
     invariant every each in chosen { offers(required, each.text) or offers(optional, each.text) }
+    invariant if is_top_shortened {
+      chosen.size == required.size
+    } else {
+      required.is_empty() or chosen[0].text == required[0].wordings[0]
+    }
 
     if is_top_shortened { break }
 
@@ -62,15 +67,31 @@ pub fn fit(required: [Sentence], optional: [Sentence], separator: Str, limit: Si
     chosen.push(Chosen { text, position: sentence.position })
   }
 
+  prove if is_top_shortened {
+    every each in chosen { offers(required, each.text) }
+  }
+
   chosen.sort_by(each => each.position)
+  spec texts = chosen.map(each => each.text)
+  prove if is_top_shortened {
+    every text in texts { offers(required, text) }
+  }
+
+  prove if not is_top_shortened and required.size > 0 { texts.has(required[0].wordings[0]) }
+  prove is_selection(texts, required, optional)
   join(chosen, separator)
 }
 
-// What's told has a wording of each required sentence, and nothing that wasn't offered.
+// What's told has a wording of each required sentence, and nothing that wasn't offered. It has
+// nothing optional unless the sentence of highest rank is in its first wording.
 pub spec fn is_selection(told: [Text], required: [Sentence], optional: [Sentence]) -> Bool {
   every sentence in required {
     any text in told { sentence.wordings.has(text) }
-  } and every text in told { offers(required, text) or offers(optional, text) }
+  }
+    and every text in told { offers(required, text) or offers(optional, text) }
+    and (required.is_empty()
+      or told.has(required[0].wordings[0])
+      or every text in told { offers(required, text) })
 }
 
 spec fn offers(sentences: [Sentence], text: Text) -> Bool {

@@ -16,21 +16,26 @@ pub spec fn keeps_promises(
     }
     and says_when_and_where(style, districts)
     and any told: List<Text> {
-      text == told.join(style.separator) and context.is_whole_truth(told)
+      text == told.join(style.separator)
+        and context.is_whole_truth(told)
+        and context.puts_worst_first(told)
     }
 }
 
-// A detail with no time or place would seem to cover worse hours, or missing ones. Only a text
-// about one district can leave its place to the opening.
+// A detail with no time or place would seem to cover worse hours, or missing ones, and a lead in
+// full has them too. Only a text about one district can leave its place to the opening.
 spec fn says_when_and_where(style: Style, districts: [District]) -> Bool {
-  details_have(style, :when)
-    and (details_have(style, :places)
+  full_wordings_have(style, :when)
+    and (full_wordings_have(style, :places)
       or (districts.size == 1 and style.opening.size > 0 and all_have(style.opening, :places)))
 }
 
-spec fn details_have(style: Style, slot: Slot) -> Bool {
+spec fn full_wordings_have(style: Style, slot: Slot) -> Bool {
   all_have(style.missing, slot)
     and every trend: Trend { all_have(promised_phrase(style, :air(trend, 0)), slot) }
+    and style.worst[0].has(slot)
+    and style.worst_at_times[0].has(slot)
+    and style.worst_known[0].has(slot)
 }
 
 spec fn all_have(phrase: [Template], slot: Slot) -> Bool {
@@ -46,10 +51,20 @@ spec fn Context.is_whole_truth(self, told: [Text]) -> Bool {
     and every sentence in told { @is_true(sentence) }
 }
 
+// No text goes into details without saying where and when the air is worst.
+spec fn Context.puts_worst_first(self, told: [Text]) -> Bool {
+  planning.leads(@districts, none)
+    or every sentence in told { @is_essential(sentence) }
+    or any sentence in told { @is_full_lead(sentence) }
+}
+
 spec fn Context.is_true(self, sentence: [u8]) -> Bool {
+  @is_essential(sentence) or @is_detail(sentence)
+}
+
+spec fn Context.is_essential(self, sentence: [u8]) -> Bool {
   @is_lead(sentence)
     or @is_notice(sentence)
-    or @is_detail(sentence)
     or @is_frame(sentence, @style.opening)
     or @is_frame(sentence, @style.closing)
 }
@@ -58,6 +73,15 @@ spec fn Context.is_lead(self, sentence: [u8]) -> Bool {
   any lead: Statement {
     planning.is_lead(@districts, @part_starts(), lead, @given.lasting_hours)
       and @tells(sentence, lead)
+  }
+}
+
+// The sentence is the lead in its first wording.
+spec fn Context.is_full_lead(self, sentence: [u8]) -> Bool {
+  any lead: Statement {
+    planning.is_lead(@districts, @part_starts(), lead, @given.lasting_hours)
+      and promised_phrase(@style, lead.finding).first() is some(wording)
+      and @fills_in(sentence, wording, lead)
   }
 }
 
@@ -80,8 +104,16 @@ spec fn Context.part_starts(self) -> [Bool] {
   })
 }
 
-// The sentence is a wording of the right phrase, with the statement's band, districts and times.
+// The sentence is a wording of the right phrase for the statement.
 spec fn Context.tells(self, sentence: [u8], statement: Statement) -> Bool {
+  opaque
+  any wording in promised_phrase(@style, statement.finding) {
+    @fills_in(sentence, wording, statement)
+  }
+}
+
+// The sentence is this wording, with the statement's band, districts and times.
+spec fn Context.fills_in(self, sentence: [u8], wording: Template, statement: Statement) -> Bool {
   opaque
   if statement.finding.band() is some(each) and each >= @given.bands.size { return false }
   band = if statement.finding.band() is some(each) { @given.bands[each].name } else { "" }
@@ -90,9 +122,7 @@ spec fn Context.tells(self, sentence: [u8], statement: Statement) -> Bool {
     any when: Text {
       @names(places, statement.districts)
         and @times(when, statement.span, days)
-        and any wording in promised_phrase(@style, statement.finding) {
-          sentence == wording.said(band, places, when)
-        }
+        and sentence == wording.said(band, places, when)
     }
   }
 }

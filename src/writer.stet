@@ -70,16 +70,23 @@ fn write(what: Str, given: Setup, style: Style, hours: Period, districts: [Distr
   prove starts_part == context.part_starts()
   prove if plan.lead is not none {
     every wording in required[0].wordings { context.is_lead(wording) }
+      and context.is_full_lead(required[0].wordings[0])
   }
 
   prove every sentence in details {
     every wording in sentence.wordings { context.is_detail(wording) }
   }
 
+  prove every sentence in required {
+    every wording in sentence.wordings { context.is_essential(wording) }
+  }
+
   prove context.are_true(required) and context.are_true(details)
   prove context.has_essentials(required)
   prove every told: List<Text> {
-    if fitting.is_selection(told, required, details) { context.is_whole_truth(told) }
+    if fitting.is_selection(told, required, details) {
+      context.is_whole_truth(told) and context.puts_worst_first(told)
+    }
   }
 
   fitting.fit(required, details, style.separator, style.limit) catch e {
@@ -119,6 +126,7 @@ fn Context.frame(self, phrase: [Template], position: Int) -> Sentence? {
 
 fn Context.wordings(self, statement: Statement) -> Wordings {
   claim every wording in result { @tells(wording, statement) }
+  claim @fills_in(result[0], promised_phrase(@style, statement.finding)[0], statement)
   claim if statement.finding.band() is some(band) {
     band < @given.bands.size
       and every wording in result { wording.contains(@given.bands[band].name) }
