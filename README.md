@@ -50,7 +50,8 @@ A JSON file, which holds every word of the texts. Start from a copy of
 
 Each phrase is a list of wordings, and the first that fits is used. So end each phrase that's always
 said with a short wording. Slots in brackets may be left out, and so may `{places}` in any phrase of
-a message but its opening.
+a message but its opening. The first wording of each lead needs its `{when}`, though, and outside a
+message its `{places}`.
 
 | Phrase | What it says | Slots |
 |-|-|-|

@@ -61,19 +61,28 @@ type Detail = Template
 
 type Absence = Template where it.takes([:when], [:places]), "needs \{when}, and may have \{places}"
 
-type Leads = List<Lead> where it.size > 0, "needs a wording"
+// No detail repeats the lead, so a text with room has only the lead to say when the air is worst.
+type Leads = List<Lead>
+  where it.size > 0 and it[0].has(:when), "needs a first wording that has \{when}"
+
 type Details = List<Detail> where it.size > 0, "needs a wording"
 type Absences = List<Absence> where it.size > 0, "needs a wording"
 type Notices = List<Frame> where it.size > 0, "needs a wording"
 
-// Without its places, a detail would seem to cover the whole city.
+// Without its places, a detail would seem to cover the whole city, and a lead would warn nobody.
 type CityStyle = Style
   where it.details_have_places(),
-    "needs \{places} in each wording of rise, fall, steady, at_times and missing"
+    "needs \{places} in each wording of rise, fall, steady, at_times and missing",
+    it.leads_have_places(),
+    "needs \{places} in the first wording of worst, worst_at_times and worst_known"
 
 fn Style.details_have_places(self) -> Bool {
   [@rise, @fall, @steady, @at_times].all(phrase => phrase.all(wording => wording.has(:places)))
     and @missing.all(wording => wording.has(:places))
+}
+
+fn Style.leads_have_places(self) -> Bool {
+  [@worst, @worst_at_times, @worst_known].all(phrase => phrase[0].has(:places))
 }
 
 type MessageStyle = Style

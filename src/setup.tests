@@ -35,6 +35,16 @@ test "each of a bulletin's details needs its places" {
     == `"bulletin": needs {places} in each wording of rise, fall, steady, at_times and missing`
 }
 
+test "each of a bulletin's leads needs its places at first" {
+  wording = each(
+    `Pollution will be {band} in {places}`,
+    `Pollution will be {band} at times in {places}`,
+    `will peak at {band} levels in {places}`,
+  )
+  expect complaint(wording, wording.replace(`{places}`, "town"))
+    == `"bulletin": needs {places} in the first wording of worst, worst_at_times and worst_known`
+}
+
 test "a notice of missing hours can't be made blank" {
   expect complaint(`"Forecast has gaps."`, `""`)
     == `"message.gaps[1]": must be one line of words, with braces only around the name of a slot`
