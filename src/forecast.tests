@@ -2,7 +2,7 @@
 fn levels(text: Str, first: Str = "") -> List<Levels> {
   scale: Scale = [bands.Step { name: "low", up_to: 35.0 }, bands.Step { name: "high", up_to: none }]
   districts: List<Name> = ["A", "B"]
-  missing_marks: List<Text> = ["NA", "9999", " 0 ", "-- "]
+  missing_marks: List<Text> = ["NA", "9999", " 0 ", "-- ", "7\u{3000}", "\u{a0}8", "９"]
   layout = Layout { districts, scale, missing_marks, hours: 4 }
   parse(text, layout, Hour.read(first)).districts.map(district => district.levels)
 }
@@ -23,6 +23,10 @@ test "a mark that's a number is missing in any spelling" {
 
 test "spaces around a mark are ignored, as they are around a cell" {
   expect levels("time,A\n2027-01-08T00:00,{each(" 0 ", "0.0", "--")}")[0][0] is none
+}
+
+test "a mark may be typed with wide spaces or digits" {
+  expect levels("time,A\n2027-01-08T00:00,{each("7", "8", "9", "９", "NA\u{3000}")}")[0][0] is none
 }
 
 test "a value that could pass for clean air is refused" {
