@@ -46,4 +46,5 @@
   could mention the same weekday in two weeks.
 - A time with a zone or with minutes is refused, as are a repeated hour and an unknown column.
 - A mark for missing that's a number matches any spelling of it, so `-999` matches `-999.0`.
-- Spaces around a cell, a column's name or a mark for missing are ignored.
+- Spaces around a cell, a column's name or a mark for missing are ignored. Wide spaces and digits
+  count as plain ones in a mark, and are refused in a value.

@@ -1,5 +1,6 @@
 // Reads the grid of predictions, which has a row for each hour and a column for each district.
 import csv
+import unicode
 import ./bands { Band, Scale }
 import ./period { Hour, Length, Period }
 import ./template { Name }
@@ -79,6 +80,7 @@ fn read_rows(text: Str, layout: Layout) -> Map<Hour, Row> {
     fail Problem.unknown_district(name)
   }
 
+  marks = layout.missing_marks.map(plain)
   var rows = Map<Hour, Row>()
   while reader.next() {
     line = reader.line
@@ -87,7 +89,7 @@ fn read_rows(text: Str, layout: Layout) -> Map<Hour, Row> {
     var levels = Map<Text, Band>()
     for column in 1..columns.size {
       cell = reader.row[column].trim()
-      if is_missing(cell, layout.missing_marks) { continue }
+      if is_missing(plain(cell), marks) { continue }
       value = read_value(cell) else fail Problem.bad_value(line, columns[column], cell)
       levels[columns[column]] = bands.band_of(layout.scale, value)
     }
@@ -98,13 +100,14 @@ fn read_rows(text: Str, layout: Layout) -> Map<Hour, Row> {
   rows
 }
 
+// Narrows the wide spaces and digits that a Chinese keyboard types, and drops the outer spaces.
+fn plain(text: Str) -> Text { unicode.nfkc(text).trim() }
+
 // A mark that's a number matches however it's spelled, or a mark of 0 would let 0.0 pass for clean.
 fn is_missing(cell: Str, marks: [Text]) -> Bool {
   number = cell.to_float()
   cell.is_empty()
-    or marks.any(
-      mark => mark.trim() == cell or (number is not none and mark.trim().to_float() == number)
-    )
+    or marks.any(mark => mark == cell or (number is not none and mark.to_float() == number))
 }
 
 // A negative number is refused, since a mark such as -999 would otherwise pass for clean air.
