@@ -66,3 +66,8 @@ test "a misspelled name, a bad number or a stray district is refused" {
   expect complaint(`["Dongcheng", "Xicheng"]`, `["Dongcheng", "Xuanwu"]`)
     == `"the old city" has "Xuanwu", which isn't a district`
 }
+
+test "two weekdays can't share a name" {
+  expect complaint(`"Saturday"`, `"Friday"`)
+    == `"times.weekdays": needs seven different names, starting with Monday's`
+}
