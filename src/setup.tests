@@ -71,3 +71,19 @@ test "two weekdays can't share a name" {
   expect complaint(`"Saturday"`, `"Friday"`)
     == `"times.weekdays": needs seven different names, starting with Monday's`
 }
+
+test "no name that a listener has to tell from another may be repeated" {
+  Setup { bands: scale, places: area, times, .. } = parse(beijing)
+  names: List<Text> = each(
+    scale.map(step => "{step.name}"),
+    (area.districts + area.regions.map(region => region.name)).map(name => "{name}"),
+    times.parts.map(part => "{part.name}"),
+    times.weekdays.map(name => "{name}"),
+    times.months.map(name => "{name}"),
+  )
+  for at, name in names {
+    for other in names[..at] {
+      expect complaint("\"{name}\"", "\"{other}\"").contains("name")
+    }
+  }
+}
