@@ -104,5 +104,5 @@ back, and check each sentence against the numbers. They vary the limits, the par
 regions, `lasting_hours`, `similar_hours` and `--from`, and shuffle or leave out rows and columns.
 Their periods have up to 200 hours and 6 districts. A script runs a year, and 2,000 districts.
 
-Nothing checks that the forecasters' own wordings and names mean what they should. For instance, two
-weekdays may be given the same name.
+Nothing checks that the forecasters' own wordings and names mean what they should. A name that's
+repeated is refused, but not one that only looks or sounds like another.

@@ -20,8 +20,11 @@ fn are_in_order(parts: [Part]) -> Bool {
     and every at in 1..parts.size { parts[at - 1].start < parts[at].start }
 }
 
-type Weekdays = List<Name> where it.size == 7, "needs seven names, starting with Monday's"
-type Months = List<Name> where it.size == 12, "needs twelve names"
+type Weekdays = List<Name>
+  where it.size == 7 and Set.of(it).size == 7, "needs seven different names, starting with Monday's"
+
+type Months = List<Name>
+  where it.size == 12 and Set.of(it).size == 12, "needs twelve different names"
 
 type DatedDay = Template
   where it.takes([:date, :month], [:weekday]), "needs \{date} and \{month}, and may have \{weekday}"
