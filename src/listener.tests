@@ -160,6 +160,12 @@ pub fn check_text(case: Case, product: Str, about: Str, text: Str, limit: Int) {
     for district in heard.districts.bytes {
       expect about.has(district)
       check_sentence(case, heard, district)
+
+      // However short the text is, no district hears of its milder air and not of its worst.
+      worst = case.bands(district).max()
+      if heard.band >= 0 {
+        expect said.any(other => other.band == worst and other.districts.has(district))
+      }
     }
   }
 

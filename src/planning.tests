@@ -1,3 +1,4 @@
+import random
 import ./samples
 
 // Lists the lead, the notice and then the details in order of rank.
@@ -79,4 +80,24 @@ test "a merged detail ranks as a warning if it's the worst air of any of its dis
     "air(fall, 0) B 6-9",
     "air(steady, 0) BC 0-3",
   ]
+}
+
+test "a district's worst air outranks all of its milder air" (seed: u64) {
+  var rng = random.new(seed), districts = List<District>()
+  for at in 0..12 {
+    top = rng.below(6)  // This keeps most districts out of the lead.
+    districts.push(District {
+      name: "{at}",
+      levels: List.filled_by(4, _ => some(rng.below(top + 1))),
+    })
+  }
+
+  made = plan(districts, [true; 4], Timing { lasting_hours: 1, similar_hours: rng.below(3) })
+  var warned = Set.of(made.lead?.districts else [])
+  for detail in made.details {
+    for at in detail.districts {
+      worst = districts[at].levels.filter_map(level => level).max()
+      if warned.add(at) { expect detail.finding.band() == worst }
+    }
+  }
 }
