@@ -1,16 +1,27 @@
 # Notes
 
 ## Open questions
+- **May the lead's times span missing hours, even if its band is clean?** They may, since it has to
+  take in every hour in the worst band. It then uses `worst_known`, and the notice follows it. With
+  just the first and last of 48 hours known, a short message reads "worst known is minimal, from
+  Friday morning through Saturday night. Forecast has gaps." So here rules 3 and 4 rest on how
+  `worst_known` is worded. The alternative is to leave out the times of such a lead.
+- **Should a second peak always outrank relief?** Here, the one with more districts comes first. So
+  a short script may end with "down to minimal" for the city, and leave out that heavy smog then
+  returns to one of the lead's districts. The alternative may cost the all-clear its place.
+- **Should a forecast have to end with a line break?** It needn't, as CSV allows. So a file that's
+  cut off inside its last cell, with 30 for 300, is believed. Requiring one would catch that.
 - **Is a part of the day described by its worst hour?** The spec doesn't say. It is here, since an
-  average could understate. So one bad hour can make a whole afternoon "heavy at times".
+  average could understate. So one bad hour can make a whole afternoon "heavy at times". A rise or
+  a fall also has to be one from the part before. So heavy air after a part with one severe hour is
+  never a rise, and may be an easing, even if clean hours came between.
 - **When does the worst band "come and go"?** Here, when a district leaves it for `lasting_hours` in
   a row and then comes back to it, even inside a part of the day. The lead is then `worst_at_times`.
-  A detail only has to last once, so its band may come and go in a `rise` or a `steady` sentence.
+  A detail only has to last once, so its band may come and go in a `rise`, `fall` or `steady`.
 - **When does a merged sentence "hold" for a district?** Here, when the district reaches the band
   within the sentence's times, and has no worse or missing hour in them. So one district may turn
-  heavy up to `similar_hours` later than the sentence's start. Set that to 0 for exact times.
-- **May the lead's times span missing hours?** They may, since it has to take in every hour in the
-  worst band. It then uses the `worst_known` phrase, and the notice of missing hours follows it.
+  heavy up to `similar_hours` later than the sentence's start, and that many hours at each end of a
+  fall or a steady spell may go untold, unless it's the district's worst. Set 0 for exact times.
 - **What if a limit is too short even for the worst band?** The limit and the worst band can't both
   be kept, so the command prints nothing, fails, and says how many characters it needs.
 - **What's a character?** A Unicode code point, so 霾 counts as one. An SMS gateway may count an

@@ -73,6 +73,8 @@ setup and the hourly bands as they were read. [src/promises.stet](src/promises.s
   hour has a forecast, and a notice if any hour is missing. It has nothing else but details.
 - The lead is about just the districts that reach the worst band. Its times take in every hour that
   does, and begin and end in parts of the day that have such an hour.
+- A text that has details has the lead in its first wording, which gives its time, and its place
+  unless a message's opening does.
 - The lead is `worst_known` exactly when an hour is missing. It's plainly `worst` only if its times
   suit each of its districts, and in each the band fills them, or else lasts for `lasting_hours` and
   has no break as long as that.
@@ -90,12 +92,15 @@ These are proved of one step, and only tests check that the command passes it th
 - A value goes in the first band whose top it doesn't pass.
 - Reading the grid leaves out no district, and no hour of the period.
 - The check of the regions passes just those with known districts and a name of their own.
+- A district's spell is a rise or steady only if its band lasts, or fills it.
+- Merging loses no spell, and cuts no hours from one that's the worst air of its district.
 - Shortening fails only if the required sentences can't fit.
 
 These are only tested:
 - Reading the files and the options, including which cells are missing and which hour a row is for.
-- Whether a detail is a rise, a fall, steady or at times, and which districts are merged.
-- Which details are told, how they're ranked, and the order of the sentences.
+- The rest of what makes a detail a rise, a fall, steady or at times, and which districts are merged.
+- Which details are told, how they're ranked, and the order of the sentences. So it's only tested
+  that a district which the lead leaves out hears of its own worst air before any that's milder.
 - That the lead is `worst`, and the notice `missing`, where they can be.
 - The exit codes, and the absence of crashes.
 
