@@ -322,6 +322,13 @@ fn lead_for(
     if member.episode.band == band { span.covers(member.episode.span) }
   }
 
+  // Nothing falls to the worst band, so there it's at times or it lasts.
+  prove every member in members {
+    if member.episode.band == band and member.episode.trend != :at_times {
+      story.lasts_in(districts[member.district].levels, member.episode.span, band, lasting)
+    }
+  }
+
   // A part of the day goes by its worst hour, so even one spell may have long breaks in it.
   is_one_spell = peaks.all(peak => peak.span == span and peak.trend != :at_times)
     and not districts.any(district => story.comes_back(district.levels, band, lasting))

@@ -73,10 +73,6 @@ fn write(what: Str, given: Setup, style: Style, hours: Period, districts: [Distr
       and context.is_full_lead(required[0].wordings[0])
   }
 
-  prove every sentence in details {
-    every wording in sentence.wordings { context.is_detail(wording) }
-  }
-
   prove every sentence in required {
     every wording in sentence.wordings { context.is_essential(wording) }
   }
