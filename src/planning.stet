@@ -352,6 +352,16 @@ fn lead_for(
   lead = Statement { finding, districts: reached, span }
   prove leads(districts, lead)
   prove is_tight(districts, starts_part, lead)
+  prove every at in lead.districts {
+    any member in members { member.district == at and member.episode.band == band }
+  }
+
+  prove every member in members {
+    if is_one_spell and member.episode.band == band {
+      member.episode.span == span and member.episode.trend != :at_times
+    }
+  }
+
   prove earns_worst(districts, starts_part, lead, lasting)
   lead
 }
