@@ -11,22 +11,6 @@
   returns to one of the lead's districts. The alternative may cost the all-clear its place.
 - **Should a forecast have to end with a line break?** It needn't, as CSV allows. So a file that's
   cut off inside its last cell, with 30 for 300, is believed. Requiring one would catch that.
-- **Is a part of the day described by its worst hour?** The spec doesn't say. It is here, since an
-  average could understate. So one bad hour can make a whole afternoon "heavy at times". A rise or
-  a fall also has to be one from the part before. So heavy air after a part with one severe hour is
-  never a rise, and may be an easing, even if clean hours came between.
-- **When does the worst band "come and go"?** Here, when a district leaves it for `lasting_hours` in
-  a row and then comes back to it, even inside a part of the day. The lead is then `worst_at_times`.
-  A detail only has to last once, so its band may come and go in a `rise`, `fall` or `steady`.
-- **When does a merged sentence "hold" for a district?** Here, when the district reaches the band
-  within the sentence's times, and has no worse or missing hour in them. So one district may turn
-  heavy up to `similar_hours` later than the sentence's start, and that many hours at each end of a
-  fall or a steady spell may go untold, unless it's the district's worst. Set 0 for exact times.
-- **What if a limit is too short even for the worst band?** The limit and the worst band can't both
-  be kept, so the command prints nothing, fails, and says how many characters it needs.
-- **What's a character?** A Unicode code point, so 霾 counts as one. An SMS gateway may count an
-  emoji as two. The radio script's length is in characters too, since Chinese has no spaces to
-  count words by.
 
 ## Rules that must always hold
 1. However short a text is, it names the worst band that's forecast for its districts.
@@ -43,6 +27,16 @@
   notice; the rest. Ties go to the one with more districts, then the worse band, then the earlier.
 - Details are added by rank until one doesn't fit. None is added if the lead had to be shortened.
 - Room for longer wordings goes to the lead, then the notice, the opening and the closing.
+- If a limit has no room for what must be said, the command prints no text, exits with 1, and says
+  how many characters it needs.
+- A character is a Unicode code point, so 霾 counts as one, though an SMS gateway may count an emoji
+  as two. The radio script's length is in characters too.
+- A part of the day goes by its worst hour, so one bad hour can make a whole afternoon "heavy at
+  times". A rise or a fall also has to be one from the part before. So heavy air after a part with
+  one severe hour is never a rise, and may be an easing, even if clean hours came between.
+- The worst band "comes and goes" when a district leaves it for `lasting_hours` in a row and then
+  comes back to it, even inside a part of the day. The lead is then `worst_at_times`. A detail only
+  has to last once, so its band may come and go in a `rise`, `fall` or `steady`.
 - A dip shorter than `lasting_hours` between two spells of one band isn't mentioned. A spike is
   never smoothed away.
 - No rise or fall is claimed across missing hours, or unless it's known to last. Each is measured
@@ -51,6 +45,9 @@
   spike runs from the first district's start to the last one's end. A merged fall or steady spell
   has just the hours that all its districts share, so there's no merge if that would cut short a
   district's worst air.
+- A merged sentence holds for a district that reaches the band within the sentence's times, and has
+  no worse or missing hour in them. So one district may turn heavy up to `similar_hours` later than
+  the sentence's start, and that many hours at each end of a fall or a steady spell may go untold.
 - Larger regions are named first, and a region is used only where it replaces two districts or more.
 - A time that starts or ends inside a part of the day, as at missing hours, is given by the clock.
 - Days go by their weekdays, but have dates in an opening or a closing, and wherever the period
