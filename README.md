@@ -44,6 +44,7 @@ A JSON file, which holds every word of the texts. Start from a copy of
 | `similar_hours` | How far apart districts' starts, and their ends, may be in one detail. The default is 6, and 0 merges only equal times. |
 | `missing_marks` | Cells that mean "no prediction", such as `NA` or `-999`. |
 | `bands` | The severity bands, best first. Each includes its `up_to`, and the last has none. |
+| `clean_through` | The name of a band. It and all better ones are clean. By default, only the first is. |
 | `places` | The districts, named groups of them, which may overlap, and the words that join a list. |
 | `times` | The parts of the day, and the phrases for a span. A part lasts until the next one starts, so 02:00 on Saturday may be Friday night. |
 | `bulletin`, `radio`, `message` | A `limit` in characters, the `separator` between sentences, and the phrases below. |

@@ -11,6 +11,7 @@
     {"name": "重度污染", "up_to": 250},
     {"name": "严重污染"}
   ],
+  "clean_through": "良",
   "places": {
     "districts": ["东城", "西城", "朝阳", "海淀", "丰台", "石景山", "房山", "大兴", "通州", "顺义", "昌平", "门头沟", "平谷", "怀柔", "密云", "延庆"],
     "regions": [

@@ -11,6 +11,7 @@
     {"name": "heavy", "up_to": 250},
     {"name": "severe"}
   ],
+  "clean_through": "low",
   "places": {
     "districts": [
       "Dongcheng", "Xicheng", "Chaoyang", "Haidian", "Fengtai", "Shijingshan", "Fangshan", "Daxing",

@@ -1,6 +1,6 @@
 // All that the forecasters supply, apart from the predictions.
 import json { Json }
-import ./bands { Scale }
+import ./bands { Band, Scale }
 import ./calendar { Calendar }
 import ./period { Length }
 import ./places { Places }
@@ -12,19 +12,30 @@ pub data Setup {
   similar_hours: Size = 6,
   missing_marks: List<Text> = [],
   bands: Scale,
+  clean_through: Text?,
   places: Places,
   times: Calendar,
   bulletin: CityStyle,
   radio: CityStyle,
   message: MessageStyle,
 }
+  where clean_through is none or bands.any(step => clean_through == step.name),
+    "clean_through must be the name of a band"
 
-Setup is Json
+Setup is Json { null_is_none = false }
 
 pub fn parse(text: Str) -> Setup {
   setup = json.decode_strict<Setup>(text)
   setup.places.check_regions()
   setup
+}
+
+// This band and all better ones are clean.
+pub fn Setup.worst_clean(self) -> Band {
+  claim if @clean_through is some(name) { @bands.get(result)?.name == name } else { result == 0 }
+
+  name = @clean_through else return 0
+  @bands.find_where(step => step.name == name) else panic("clean_through names a band")
 }
 
 // The length and the phrases of one kind of text. Each phrase is a list of wordings, from the most

@@ -12,6 +12,21 @@ test "Beijing's setup is read" {
   expect setup.places.districts.size == 16 and setup.message.limit == 160
 }
 
+test "the bands are clean through the one that's named, or else just the first is" {
+  expect parse(beijing).worst_clean() == 1
+  expect parse(beijing.replace(`"clean_through": "low",`, "")).worst_clean() == 0
+  for band, step in parse(beijing).bands {
+    named = beijing.replace(`"clean_through": "low"`, "\"clean_through\": \"{step.name}\"")
+    expect parse(named).worst_clean() == band
+  }
+}
+
+test "clean_through can be nothing but the name of a band" {
+  value = each(`"good"`, `"Low"`, `" low"`, `""`, "1", "true", "null", `["low"]`, `{}`)
+  reason = complaint(`"clean_through": "low"`, "\"clean_through\": {value}")
+  expect reason.contains("clean_through")
+}
+
 test "a wording that would drop the worst band, or a detail's time or place, is refused" {
   expect complaint(`"{band} at worst."`, `"Smog."`)
     == `"message.worst[1]": needs {band}, and may have {places} and {when}`
