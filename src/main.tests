@@ -80,6 +80,22 @@ test "a setup whose lead could never say where or when is refused" with scenario
   })
 }
 
+test "a setup whose worst_known can't leave out its times is refused, even with no gaps"
+    with scenarios {
+  (product, ending) = each(
+    ("bulletin", `known pollution: {band}.`),
+    ("radio", `know of is {band} pollution.`),
+    ("message", `worst known is {band}.`),
+  )
+  with_tool(() => {
+    change_setup(ending, "{ending} \{when}")
+    expect run_command("setup grid") == CommandResult {
+      exit_code: 2,
+      stderr: "smog: in the setup, \"{product}.worst_known\": needs a wording that has no \{when}\n",
+    }
+  })
+}
+
 test "a limit with no room for the worst band fails, and nothing is printed" with scenarios {
   with_tool(() => {
     write_file("setup", beijing.replace(`"limit": 160`, `"limit": 26`))
@@ -103,6 +119,72 @@ test "bad input exits with 2, and says where it is" with scenarios {
     swapped = run_command("grid setup")
     expect swapped.exit_code == 2 and swapped.stderr.starts_with("smog: in the setup, ")
     expect run_command("setup grid --from tomorrow").exit_code == 2
+  })
+}
+
+// Writes Beijing's setup for just Daxing, Haidian and Miyun, and a grid from Friday morning on.
+// Each column is given as runs of a cell, with the hours for which it's repeated.
+fn write_three_districts(columns: [List<(Text, Int)>]) {
+  cells = columns.map(runs => runs.flat_map(((cell, hours)) => List.filled(hours, cell)))
+  friday = Hour.read("2027-01-08T06:00") else panic("that's an hour")
+  var grid = "time,Daxing,Haidian,Miyun\n"
+  for at in 0..cells[0].size {
+    grid.add("{friday.plus(at)},{cells.map(column => column[at]).join(",")}\n")
+  }
+
+  (head, some(rest)) = beijing.cut_text(`"districts"`) else panic("it has districts")
+  (_, some(tail)) = rest.cut_text(`"comma"`) else panic("a comma follows its regions")
+  names = `"districts": ["Daxing", "Haidian", "Miyun"]`
+  regions = "\"regions\": [\{\"name\": \"all districts\", {names}}]"
+  write_file("grid", grid)
+  write_file("setup", "{head}{names}, {regions}, \"comma\"{tail}")
+  change_setup(`"hours": 48`, "\"hours\": {cells[0].size}")
+}
+
+fn change_setup(from: Str, to: Str) {
+  text = scenarios.read_file("setup") else panic("there's a setup")
+  expect text.contains(from)
+  write_file("setup", text.replace(from, to))
+}
+
+test "a lead has no times just if it's clean and they'd take in a missing hour" with scenarios {
+  with_tool(() => {
+    write_three_districts([
+      [("20", 1), ("", 46), ("20", 1)],
+      [("60", 6), ("", 18), ("60", 24)],
+      [("20", 6), ("", 42)],
+    ])
+    change_setup(`"clean_through": "low",`, "")
+    change_setup(`"limit": 160`, `"limit": 110`)
+    expect run_command("setup grid --only messages").stdout.lines() == [
+      "Daxing smog: worst known is minimal. No forecast from 07:00 on Friday until 05:00 on Sunday.",
+      "Haidian smog: worst known is low, from Friday morning through Saturday night. Forecast has gaps.",
+      "Miyun: worst known is minimal, on Friday morning. No forecast from Friday afternoon through Saturday night.",
+    ]
+  })
+}
+
+test "details follow a lead that has no times, even if it has no places" with scenarios {
+  with_tool(() => {
+    write_three_districts([[("60", 6), ("", 6), ("60", 12)], [("60", 24)], [("20", 24)]])
+    expect run_command("setup grid").stdout.lines() == [
+      "== Bulletin ==",
+      "Beijing smog bulletin, from Friday (8 January) morning through Friday (8 January) night.",
+      "Worst known pollution: low.",
+      "There is no forecast for Daxing on Friday afternoon.",
+      "It will be minimal in Miyun from Friday morning through Friday night.",
+      "It will be low in Daxing on Friday morning.",
+      "It will be low in Haidian from Friday morning through Friday night.",
+      "It will be low in Daxing from Friday evening through Friday night.",
+      "",
+      "== Radio script ==",
+      "Here is the smog forecast for Beijing. The worst that we know of is low pollution. We have no forecast for Daxing on Friday afternoon. In Miyun, it's minimal from Friday morning through Friday night. In Daxing, it's low on Friday morning. In Haidian, it's low from Friday morning through Friday night. In Daxing, it's low from Friday evening through Friday night. That's the smog forecast.",
+      "",
+      "== District messages ==",
+      "Daxing smog: worst known is low. No forecast on Friday afternoon. Level low on Friday morning. Level low from Friday evening through Friday night.",
+      "Haidian smog: low from Friday morning through Friday night.",
+      "Miyun smog: minimal from Friday morning through Friday night.",
+    ]
   })
 }
 
