@@ -91,6 +91,7 @@ fn check_sentence(case: Case, heard: Heard, district: u8) {
   expect within.max() == heard.band or heard.kind == "gaps"
   if heard.kind == "gaps" { expect within.has(-1) }
   if heard.band >= 0 and heard.kind != "worst_known" { expect not within.has(-1) }
+  if 0 <= heard.band <= case.worst_clean { expect not within.has(-1) }
   if heard.kind == "rise" {
     expect bands[..heard.end].any(band => 0 <= band < heard.band)
     expect any at in 0..within.size {

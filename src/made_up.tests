@@ -16,6 +16,7 @@ pub data Case {
   size: Int,
   lasting_hours: Int,
   values: List<List<Int?>>,  // Each district has one for each hour, or none if that's missing.
+  worst_clean: Int = 0,
 }
 
 pub const december_2027 = 21_153 * 24
@@ -45,6 +46,7 @@ pub fn case(seed: u64) -> Case {
     size,
     lasting_hours: if rng.below(4) == 0 { rng.between(1, 24) } else { rng.between(1, 5) },
     values: made_up_values(edit rng, districts.size, size),
+    worst_clean: rng.below(4),
   }
 }
 
@@ -94,6 +96,7 @@ pub fn Case.setup(self, limits: Limits, similar_hours: Int) -> Text {
   fields = [
     ("hours", "{@size}"),
     ("lasting_hours", "{@lasting_hours}"),
+    ("clean_through", "\"{@worst_clean}\""),
     ("districts", json_names(@districts)),
     ("regions", "[{regions.join(",")}]"),
     ("parts", "[{parts.join(",")}]"),

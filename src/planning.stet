@@ -283,6 +283,14 @@ spec fn takes_in(districts: [District], statement: Statement, band: Band?) -> Bo
   }
 }
 
+// The statement's band is clean, and its times take in a missing hour of one of its districts.
+pub spec fn clean_over_gap(districts: [District], statement: Statement, worst_clean: Band) -> Bool {
+  statement.finding.band() is some(band) and band <= worst_clean and any at in statement.districts {
+    districts.get(at) is some(district)
+      and any hour, level in district.levels { level is none and statement.span.has(hour) }
+  }
+}
+
 pub spec fn has_gaps(districts: [District]) -> Bool {
   any district in districts { district.levels.has(none) }
 }

@@ -104,12 +104,17 @@ spec fn Context.part_starts(self) -> [Bool] {
   })
 }
 
-// The sentence is a wording of the right phrase for the statement.
+// The sentence is a wording of the right phrase for the statement, and gives no false all-clear.
 spec fn Context.tells(self, sentence: [u8], statement: Statement) -> Bool {
   opaque
   any wording in promised_phrase(@style, statement.finding) {
-    @fills_in(sentence, wording, statement)
+    @fills_in(sentence, wording, statement) and not @clears_missing_hour(wording, statement)
   }
+}
+
+// In this wording, the statement would give a clean band with times that take in a missing hour.
+spec fn Context.clears_missing_hour(self, wording: Template, statement: Statement) -> Bool {
+  wording.has(:when) and planning.clean_over_gap(@districts, statement, @given.worst_clean())
 }
 
 // The sentence is this wording, with the statement's band, districts and times.

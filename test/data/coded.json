@@ -4,6 +4,7 @@
   "similar_hours": "$similar_hours",
   "missing_marks": ["NA", "-999", "0.5"],
   "bands": [{"name": "0", "up_to": 10}, {"name": "1", "up_to": 20}, {"name": "2", "up_to": 30}, {"name": "3"}],
+  "clean_through": "$clean_through",
   "places": {"districts": "$districts", "regions": "$regions", "comma": "、", "last_comma": "和"},
   "times": {
     "parts": "$parts",
