@@ -1,11 +1,6 @@
 # Notes
 
 ## Open questions
-- **May the lead's times span missing hours, even if its band is clean?** They may, since it has to
-  take in every hour in the worst band. It then uses `worst_known`, and the notice follows it. With
-  just the first and last of 48 hours known, a short message reads "worst known is minimal, from
-  Friday morning through Saturday night. Forecast has gaps." So here rules 3 and 4 rest on how
-  `worst_known` is worded. The alternative is to leave out the times of such a lead.
 - **Should a second peak always outrank relief?** Here, the one with more districts comes first. So
   a short script may end with "down to minimal" for the city, and leave out that heavy smog then
   returns to one of the lead's districts. The alternative may cost the all-clear its place.
@@ -18,6 +13,7 @@
 3. A region is named only when the sentence holds for every district in it.
 4. An hour with no forecast is never described as clean, and a text with such hours says so.
 5. No bulletin, script or message is longer than its limit.
+6. No sentence gives a clean band with times that take in a missing hour of one of its districts.
 
 ## Other rules
 - A text has its opening, the lead, the notice of missing hours, details in order of time, and then

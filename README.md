@@ -54,6 +54,10 @@ said with a short wording. Slots in brackets may be left out, and so may `{place
 a message but its opening. The first wording of each lead needs its `{when}`, though, and outside a
 message its `{places}`.
 
+Each `worst_known` also needs a wording without `{when}`. If the lead's band is clean, and its times
+would take in a missing hour of one of its districts, it uses only such wordings. The first of them
+then counts as the lead in full, so details may follow it, even if it has no `{places}`.
+
 | Phrase | What it says | Slots |
 |-|-|-|
 | `opening`, `closing` | Always said, if given. A message needs an opening. | [`{places}` `{when}`] |
@@ -75,7 +79,9 @@ setup and the hourly bands as they were read. [src/promises.stet](src/promises.s
 - The lead is about just the districts that reach the worst band. Its times take in every hour that
   does, and begin and end in parts of the day that have such an hour.
 - A text that has details has the lead in its first wording, which gives its time, and its place
-  unless a message's opening does.
+  unless a message's opening does. A clean lead whose times would take in a missing hour of one of
+  its districts is in its first wording without `{when}` instead, which may have no place.
+- No sentence gives a clean band with times that take in a missing hour of one of its districts.
 - The lead is `worst_known` exactly when an hour is missing. It's plainly `worst` only if its times
   suit each of its districts, and in each the band fills them, or else lasts for `lasting_hours` and
   has no break as long as that.

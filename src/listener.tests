@@ -11,7 +11,7 @@ pub fn Heard.covers(self, district: u8, hour: Int) -> Bool {
   @districts.has(district) and @start <= hour < @end
 }
 
-fn Heard.is_short(self) -> Bool { @end == 0 }
+pub fn Heard.is_short(self) -> Bool { @end == 0 }
 
 pub fn hear_all(case: Case, text: Str) -> List<Heard> {
   text.split(';').map(sentence => hear(case, sentence))
@@ -160,7 +160,7 @@ pub fn check_text(case: Case, product: Str, about: Str, text: Str, limit: Int) {
   for heard in said {
     for district in heard.districts.bytes {
       expect about.has(district)
-      check_sentence(case, heard, district)
+      if not heard.is_short() { check_sentence(case, heard, district) }
 
       // However short the text is, no district hears of its milder air and not of its worst.
       worst = case.bands(district).max()
@@ -174,7 +174,8 @@ pub fn check_text(case: Case, product: Str, about: Str, text: Str, limit: Int) {
   if every_band.max() != -1 {
     lead = said.remove(0)
     check_lead(case, about, lead)
-    if lead.is_short() { expect said.size == Int(every_band.has(-1)) }
+    is_shortened = if is_untimed(case, about) { lead.districts.is_empty() } else { lead.is_short() }
+    if is_shortened { expect said.size == Int(every_band.has(-1)) }
   } else {
     expect said.size == 1
   }
@@ -210,9 +211,23 @@ fn extent(case: Case, about: Str, band: Int) -> (Int, Int) {
 fn check_lead(case: Case, about: Str, lead: Heard) {
   every_band = about.bytes.flat_map(district => case.bands(district))
   expect lead.band == every_band.max() and lead.kind == lead_kind(case, about)
-  if lead.is_short() { return }
+  if lead.is_short() and lead.districts.is_empty() { return }
   expect lead.districts == reaching(case, about, lead.band)
-  expect (lead.start, lead.end) == worst_times(case, about, lead.band)
+  if not lead.is_short() {
+    expect (lead.start, lead.end) == worst_times(case, about, lead.band)
+  }
+}
+
+// The lead's band is clean, and its times would take in a missing hour of one of its districts.
+pub fn is_untimed(case: Case, about: Str) -> Bool {
+  band = worst_band(case, about)
+  if not 0 <= band <= case.worst_clean { return false }
+  (start, end) = worst_times(case, about, band)
+  reaching(case, about, band).bytes.any(district => case.bands(district)[start..end].has(-1))
+}
+
+fn worst_band(case: Case, about: Str) -> Int {
+  about.bytes.flat_map(district => case.bands(district)).max() else panic("a period has hours")
 }
 
 fn lead_kind(case: Case, about: Str) -> Str {

@@ -188,6 +188,32 @@ test "details follow a lead that has no times, even if it has no places" with sc
   })
 }
 
+test "a lead that has no times takes the first such wording that fits, or fails" with scenarios {
+  full = "where there is a forecast, and much of it is missing, the worst known is minimal."
+  short = "where there is a forecast, the worst known is minimal."
+  (limit, expected) = each(
+    (108, CommandResult { stdout: "Daxing: {full} Forecast has gaps." }),
+    (81, CommandResult { stdout: "Daxing: {short} Forecast has gaps." }),
+    (
+      80,
+      CommandResult {
+        exit_code: 1,
+        stderr: "smog: the message for Daxing needs at least 81 characters for what must be said, but its limit is 80\n",
+      },
+    ),
+  )
+  with_tool(() => {
+    write_three_districts([[("20", 1), ("", 4), ("20", 1)], [("20", 6)], [("20", 6)]])
+
+    // The wording with times is now the shortest.
+    wordings = "\"{full}\", \"{short}\"".replace("minimal", `{band}`)
+    change_setup(`"worst known is {band}."`, wordings)
+    change_setup(`"limit": 160`, "\"limit\": {limit}")
+    ran = run_command("setup grid --only messages")
+    expect CommandResult { ..ran, stdout: ran.stdout.cut('\n').0 } == expected
+  })
+}
+
 // Changes one byte of a valid input, or cuts the input off there.
 fn damaged(text: Str, position: u16, new_byte: u8?) -> List<u8> {
   var bytes = copy text.bytes
@@ -309,6 +335,18 @@ test "with room for everything, each hour of a district's worst air is told, how
           expect said.any(heard => heard.band == band and heard.covers(district, at))
         }
       }
+    }
+  })
+}
+
+test "with room for everything, only a clean lead over a missing hour has no times" (seed: u64)
+    with scenarios {
+  case = made_up.case(seed)
+  with_tool(() => {
+    texts = texts_for(case, case.grid(seed), roomy, 6)
+    for text in [texts.bulletin, texts.radio] + texts.messages {
+      [opening, lead, ..] = listener.hear_all(case, text) else panic("a text has two sentences")
+      expect lead.is_short() == listener.is_untimed(case, opening.districts)
     }
   })
 }

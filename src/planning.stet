@@ -283,7 +283,16 @@ spec fn takes_in(districts: [District], statement: Statement, band: Band?) -> Bo
   }
 }
 
-// The statement's band is clean, and its times take in a missing hour of one of its districts.
+// Returns true if the statement's band is clean, and its times take in a missing hour of one of its
+// districts.
+pub fn is_clean_over_gap(districts: [District], statement: Statement, worst_clean: Band) -> Bool {
+  claim result == clean_over_gap(districts, statement, worst_clean)
+
+  band = statement.finding.band() else return false
+  Span { start, end } = statement.span
+  band <= worst_clean and statement.districts.any(at => districts[at].levels[start..end].has(none))
+}
+
 pub spec fn clean_over_gap(districts: [District], statement: Statement, worst_clean: Band) -> Bool {
   statement.finding.band() is some(band) and band <= worst_clean and any at in statement.districts {
     districts.get(at) is some(district)

@@ -22,8 +22,8 @@ pub spec fn keeps_promises(
     }
 }
 
-// A detail with no time or place would seem to cover worse hours, or missing ones, and a lead in
-// full has them too. Only a text about one district can leave its place to the opening.
+// A detail with no time or place would seem to cover worse hours, or missing ones, and a lead's
+// first wording has them too. Only a text about one district can leave its place to the opening.
 spec fn says_when_and_where(style: Style, districts: [District]) -> Bool {
   full_wordings_have(style, :when)
     and (full_wordings_have(style, :places)
@@ -51,7 +51,8 @@ spec fn Context.is_whole_truth(self, told: [Text]) -> Bool {
     and every sentence in told { @is_true(sentence) }
 }
 
-// No text goes into details without saying where and when the air is worst.
+// No text goes into details without its lead in full, which says where and when the air is worst,
+// unless that would give a false all-clear.
 spec fn Context.puts_worst_first(self, told: [Text]) -> Bool {
   planning.leads(@districts, none)
     or every sentence in told { @is_essential(sentence) }
@@ -76,13 +77,18 @@ spec fn Context.is_lead(self, sentence: [u8]) -> Bool {
   }
 }
 
-// The sentence is the lead in its first wording.
+// The sentence is the lead in the first of its wordings that gives no false all-clear.
 spec fn Context.is_full_lead(self, sentence: [u8]) -> Bool {
   any lead: Statement {
     planning.is_lead(@districts, @part_starts(), lead, @given.lasting_hours)
-      and promised_phrase(@style, lead.finding).first() is some(wording)
-      and @fills_in(sentence, wording, lead)
+      and @tells_in_full(sentence, lead)
   }
+}
+
+spec fn Context.tells_in_full(self, sentence: [u8], statement: Statement) -> Bool {
+  first = promised_phrase(@style, statement.finding)
+    .first_where(wording => not @clears_missing_hour(wording, statement))
+  first is some(wording) and @fills_in(sentence, wording, statement)
 }
 
 spec fn Context.is_notice(self, sentence: [u8]) -> Bool {

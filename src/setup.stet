@@ -47,7 +47,7 @@ pub data Style {
   closing: List<Frame> = [],
   worst: Leads,
   worst_at_times: Leads,
-  worst_known: Leads,
+  worst_known: PartialLeads,
   rise: Details,
   fall: Details,
   steady: Details,
@@ -75,6 +75,10 @@ type Absence = Template where it.takes([:when], [:places]), "needs \{when}, and 
 // No detail repeats the lead, so a text with room has only the lead to say when the air is worst.
 type Leads = List<Lead>
   where it.size > 0 and it[0].has(:when), "needs a first wording that has \{when}"
+
+// A clean band can't be given times that take in a missing hour.
+type PartialLeads = Leads
+  where it.any(wording => not wording.has(:when)), "needs a wording that has no \{when}"
 
 type Details = List<Detail> where it.size > 0, "needs a wording"
 type Absences = List<Absence> where it.size > 0, "needs a wording"

@@ -122,7 +122,7 @@ fn Context.frame(self, phrase: [Template], position: Int) -> Sentence? {
 
 fn Context.wordings(self, statement: Statement) -> Wordings {
   claim every wording in result { @tells(wording, statement) }
-  claim @fills_in(result[0], promised_phrase(@style, statement.finding)[0], statement)
+  claim @tells_in_full(result[0], statement)
   claim if statement.finding.band() is some(band) {
     band < @given.bands.size
       and every wording in result { wording.contains(@given.bands[band].name) }
@@ -133,7 +133,12 @@ fn Context.wordings(self, statement: Statement) -> Wordings {
   prove @names(places, statement.districts)
   when = @given.times.describe(@hours, statement.span, @given.times.day_names(@hours))
   band = statement.finding.band().map(each => @given.bands[each].name)
-  phrase_for(@style, statement.finding).map(wording => wording.say(band else "", places, when))
+
+  // Only `worst_known` can span missing hours, and it always has a wording with no times.
+  is_untimed = planning.is_clean_over_gap(@districts, statement, @given.worst_clean())
+  phrase_for(@style, statement.finding)
+    .filter(wording => not (is_untimed and wording.has(:when)))
+    .map(wording => wording.say(band else "", places, when))
 }
 
 fn phrase_for(style: Style, finding: Finding) -> List<Template> {

@@ -24,7 +24,7 @@
     "opening": ["bulletin||{places}|{when}", "bulletin|"],
     "worst": ["worst|{band}|{places}|{when}", "worst|{band}"],
     "worst_at_times": ["worst_at_times|{band}|{places}|{when}", "worst_at_times|{band}"],
-    "worst_known": ["worst_known|{band}|{places}|{when}", "worst_known|{band}"],
+    "worst_known": ["worst_known|{band}|{places}|{when}", "worst_known|{band}|{places}", "worst_known|{band}"],
     "rise": ["rise|{band}|{places}|{when}"],
     "fall": ["fall|{band}|{places}|{when}"],
     "steady": ["steady|{band}|{places}|{when}"],
@@ -39,7 +39,7 @@
     "closing": ["end||{places}|{when}", "end|"],
     "worst": ["worst|{band}|{places}|{when}", "worst|{band}"],
     "worst_at_times": ["worst_at_times|{band}|{places}|{when}", "worst_at_times|{band}"],
-    "worst_known": ["worst_known|{band}|{places}|{when}", "worst_known|{band}"],
+    "worst_known": ["worst_known|{band}|{places}|{when}", "worst_known|{band}|{places}", "worst_known|{band}"],
     "rise": ["rise|{band}|{places}|{when}"],
     "fall": ["fall|{band}|{places}|{when}"],
     "steady": ["steady|{band}|{places}|{when}"],
@@ -53,7 +53,7 @@
     "opening": ["message||{places}|{when}", "message||{places}"],
     "worst": ["worst|{band}|{places}|{when}", "worst|{band}"],
     "worst_at_times": ["worst_at_times|{band}|{places}|{when}", "worst_at_times|{band}"],
-    "worst_known": ["worst_known|{band}|{places}|{when}", "worst_known|{band}"],
+    "worst_known": ["worst_known|{band}|{places}|{when}", "worst_known|{band}|{places}", "worst_known|{band}"],
     "rise": ["rise|{band}|{places}|{when}"],
     "fall": ["fall|{band}|{places}|{when}"],
     "steady": ["steady|{band}|{places}|{when}"],
