@@ -214,6 +214,45 @@ test "a lead that has no times takes the first such wording that fits, or fails"
   })
 }
 
+// Returns the radio script at this limit, between its opening and its closing.
+fn script_within(limit: Size) -> Text {
+  change_setup(`"limit": 700`, "\"limit\": {limit}")
+  script = run_command("setup grid --only radio").stdout
+  rest = script.strip_prefix("Here is the smog forecast for Beijing. ") else panic("it opens")
+  rest.strip_suffix(" That's the smog forecast.\n") else panic("it closes")
+}
+
+test "with room for one detail, the smog's return is told, and not the all-clear" with scenarios {
+  with_tool(() => {
+    clearing: List<(Text, Int)> = [("300", 6), ("20", 24)]
+    write_three_districts([[("300", 6), ("20", 18), ("200", 6)], clearing, clearing])
+    change_setup(`"clean_through": "low",`, "")
+    expect script_within(220)
+      == "Expect severe pollution in all districts on Friday morning. In Daxing, it builds to heavy on Saturday morning."
+  })
+}
+
+test "a later peak that's clean doesn't take the place of an all-clear" with scenarios {
+  with_tool(() => {
+    clearing: List<(Text, Int)> = [("300", 6), ("20", 24)]
+    write_three_districts([[("300", 6), ("20", 18), ("60", 6)], clearing, clearing])
+    expect script_within(220)
+      == "Expect severe pollution in all districts on Friday morning. In all districts, it's down to minimal from Friday afternoon through Friday night."
+  })
+}
+
+test "an earlier peak, or one elsewhere, doesn't take the place of an all-clear" with scenarios {
+  with_tool(() => {
+    write_three_districts([
+      [("200", 6), ("100", 6), ("300", 4), ("20", 20)],
+      [("100", 12), ("300", 4), ("20", 20)],
+      [("100", 12), ("300", 4), ("100", 14), ("200", 6)],
+    ])
+    expect script_within(300)
+      == "Expect severe pollution in all districts on Friday evening. In Daxing, it's heavy on Friday morning. In Daxing and Haidian, it's down to minimal from Friday night through Saturday afternoon."
+  })
+}
+
 // Changes one byte of a valid input, or cuts the input off there.
 fn damaged(text: Str, position: u16, new_byte: u8?) -> List<u8> {
   var bytes = copy text.bytes
