@@ -124,6 +124,30 @@ pub fn check_trend(case: Case, heard: Heard, district: u8) {
   if was_worse and stays_down { expect kind == "fall" }
 }
 
+// If what's said has a fall in the district, it also has each later peak there that isn't clean.
+// `story` is the district's own message, with room for all of its spells.
+pub fn check_returns(case: Case, said: [Heard], district: u8, story: [Heard]) {
+  own = said.filter(heard => heard.districts.has(district))
+  peaks = story.filter(spell => spell.band > case.worst_clean and is_peak(spell, story))
+  for fall in own.filter(heard => heard.kind == "fall") {
+    for peak in peaks.filter(peak => peak.start >= fall.end) {
+      expect own.any(
+        heard => heard.band == peak.band and heard.start < peak.end and peak.start < heard.end
+      )
+    }
+
+    // Whatever counts as a peak, the listener is warned of the worst hour that's still to come.
+    if case.bands(district)[fall.end..].max() is some(worst) and worst > case.worst_clean {
+      expect own.any(heard => heard.band >= worst and heard.end >= fall.end)
+    }
+  }
+}
+
+fn is_peak(spell: Heard, story: [Heard]) -> Bool {
+  neighbors = story.filter(other => other.end == spell.start or other.start == spell.end)
+  neighbors.all(other => other.band <= spell.band)
+}
+
 data Run { start: Int, best: Int, worst: Int }
 
 // Returns each run of `lasting` hours that no missing hour parts from this one.

@@ -390,6 +390,26 @@ test "with room for everything, only a clean lead over a missing hour has no tim
   })
 }
 
+test "at any length, a text with a fall has each later peak there that isn't clean" (
+  seed: u64,
+  similar_hours: Tolerance,
+) with scenarios {
+  case = made_up.case(seed)
+  grid = case.grid(seed)
+  with_tool(() => {
+    stories = texts_for(case, grid, roomy, 0).messages.map(text => listener.hear_all(case, text))
+    for limit in [200, 300, 450] {
+      limits = Limits { bulletin: limit, radio: 2 * limit, message: limit }
+      texts = texts_for(case, grid, limits, similar_hours)
+      for at, district in case.districts.bytes {
+        for text in [texts.bulletin, texts.radio, texts.messages[at]] {
+          listener.check_returns(case, listener.hear_all(case, text), district, stories[at])
+        }
+      }
+    }
+  })
+}
+
 test "each trend goes by the air that lasts" (seed: u64) with scenarios {
   case = made_up.case(seed)
   with_tool(
