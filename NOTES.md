@@ -1,9 +1,6 @@
 # Notes
 
 ## Open questions
-- **Should a second peak always outrank relief?** Here, the one with more districts comes first. So
-  a short script may end with "down to minimal" for the city, and leave out that heavy smog then
-  returns to one of the lead's districts. The alternative may cost the all-clear its place.
 - **Should a forecast have to end with a line break?** It needn't, as CSV allows. So a file that's
   cut off inside its last cell, with 30 for 300, is believed. Requiring one would catch that.
 
@@ -14,6 +11,7 @@
 4. An hour with no forecast is never described as clean, and a text with such hours says so.
 5. No bulletin, script or message is longer than its limit.
 6. No sentence gives a clean band with times that take in a missing hour of one of its districts.
+7. A text that tells of a fall in a district also tells of every later peak there that isn't clean.
 
 ## Other rules
 - A text has its opening, the lead, the notice of missing hours, details in order of time, and then
@@ -21,6 +19,11 @@
 - Details are ranked in this order: the worst air of each district that the lead leaves out, worst
   first; other peaks and the ends of lasting falls; closer times for the lead; closer times for the
   notice; the rest. Ties go to the one with more districts, then the worse band, then the earlier.
+- A peak is a spell with no worse one next to it, so it may be a spike, or border on missing hours.
+- A fall's returns are the details with a later peak in one of its districts, in a band that's
+  neither clean nor the lead's. After ranking, each return moves up to just ahead of the highest of
+  its falls, and those that move there keep their order. In a merged detail, "later" and "peak" go
+  by the district's own spells, and not by the sentence's times.
 - Details are added by rank until one doesn't fit. None is added if the lead had to be shortened.
 - Room for longer wordings goes to the lead, then the notice, the opening and the closing.
 - If a limit has no room for what must be said, the command prints no text, exits with 1, and says

@@ -101,13 +101,16 @@ These are proved of one step, and only tests check that the command passes it th
 - The check of the regions passes just those with known districts and a name of their own.
 - A district's spell is a rise or steady only if its band lasts, or fills it.
 - Merging loses no spell, and cuts no hours from one that's the worst air of its district.
+- No fall ranks ahead of a detail with a later peak in one of its districts, unless that peak is
+  clean or in the lead's band. Moving those details up loses none.
 - Shortening fails only if the required sentences can't fit.
 
 These are only tested:
 - Reading the files and the options, including which cells are missing and which hour a row is for.
 - The rest of what makes a detail a rise, a fall, steady or at times, and which districts are merged.
 - Which details are told, how they're ranked, and the order of the sentences. So it's only tested
-  that a district which the lead leaves out hears of its own worst air before any that's milder.
+  that a district which the lead leaves out hears of its own worst air before any that's milder,
+  and that a printed text with a fall has every later peak in that district that isn't clean.
 - That the lead is `worst`, and the notice `missing`, where they can be.
 - The exit codes, and the absence of crashes.
 

@@ -3,6 +3,7 @@ import ./bands { Band }
 import ./forecast { District }
 import ./merging { Group, Member, Timing }
 import ./period { Span }
+import ./returns
 import ./spells { Spell }
 import ./story { Trend }
 
@@ -23,7 +24,7 @@ pub data Plan {
   details: List<Statement>,  // These are in order of rank, and may be dropped.
 }
 
-pub fn plan(districts: [District], starts_part: [Bool], timing: Timing) -> Plan {
+pub fn plan(districts: [District], starts_part: [Bool], timing: Timing, worst_clean: Band) -> Plan {
   claim every detail in result.details { is_detail(districts, detail) }
   claim leads(districts, result.lead)
   claim if result.lead is some(lead) { is_lead(districts, starts_part, lead, timing.lasting_hours) }
@@ -38,7 +39,7 @@ pub fn plan(districts: [District], starts_part: [Bool], timing: Timing) -> Plan 
   lead =
     lead_for(districts, starts_part, worsts, members, timing.lasting_hours, not missing.is_empty())
   notice = notice_for(districts, missing)
-  details = rank(districts, merging.merge(districts, members, timing), missing, worsts)
+  details = rank(districts, merging.merge(districts, members, timing), missing, worsts, worst_clean)
     .filter(detail => not repeats(detail, lead) and not repeats(detail, notice))
 
   Plan { lead, notice, details }
@@ -437,31 +438,37 @@ fn worth_of(member: Member, worsts: [Band?], worst: Band?) -> Worth {
   :background
 }
 
+// `members` are the episodes that the statement tells of.
+data Rated { worth: Worth, statement: Statement, members: List<Member> = [] }
+
 fn rank(
   districts: [District],
   groups: [Group],
   missing: [Statement],
   worsts: [Band?],
+  worst_clean: Band,
 ) -> List<Statement> {
   proved require every group in groups { merging.is_fair_to_all(districts, group) }
   proved require every gap in missing { is_detail(districts, gap) }
   claim every statement in result { is_detail(districts, statement) }
 
   worst = worst_of(worsts)
-  var rated = missing.map(gap => (Worth.gap_detail, gap))
+  var rated = missing.map(gap => Rated { worth: :gap_detail, statement: gap })
   for group in groups {
     worth = group.members.map(member => worth_of(member, worsts, worst)).min_by(each => Int(each))
       else panic("a group has members")
     within = group.members.map(member => member.district)
-    rated.push(
-      (
-        worth,
-        Statement { finding: :air(group.trend, group.band), districts: within, span: group.span() },
-      )
-    )
+    statement = Statement {
+      finding: :air(group.trend, group.band),
+      districts: within,
+      span: group.span(),
+    }
+
+    rated.push(Rated { worth, statement, members: group.members })
   }
 
-  rated.sort_by(((worth, statement)) => {
+  rated.sort_by(each => {
+    Rated { worth, statement, .. } = each
     severity = statement.finding.band() else 0
     reach = statement.districts.size
 
@@ -470,5 +477,6 @@ fn rank(
     (Int(worth), -first, -second, statement.span.start)
   })
 
-  rated.map(((_, statement)) => statement)
+  returns.put_first(rated.map(each => each.members), returns.Smog { worst_clean, worst })
+    .map(at => rated[at].statement)
 }

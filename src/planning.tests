@@ -2,10 +2,11 @@ import random
 import ./samples
 
 // Lists the lead, the notice and then the details in order of rank.
-fn planned(pictures: [Str]) -> List<Text> {
+fn planned(pictures: [Str], worst_clean: Band = 0) -> List<Text> {
   districts = samples.districts(pictures)
   timing = Timing { lasting_hours: 3, similar_hours: 0 }
-  Plan { lead, notice, details } = plan(districts, samples.part_starts(pictures[0]), timing)
+  Plan { lead, notice, details } =
+    plan(districts, samples.part_starts(pictures[0]), timing, worst_clean)
   ([lead, notice].filter_map(each => each) + details).map(statement => {
     names = statement.districts.map(at => districts[at].name).sorted().join("")
     "{statement.finding} {names} {statement.span.start}-{statement.span.end}"
@@ -58,6 +59,19 @@ test "a second peak outranks relief, which outranks the steps on the way" {
   ]
 }
 
+test "a return moves just ahead of its fall, unless it's clean" {
+  pictures = ["444 000 000 333", "444 000 000 444"]
+  expect planned(pictures)[1..3] == ["air(rise, 3) A 9-12", "air(fall, 0) AB 3-9"]
+  expect planned(pictures, worst_clean: 3)[1..3] == ["air(fall, 0) AB 3-9", "air(rise, 3) A 9-12"]
+}
+
+test "a return may be a spike, or come after missing hours" {
+  expect planned(["444 000 030", "444 000 ..."])[2..4]
+    == ["air(at_times, 3) A 6-9", "air(fall, 0) AB 3-6"]
+  expect planned(["444 000 .22", "444 000 .00"])[2..4]
+    == ["air(steady, 2) A 7-9", "air(fall, 0) AB 3-6"]
+}
+
 test "relief outranks closer times for the lead, then for the notice, and then the rest" {
   expect planned([".444 000 444 333 222."]) == [
     "worst_known(4) A 1-10",
@@ -92,7 +106,12 @@ test "a district's worst air outranks all of its milder air" (seed: u64) {
     })
   }
 
-  made = plan(districts, [true; 4], Timing { lasting_hours: 1, similar_hours: rng.below(3) })
+  made = plan(
+    districts,
+    [true; 4],
+    Timing { lasting_hours: 1, similar_hours: rng.below(3) },
+    rng.below(6),
+  )
   var warned = Set.of(made.lead?.districts else [])
   for detail in made.details {
     for at in detail.districts {

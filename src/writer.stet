@@ -56,7 +56,7 @@ fn write(what: Str, given: Setup, style: Style, hours: Period, districts: [Distr
 
   starts_part = List.filled_by(hours.size, at => given.times.starts_part(hours.first.plus(at)))
   timing = Timing { lasting_hours: given.lasting_hours, similar_hours: given.similar_hours }
-  plan = planning.plan(districts, starts_part, timing)
+  plan = planning.plan(districts, starts_part, timing, given.worst_clean())
   context = Context { given, style, hours, districts }
 
   var required = List<Sentence>()
