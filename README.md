@@ -103,7 +103,8 @@ These are proved of one step, and only tests check that the command passes it th
 - Merging loses no spell, and cuts no hours from one that's the worst air of its district.
 - No fall ranks ahead of a detail with a later peak in one of its districts, unless that peak is
   clean or in the lead's band. Moving those details up loses none.
-- Shortening fails only if the required sentences can't fit.
+- Shortening fails only if the required sentences can't fit. It keeps a detail only if it keeps all
+  those of higher rank.
 
 These are only tested:
 - Reading the files and the options, including which cells are missing and which hour a row is for.

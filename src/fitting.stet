@@ -24,7 +24,9 @@ pub fn fit(required: [Sentence], optional: [Sentence], separator: Str, limit: Si
 
   claim if succeeds {
     any told: List<Text> {
-      result == told.join(separator) and is_selection(told, required, optional)
+      result == told.join(separator)
+        and is_selection(told, required, optional)
+        and skips_none(told, required, optional)
     }
   }
 
@@ -48,7 +50,10 @@ pub fn fit(required: [Sentence], optional: [Sentence], separator: Str, limit: Si
 
   // Otherwise a text could say where the air is fair, but not where it's worst.
   is_top_shortened = required.size > 0 and chosen[0].text != required[0].wordings[0]
-  for sentence in optional {
+  spec var added = 0
+  for at, sentence in optional {
+    invariant added == at and chosen.size == required.size + added
+    invariant every i in 0..added { optional[i].wordings.has(chosen[required.size + i].text) }
     invariant chosen.size >= required.size and room >= 0
     invariant room + width(chosen, gap) == limit + gap
     invariant every i in 0..required.size { required[i].wordings.has(chosen[i].text) }
@@ -65,6 +70,15 @@ pub fn fit(required: [Sentence], optional: [Sentence], separator: Str, limit: Si
     text = first_within(sentence.wordings, room - gap) else break
     room -= text.char_count() + gap
     chosen.push(Chosen { text, position: sentence.position })
+    spec added += 1
+  }
+
+  prove every sentence in optional[..added] {
+    any each in chosen { sentence.wordings.has(each.text) }
+  }
+
+  prove every each in chosen {
+    offers(required, each.text) or offers(optional[..added], each.text)
   }
 
   prove if is_top_shortened {
@@ -79,6 +93,7 @@ pub fn fit(required: [Sentence], optional: [Sentence], separator: Str, limit: Si
 
   prove if not is_top_shortened and required.size > 0 { texts.has(required[0].wordings[0]) }
   prove is_selection(texts, required, optional)
+  prove tells_just(texts, required, optional[..added])
   join(chosen, separator)
 }
 
@@ -92,6 +107,17 @@ pub spec fn is_selection(told: [Text], required: [Sentence], optional: [Sentence
     and (required.is_empty()
       or told.has(required[0].wordings[0])
       or every text in told { offers(required, text) })
+}
+
+// An optional sentence is told only if all those of higher rank are.
+spec fn skips_none(told: [Text], required: [Sentence], optional: [Sentence]) -> Bool {
+  any count in 0..=optional.size { tells_just(told, required, optional[..count]) }
+}
+
+spec fn tells_just(told: [Text], required: [Sentence], added: [Sentence]) -> Bool {
+  every sentence in added {
+    any text in told { sentence.wordings.has(text) }
+  } and every text in told { offers(required, text) or offers(added, text) }
 }
 
 spec fn offers(sentences: [Sentence], text: Text) -> Bool {

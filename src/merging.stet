@@ -33,6 +33,10 @@ pub fn merge(districts: [District], members: [Member], timing: Timing) -> List<G
 
   claim every group in result { is_fair_to_all(districts, group) }
   claim every group in result { keeps_worst_air(districts, group) }
+  claim every group in result {
+    every member in group.members { member.episode.trend == group.trend }
+  }
+
   claim every member in members {
     any group in result { group.members.has(member) }
   }
@@ -84,7 +88,10 @@ fn find_group(
   claim if result is some((_, joined)) { is_fair_to_all(districts, joined) }
   claim if result is some((_, joined)) { keeps_worst_air(districts, joined) }
   claim if result is some((at, joined)) {
-    at < groups.size and joined.members == groups[at].members + [member]
+    at < groups.size
+      and joined.members == groups[at].members + [member]
+      and joined.trend == groups[at].trend
+      and joined.trend == member.episode.trend
   }
 
   for at, group in reverse groups {

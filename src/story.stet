@@ -28,6 +28,7 @@ pub fn episodes(levels: [Band?], all: [Spell], lasting: Int) -> List<Episode> {
   }
 
   claim every episode in result { earns_trend(levels, episode, lasting) }
+  claim every episode in result { episode.trend is not :fall or episode.shape is not :peak }
 
   var told = List<Episode>()
   var settled: Band? = none  // This is the worst band to have lasted since the air last came down.
