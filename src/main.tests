@@ -253,6 +253,19 @@ test "an earlier peak, or one elsewhere, doesn't take the place of an all-clear"
   })
 }
 
+test "a forecast that's cut off inside its last cell is refused" with scenarios {
+  arguments = each("", "--from 2027-01-08T06:00", "--from 2027-01-08T00:00")
+  with_tool(() => {
+    write_three_districts([[("20", 6)], [("20", 6)], [("20", 5), ("300", 1)]])
+    grid = scenarios.read_file("grid") else panic("there's a grid")
+    write_file("grid", grid.trim_suffix("0\n"))
+    expect run_command("setup grid --only radio {arguments}") == CommandResult {
+      exit_code: 2,
+      stderr: "smog: in the forecast, the file may be cut off: it needs a final line break\n",
+    }
+  })
+}
+
 // Changes one byte of a valid input, or cuts the input off there.
 fn damaged(text: Str, position: u16, new_byte: u8?) -> List<u8> {
   var bytes = copy text.bytes
