@@ -49,3 +49,21 @@ test "a grid that's unclear is refused" {
   expect levels("time,A, A\n") fails csv.ParseError { kind: :duplicate_column, .. }
   expect levels("time,A,B\n2027-01-08T00:00,1") fails csv.ParseError { kind: :wrong_cell_count, .. }
 }
+
+test "wherever a grid is cut off, it's refused, or each hour is as forecast or missing" (
+  rows: [(u8, u8); 4],
+  has_crlf: Bool,
+  has_from: Bool,
+) {
+  ending = if has_crlf { "\r\n" } else { "\n" }
+  first = if has_from { "2027-01-08T01:00" } else { "" }
+  var text = "time,A,B{ending}"
+  for at, (a, b) in rows { text.add("2027-01-08T0{at}:00,{a},{b}{ending}") }
+  whole = levels(text, first)
+  for size in 0..text.size {
+    partial = levels(text[..size], first) catch _ { continue }
+    for district, hours in partial {
+      for at, level in hours { expect level is none or level == whole[district][at] }
+    }
+  }
+}
