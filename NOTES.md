@@ -1,8 +1,7 @@
 # Notes
 
 ## Open questions
-- **Should a forecast have to end with a line break?** It needn't, as CSV allows. So a file that's
-  cut off inside its last cell, with 30 for 300, is believed. Requiring one would catch that.
+None.
 
 ## Rules that must always hold
 1. However short a text is, it names the worst band that's forecast for its districts.
@@ -52,6 +51,8 @@
 - Days go by their weekdays, but have dates in an opening or a closing, and wherever the period
   could mention the same weekday in two weeks.
 - A time with a zone or with minutes is refused, as are a repeated hour and an unknown column.
+- A final line break is LF or CR LF. A forecast that's cut off between two rows is accepted, and the
+  lost rows are missing. One that's cut off inside a character is refused for not being UTF-8.
 - A mark for missing that's a number matches any spelling of it, so `-999` matches `-999.0`.
 - Spaces around a cell, a column's name or a mark for missing are ignored. Wide spaces and digits
   count as plain ones in a mark, and are refused in a value.

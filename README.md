@@ -32,6 +32,7 @@ A CSV file in UTF-8, with a row for each hour on the local clock, and a column f
 
 An empty cell, one of the setup's `missing_marks`, an absent row and an absent column are all
 missing. Any other cell has to be a number from 0 up. Rows and columns may come in any order.
+The file has to end with a line break, since one that doesn't may have been cut off.
 
 ## The setup
 A JSON file, which holds every word of the texts. Start from a copy of

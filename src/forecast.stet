@@ -15,6 +15,7 @@ pub data Forecast { period: Period, districts: List<District> }
 pub data Layout { districts: [Name], scale: read Scale, missing_marks: [Text], hours: Length }
 
 pub type Problem =
+  | cut_off
   | no_time_column
   | unknown_district(Text)
   | bad_time(line: Size, cell: Text)
@@ -26,6 +27,7 @@ pub type Problem =
 pub Problem is Shown {
   fn text(self) -> Text {
     match self {
+      :cut_off => "the file may be cut off: it needs a final line break"
       :no_time_column => "the first column must be \"time\""
       :unknown_district(name) => "the column \"{name}\" isn't one of the setup's districts"
       :bad_time(line, cell) =>
@@ -51,6 +53,9 @@ pub fn parse(text: Str, layout: Layout, first: Hour?) -> Forecast {
         district.name == layout.districts[at] and district.levels.size == layout.hours
       }
   }
+
+  // A copy that stopped inside its last cell could have 30 for 300.
+  if not text.ends_with("\n") { fail Problem.cut_off }
 
   rows = read_rows(text, layout)
   earliest = rows.keys().min_by(hour => hour.number)

@@ -18,20 +18,21 @@ test "an empty cell, a mark, an absent row and an absent column are all missing"
 }
 
 test "a mark that's a number is missing in any spelling" {
-  expect levels("time,A\n2027-01-08T00:00,{each("9999.0", "9.999e3")}")[0][0] is none
+  expect levels("time,A\n2027-01-08T00:00,{each("9999.0", "9.999e3")}\n")[0][0] is none
 }
 
 test "spaces around a mark are ignored, as they are around a cell" {
-  expect levels("time,A\n2027-01-08T00:00,{each(" 0 ", "0.0", "--")}")[0][0] is none
+  expect levels("time,A\n2027-01-08T00:00,{each(" 0 ", "0.0", "--")}\n")[0][0] is none
 }
 
 test "a mark may be typed with wide spaces or digits" {
-  expect levels("time,A\n2027-01-08T00:00,{each("7", "8", "9", "９", "NA\u{3000}")}")[0][0] is none
+  expect levels("time,A\n2027-01-08T00:00,{each("7", "8", "9", "９", "NA\u{3000}")}\n")[0][0]
+    is none
 }
 
 test "a value that could pass for clean air is refused" {
   cell = each("-999", "-0.1", "nan", "inf", "n/a", "1e999")
-  expect levels("time,A\n2027-01-08T00:00,{cell}") fails Problem.bad_value(2, "A", _)
+  expect levels("time,A\n2027-01-08T00:00,{cell}\n") fails Problem.bad_value(2, "A", _)
 }
 
 test "rows outside the period are left out only on request" {
@@ -44,10 +45,29 @@ test "a grid that's unclear is refused" {
   expect levels("hour,A\n") fails Problem.no_time_column
   expect levels("time,Z\n") fails Problem.unknown_district("Z")
   expect levels("time,A\n") fails Problem.no_rows
-  expect levels("time,A\nnoon,1") fails Problem.bad_time(2, "noon")
-  expect levels("time,A\n2027-01-08T00:00,1\n2027-01-08 00:00,2") fails Problem.repeated_hour(3, _)
+  expect levels("time,A\nnoon,1\n") fails Problem.bad_time(2, "noon")
+  expect levels("time,A\n2027-01-08T00:00,1\n2027-01-08 00:00,2\n") fails Problem.repeated_hour(
+    3,
+    _,
+  )
   expect levels("time,A, A\n") fails csv.ParseError { kind: :duplicate_column, .. }
-  expect levels("time,A,B\n2027-01-08T00:00,1") fails csv.ParseError { kind: :wrong_cell_count, .. }
+  expect levels("time,A,B\n2027-01-08T00:00,1\n") fails csv.ParseError {
+    kind: :wrong_cell_count,
+    ..,
+  }
+}
+
+test "a grid with no final line break is said to be cut off, whatever else is wrong with it" {
+  text = each(
+    "",
+    "ti",
+    "time,A",
+    "time,A\r",
+    "time,A,B\n2027-01-08T00:00,1",
+    "time,A\n2027-01",
+    "time,A\n ",
+  )
+  expect levels(text) fails Problem.cut_off
 }
 
 test "wherever a grid is cut off, it's refused, or each hour is as forecast or missing" (

@@ -136,13 +136,13 @@ pub fn Case.grid(self, seed: u64) -> Grid {
     if values.all(value => value is none) and not sets_period and rng.chance(0.5) { continue }
     var row = @time(at)
     for value in values { row.add(",{cell(edit rng, value)}") }
-    rows.push(row)
+    rows.push("{row}\n")
   }
 
   rng.shuffle(edit rows)
   heading = "time" + columns.map(column => ",{Char(@districts[column])}").join("")
   Grid {
-    csv: "{heading}\n{rows.join("\n")}",
+    csv: "{heading}\n{rows.join("")}",
     arguments: if has_from { "--from {@time(0)}" } else { "" },
   }
 }

@@ -26,7 +26,7 @@ def check(setup):
         rows.append(f"{FIRST + datetime.timedelta(hours=hour)}," + ",".join(cells))
 
     pathlib.Path("setup.json").write_text(json.dumps(setup))
-    pathlib.Path("grid.csv").write_text("\n".join(rows))
+    pathlib.Path("grid.csv").write_text("\n".join(rows) + "\n")
 
     def run(product):
         command = [os.environ["PROGRAM"], "setup.json", "grid.csv", "--only", product]
