@@ -374,12 +374,14 @@ fn lead_for(
     any member in members { member.district == at and member.episode.band == band }
   }
 
+  // A plain lead's times are those of each district's own spell,
   prove every member in members {
     if is_one_spell and member.episode.band == band {
       member.episode.span == span and member.episode.trend != :at_times
     }
   }
 
+  // so they suit every one of its districts.
   prove earns_worst(districts, starts_part, lead, lasting)
   lead
 }
