@@ -1,7 +1,10 @@
 # Notes
 
 ## Open questions
-None.
+- **May an opening give the period's times ahead of a clean lead that has none?** It may, since it
+  counts as a sentence of its own, and has no band. But a message's opening such as "{places},
+  {when}:" would run on into "worst known is minimal", and read as an all-clear for those times.
+  Neither example has such an opening. The alternative is to refuse `{when}` there.
 
 ## Rules that must always hold
 1. However short a text is, it names the worst band that's forecast for its districts.

@@ -109,17 +109,19 @@ These are proved of one step, and only tests check that the command passes it th
 
 These are only tested:
 - Reading the files and the options, including which cells are missing and which hour a row is for.
+  So it's only tested that cutting a forecast short can't change an hour's band.
 - The rest of what makes a detail a rise, a fall, steady or at times, and which districts are merged.
-- Which details are told, how they're ranked, and the order of the sentences. So it's only tested
-  that a district which the lead leaves out hears of its own worst air before any that's milder,
-  and that a printed text with a fall has every later peak in that district that isn't clean.
+- Which details are told, the rest of their ranking, and the order of the sentences. So it's only
+  tested that a district which the lead leaves out hears of its own worst air before any that's
+  milder, and that a printed text with a fall has every later peak there that isn't clean.
 - That the lead is `worst`, and the notice `missing`, where they can be.
 - The exit codes, and the absence of crashes.
 
 The main tests run the command on random setups and grids, read the words of all three kinds of text
 back, and check each sentence against the numbers. They vary the limits, the parts of the day, the
-regions, `lasting_hours`, `similar_hours` and `--from`, and shuffle or leave out rows and columns.
-Their periods have up to 200 hours and 6 districts. A script runs a year, and 2,000 districts.
+regions, `clean_through`, `lasting_hours`, `similar_hours` and `--from`, and shuffle or leave out rows
+and columns. Their periods have up to 200 hours and 6 districts. A script runs a year, and 2,000
+districts.
 
 Nothing checks that the forecasters' own wordings and names mean what they should. A name that's
 repeated is refused, but not one that only looks or sounds like another.
