@@ -1,10 +1,14 @@
 # Notes
 
 ## Open questions
-- **May an opening give the period's times ahead of a clean lead that has none?** It may, since it
-  counts as a sentence of its own, and has no band. But a message's opening such as "{places},
-  {when}:" would run on into "worst known is minimal", and read as an all-clear for those times.
-  Neither example has such an opening. The alternative is to refuse `{when}` there.
+- **Should a message's opening also lose its times when a clean lead is only shortened?** It keeps
+  them, since the lead has no times for another reason. But if the missing hours all lie outside the
+  lead's times, and its first wording doesn't fit, "{places}, {when}:" may still run on into "worst
+  known is minimal". Neither example has such an opening. The alternative is to leave out the
+  opening's times whenever a message has a clean lead and a missing hour.
+- **Should an alert lapse when the forecast stops?** It doesn't, since neither missing hours nor the
+  end of the file end a stretch. So a file that ends in smog gives its alert to any later `--from`,
+  even one that's months on. The text then says that it has no forecast.
 
 ## Rules that must always hold
 1. However short a text is, it names the worst band that's forecast for its districts.
@@ -14,10 +18,15 @@
 5. No bulletin, script or message is longer than its limit.
 6. No sentence gives a clean band with times that take in a missing hour of one of its districts.
 7. A text that tells of a fall in a district also tells of every later peak there that isn't clean.
+8. However short a text is, it names every alert that its districts have, and no other, and gives
+   each one's advice.
+9. An alert names only districts that have it, and its times never stop while one of their stretches
+   that meets an alert is still going on in the period.
+10. A message's opening never puts back the times that a clean lead left out over a missing hour.
 
 ## Other rules
-- A text has its opening, the lead, the notice of missing hours, details in order of time, and then
-  its closing.
+- A text has its opening, the lead, the alerts from the highest down, each followed by its advice,
+  the notice of missing hours, details in order of time, and then its closing.
 - Details are ranked in this order: the worst air of each district that the lead leaves out, worst
   first; other peaks and the ends of lasting falls; closer times for the lead; closer times for the
   notice; the rest. Ties go to the one with more districts, then the worse band, then the earlier.
@@ -26,8 +35,13 @@
   neither clean nor the lead's. After ranking, each return moves up to just ahead of the highest of
   its falls, and those that move there keep their order. In a merged detail, "later" and "peak" go
   by the district's own spells, and not by the sentence's times.
-- Details are added by rank until one doesn't fit. None is added if the lead had to be shortened.
-- Room for longer wordings goes to the lead, then the notice, the opening and the closing.
+- Details are added by rank until one doesn't fit. None is added if the lead or an alert had to be
+  shortened.
+- Room for longer wordings goes to the lead, then the alerts from the highest down, the notice, the
+  advice from the highest down, the opening and the closing.
+- Alerts rank by their order in the setup alone, so a higher one may have a milder band or fewer
+  hours. An alert's `hours` may be more than the period has.
+- In a setup with no alerts, an `alert` phrase is checked but not used, and any advice is refused.
 - If a limit has no room for what must be said, the command prints no text, exits with 1, and says
   how many characters it needs.
 - A character is a Unicode code point, so 霾 counts as one, though an SMS gateway may count an emoji
