@@ -175,6 +175,7 @@ pub fn check_text(case: Case, product: Str, about: Str, text: Str, limit: Int) {
   opening = said.remove(0)
   expect opening.kind == product
   check_frame(case, about, opening)
+  if product == "message" and is_untimed(case, about) { expect opening.is_short() }
   if product == "radio" {
     closing = said.pop() else panic("a script has a closing")
     expect closing.kind == "end"

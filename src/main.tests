@@ -214,6 +214,18 @@ test "a lead that has no times takes the first such wording that fits, or fails"
   })
 }
 
+test "a message's opening doesn't put back the times that a clean lead left out" with scenarios {
+  with_tool(() => {
+    write_three_districts([[("20", 1), ("", 46), ("20", 1)], [("20", 48)], [("20", 48)]])
+    change_setup(`"{places} smog:"`, `"{places}, {when}:"`)
+    expect run_command("setup grid --only messages").stdout.lines() == [
+      "Daxing: worst known is minimal. No forecast from 07:00 on Friday until 05:00 on Sunday. Level minimal from Friday morning until 07:00 on Friday.",
+      "Haidian, from Friday (8 January) morning through Saturday (9 January) night: minimal from Friday morning through Saturday night.",
+      "Miyun, from Friday (8 January) morning through Saturday (9 January) night: minimal from Friday morning through Saturday night.",
+    ]
+  })
+}
+
 // Returns the radio script at this limit, between its opening and its closing.
 fn script_within(limit: Size) -> Text {
   change_setup(`"limit": 700`, "\"limit\": {limit}")
@@ -399,6 +411,7 @@ test "with room for everything, only a clean lead over a missing hour has no tim
     for text in [texts.bulletin, texts.radio] + texts.messages {
       [opening, lead, ..] = listener.hear_all(case, text) else panic("a text has two sentences")
       expect lead.is_short() == listener.is_untimed(case, opening.districts)
+      expect opening.is_short() == (lead.is_short() and opening.kind == "message")
     }
   })
 }

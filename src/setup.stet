@@ -102,7 +102,9 @@ fn Style.leads_have_places(self) -> Bool {
 
 type MessageStyle = Style
   where it.is_one_addressed_line(),
-    "needs \{places} in each wording of its opening, and no line break in its separator"
+    "needs \{places} in each wording of its opening, and no line break in its separator",
+    it.opening.any(wording => not wording.has(:when)),
+    "needs a wording of its opening that has no \{when}"
 
 fn Style.is_one_addressed_line(self) -> Bool {
   @opening.size > 0 and @opening.all(wording => wording.has(:places)) and not @separator.has('\n')

@@ -74,6 +74,14 @@ test "a message is one line that names its district" {
   expect complaint("160,\n    \"separator\": \" \"", `160, "separator": "\n"`) == unaddressed
 }
 
+test "a message's opening needs a wording with no times" {
+  opening = `["{places} smog:", "{places}:"]`
+  expect complaint(opening, `["{places}, {when}:"]`)
+    == `"message": needs a wording of its opening that has no {when}`
+  expect complaint(opening, `["{places}:", "{places}, {when}:"]`) == "nothing"
+  expect complaint(`, "Beijing smog bulletin."`, "") == "nothing"
+}
+
 test "a misspelled name, a bad number or a stray district is refused" {
   expect complaint("similar_hours", "similar")
     == "line 4: the name at column 3 isn't allowed here. Did you mean similar_hours?"

@@ -11,6 +11,9 @@ import ./template { Name, Slot, Template }
 
 part promises
 
+// A message's opening runs on into its lead. That of a bulletin or a script is a sentence apart.
+pub type Form = city | message
+
 // `what` names a text whose limit has no room for what must be said.
 pub data NoRoom { what: Text, limit: Size, needed: Int }
 
@@ -25,7 +28,7 @@ pub fn bulletin(given: Setup, predicted: Forecast) -> Text {
     keeps_promises(result, given, given.bulletin, predicted.period, predicted.districts)
   }
 
-  write("the bulletin", given, given.bulletin, predicted.period, predicted.districts)
+  write("the bulletin", :city, given, given.bulletin, predicted.period, predicted.districts)
 }
 
 pub fn radio_script(given: Setup, predicted: Forecast) -> Text {
@@ -33,7 +36,7 @@ pub fn radio_script(given: Setup, predicted: Forecast) -> Text {
     keeps_promises(result, given, given.radio, predicted.period, predicted.districts)
   }
 
-  write("the radio script", given, given.radio, predicted.period, predicted.districts)
+  write("the radio script", :city, given, given.radio, predicted.period, predicted.districts)
 }
 
 // A message is planned for its district alone, so its times owe nothing to a merge.
@@ -42,7 +45,7 @@ pub fn message(given: Setup, hours: Period, district: District) -> Text {
     keeps_promises(result, given, given.message, hours, [district])
   }
 
-  write("the message for {district.name}", given, given.message, hours, [district])
+  write("the message for {district.name}", :message, given, given.message, hours, [district])
 }
 
 // Where each sentence is told. Details follow the notice in order of time.
@@ -50,7 +53,14 @@ const opening_position = -3
 const lead_position = -2
 const notice_position = -1
 
-fn write(what: Str, given: Setup, style: Style, hours: Period, districts: [District]) -> Text {
+fn write(
+  what: Str,
+  form: Form,
+  given: Setup,
+  style: Style,
+  hours: Period,
+  districts: [District],
+) -> Text {
   proved require says_when_and_where(style, districts)
   claim if succeeds { keeps_promises(result, given, style, hours, districts) }
 
@@ -59,10 +69,16 @@ fn write(what: Str, given: Setup, style: Style, hours: Period, districts: [Distr
   plan = planning.plan(districts, starts_part, timing, given.worst_clean())
   context = Context { given, style, hours, districts }
 
+  // An opening that runs on into a clean lead mustn't put back the times that the lead left out.
+  is_untimed = form is :message
+    and plan.lead is some(first)
+    and planning.is_clean_over_gap(districts, first, given.worst_clean())
+  openings = usable(style.opening, is_untimed)
+
   var required = List<Sentence>()
   if plan.lead is some(lead) { required.push(context.sentence(lead, lead_position)) }
   if plan.notice is some(notice) { required.push(context.notice(notice)) }
-  if context.frame(style.opening, opening_position) is some(opening) { required.push(opening) }
+  if context.frame(openings, opening_position) is some(opening) { required.push(opening) }
   if context.frame(style.closing, hours.size) is some(closing) { required.push(closing) }
   details = plan.details.map(detail => context.sentence(detail, detail.span.start))
 
@@ -136,9 +152,12 @@ fn Context.wordings(self, statement: Statement) -> Wordings {
 
   // Only `worst_known` can span missing hours, and it always has a wording with no times.
   is_untimed = planning.is_clean_over_gap(@districts, statement, @given.worst_clean())
-  phrase_for(@style, statement.finding)
-    .filter(wording => not (is_untimed and wording.has(:when)))
+  usable(phrase_for(@style, statement.finding), is_untimed)
     .map(wording => wording.say(band else "", places, when))
+}
+
+fn usable(phrase: [Template], is_untimed: Bool) -> List<Template> {
+  phrase.filter(wording => not (is_untimed and wording.has(:when)))
 }
 
 fn phrase_for(style: Style, finding: Finding) -> List<Template> {
