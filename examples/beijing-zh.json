@@ -12,6 +12,11 @@
     {"name": "严重污染"}
   ],
   "clean_through": "良",
+  "alerts": [
+    {"name": "黄色", "band": "重度污染", "hours": 12},
+    {"name": "橙色", "band": "重度污染", "hours": 24},
+    {"name": "红色", "band": "严重污染", "hours": 24}
+  ],
   "places": {
     "districts": ["东城", "西城", "朝阳", "海淀", "丰台", "石景山", "房山", "大兴", "通州", "顺义", "昌平", "门头沟", "平谷", "怀柔", "密云", "延庆"],
     "regions": [
@@ -50,6 +55,12 @@
     "worst": ["预计{when}，{places}空气质量为{band}。", "最差为{band}。"],
     "worst_at_times": ["预计{when}，{places}部分时段为{band}。", "最差为{band}。"],
     "worst_known": ["已有预报中最差为{band}，出现在{places}{when}。", "已有预报中最差为{band}。"],
+    "alert": ["{when}，{places}空气重污染{alert}预警。", "部分地区{alert}预警。"],
+    "advice": {
+      "黄色": ["当地儿童、老年人和心肺疾病患者应留在室内。", "请减少外出。"],
+      "橙色": ["当地居民应避免户外运动，外出请戴口罩。", "请避免户外运动。"],
+      "红色": ["当地居民应留在室内，并关闭门窗。", "请留在室内。"]
+    },
     "rise": ["{when}，{places}转差至{band}。"],
     "fall": ["{when}，{places}好转至{band}。"],
     "steady": ["{when}，{places}为{band}。"],
@@ -65,6 +76,12 @@
     "worst": ["预计{when}，{places}空气质量为{band}。", "最差为{band}。"],
     "worst_at_times": ["预计{when}，{places}部分时段为{band}。", "最差为{band}。"],
     "worst_known": ["已有预报中最差为{band}，出现在{places}{when}。", "已有预报中最差为{band}。"],
+    "alert": ["{when}，{places}空气重污染{alert}预警。", "部分地区{alert}预警。"],
+    "advice": {
+      "黄色": ["当地听众请减少户外活动时间。", "请减少外出。"],
+      "橙色": ["当地听众外出请戴口罩。", "请戴口罩。"],
+      "红色": ["当地听众请留在室内，关闭门窗。", "请留在室内。"]
+    },
     "rise": ["{when}，{places}转差至{band}。"],
     "fall": ["{when}，{places}好转至{band}。"],
     "steady": ["{when}，{places}为{band}。"],
@@ -79,6 +96,12 @@
     "worst": ["预计{when}，空气质量为{band}。", "最差为{band}。"],
     "worst_at_times": ["预计{when}，部分时段为{band}。", "最差为{band}。"],
     "worst_known": ["已有预报中最差为{band}，出现在{when}。", "已有预报中最差为{band}。"],
+    "alert": ["{when}，{alert}预警。", "{alert}预警。"],
+    "advice": {
+      "黄色": ["请减少户外活动时间。", "请少外出。"],
+      "橙色": ["外出请戴口罩。", "请戴口罩。"],
+      "红色": ["请留在室内，关闭门窗。", "请留在室内。"]
+    },
     "rise": ["{when}，转差至{band}。"],
     "fall": ["{when}，好转至{band}。"],
     "steady": ["{when}，为{band}。"],

@@ -12,6 +12,11 @@
     {"name": "severe"}
   ],
   "clean_through": "low",
+  "alerts": [
+    {"name": "Yellow", "band": "heavy", "hours": 12},
+    {"name": "Orange", "band": "heavy", "hours": 24},
+    {"name": "Red", "band": "severe", "hours": 24}
+  ],
   "places": {
     "districts": [
       "Dongcheng", "Xicheng", "Chaoyang", "Haidian", "Fengtai", "Shijingshan", "Fangshan", "Daxing",
@@ -71,6 +76,18 @@
       "Where there is a forecast, pollution will peak at {band} levels in {places} {when}.",
       "Worst known pollution: {band}."
     ],
+    "alert": ["{alert} alert for {places} {when}.", "{alert} alert in some districts."],
+    "advice": {
+      "Yellow": [
+        "Children, older people and anyone with heart or lung disease there should stay indoors.",
+        "Limit time outdoors."
+      ],
+      "Orange": [
+        "Everyone there should avoid exercise outdoors, and wear a mask outside.",
+        "Avoid exercise outdoors."
+      ],
+      "Red": ["Everyone there should stay indoors and keep the windows shut.", "Stay indoors."]
+    },
     "rise": ["It will build to {band} levels in {places} {when}."],
     "fall": ["It will have eased to {band} levels in {places} {when}."],
     "steady": ["It will be {band} in {places} {when}."],
@@ -92,6 +109,12 @@
       "The worst that we know of is {band} pollution in {places}, at times {when}.",
       "The worst that we know of is {band} pollution."
     ],
+    "alert": ["{alert} alert for {places} {when}.", "{alert} alert in some districts."],
+    "advice": {
+      "Yellow": ["If you're there, limit your time outdoors.", "Limit time outdoors."],
+      "Orange": ["If you're there, wear a mask outside.", "Wear a mask."],
+      "Red": ["If you're there, stay indoors with the windows shut.", "Stay indoors."]
+    },
     "rise": ["In {places}, it builds to {band} {when}."],
     "fall": ["In {places}, it's down to {band} {when}."],
     "steady": ["In {places}, it's {band} {when}."],
@@ -106,6 +129,12 @@
     "worst": ["{band} {when}.", "{band} at worst."],
     "worst_at_times": ["{band} at times {when}.", "{band} at worst."],
     "worst_known": ["worst known is {band}, {when}.", "worst known is {band}."],
+    "alert": ["{alert} alert {when}.", "{alert} alert."],
+    "advice": {
+      "Yellow": ["Limit time outdoors.", "Go out less."],
+      "Orange": ["Wear a mask outside.", "Wear a mask."],
+      "Red": ["Stay indoors, windows shut.", "Stay indoors."]
+    },
     "rise": ["Building to {band} {when}.", "Up to {band} {when}."],
     "fall": ["Down to {band} {when}."],
     "steady": ["Level {band} {when}."],

@@ -1,5 +1,6 @@
 // All that the forecasters supply, apart from the predictions.
 import json { Json }
+import ./alerts { Alerts }
 import ./bands { Band, Scale }
 import ./calendar { Calendar }
 import ./period { Length }
@@ -13,6 +14,7 @@ pub data Setup {
   missing_marks: List<Text> = [],
   bands: Scale,
   clean_through: Text?,
+  alerts: Alerts = [],
   places: Places,
   times: Calendar,
   bulletin: CityStyle,
@@ -27,6 +29,7 @@ Setup is Json { null_is_none = false }
 pub fn parse(text: Str) -> Setup {
   setup = json.decode_strict<Setup>(text)
   setup.places.check_regions()
+  setup.check_alerts()
   setup
 }
 
@@ -35,7 +38,52 @@ pub fn Setup.worst_clean(self) -> Band {
   claim if @clean_through is some(name) { @bands.get(result)?.name == name } else { result == 0 }
 
   name = @clean_through else return 0
-  @bands.find_where(step => step.name == name) else panic("clean_through names a band")
+  @band_named(name) else panic("clean_through names a band")
+}
+
+fn Setup.band_named(self, name: Str) -> Band? { @bands.find_where(step => step.name == name) }
+
+// `style` is the name of a kind of text in the setup.
+pub type AlertError =
+  | unknown_band(at: Size, band: Text)
+  | clean_band(at: Size, band: Text)
+  | no_phrase(style: Text)
+  | no_advice(style: Text, alert: Text)
+  | stray_advice(style: Text, name: Text)
+
+pub AlertError is Shown {
+  fn text(self) -> Text {
+    match self {
+      :unknown_band(at, band) => "\"alerts[{at}].band\": \"{band}\" isn't the name of a band"
+      :clean_band(at, band) => "\"alerts[{at}].band\": \"{band}\" is clean"
+      :no_phrase(style) => "\"{style}.alert\": is needed, since there are alerts"
+      :no_advice(style, alert) => "\"{style}.advice\": needs a wording for \"{alert}\""
+      :stray_advice(style, name) => "\"{style}.advice\": \"{name}\" isn't one of the alerts"
+    }
+  }
+}
+
+// A fault shows up here, and not on the day that the alert is first needed.
+fn Setup.check_alerts(self) {
+  for at, alert in @alerts {
+    band = @band_named(alert.band) else fail AlertError.unknown_band(at, alert.band)
+    if band <= @worst_clean() { fail AlertError.clean_band(at, alert.band) }
+  }
+
+  @bulletin.check_alerts("bulletin", @alerts)
+  @radio.check_alerts("radio", @alerts)
+  @message.check_alerts("message", @alerts)
+}
+
+fn Style.check_alerts(self, style: Str, all: Alerts) {
+  if all.size > 0 and @alert is none { fail AlertError.no_phrase(style) }
+  for alert in all {
+    if not @advice.has(alert.name) { fail AlertError.no_advice(style, alert.name) }
+  }
+
+  for name, _ in @advice {
+    if not all.any(alert => alert.name == name) { fail AlertError.stray_advice(style, name) }
+  }
 }
 
 // The length and the phrases of one kind of text. Each phrase is a list of wordings, from the most
@@ -54,6 +102,8 @@ pub data Style {
   at_times: Details,
   missing: Absences,
   gaps: Notices,
+  alert: Warnings?,
+  advice: Map<Text, Tips> = Map(),  // This goes by the names of the alerts.
 }
 
 type Separator = Text
@@ -72,6 +122,12 @@ type Detail = Template
 
 type Absence = Template where it.takes([:when], [:places]), "needs \{when}, and may have \{places}"
 
+// No wording may leave out the alert's name.
+type Warning = Template
+  where it.takes([:alert], [:places, :when]), "needs \{alert}, and may have \{places} and \{when}"
+
+type Tip = Template where it.takes([]), "can't have slots"
+
 // No detail repeats the lead, so a text with room has only the lead to say when the air is worst.
 type Leads = List<Lead>
   where it.size > 0 and it[0].has(:when), "needs a first wording that has \{when}"
@@ -80,6 +136,10 @@ type Leads = List<Lead>
 type PartialLeads = Leads
   where it.any(wording => not wording.has(:when)), "needs a wording that has no \{when}"
 
+type Warnings = List<Warning>
+  where it.size > 0 and it[0].has(:when), "needs a first wording that has \{when}"
+
+type Tips = List<Tip> where it.size > 0, "needs a wording"
 type Details = List<Detail> where it.size > 0, "needs a wording"
 type Absences = List<Absence> where it.size > 0, "needs a wording"
 type Notices = List<Frame> where it.size > 0, "needs a wording"
@@ -89,7 +149,8 @@ type CityStyle = Style
   where it.details_have_places(),
     "needs \{places} in each wording of rise, fall, steady, at_times and missing",
     it.leads_have_places(),
-    "needs \{places} in the first wording of worst, worst_at_times and worst_known"
+    "needs \{places} in the first wording of worst, worst_at_times and worst_known",
+    it.alerts_have_places(), "needs \{places} in the first wording of alert"
 
 fn Style.details_have_places(self) -> Bool {
   [@rise, @fall, @steady, @at_times].all(phrase => phrase.all(wording => wording.has(:places)))
@@ -98,6 +159,11 @@ fn Style.details_have_places(self) -> Bool {
 
 fn Style.leads_have_places(self) -> Bool {
   [@worst, @worst_at_times, @worst_known].all(phrase => phrase[0].has(:places))
+}
+
+fn Style.alerts_have_places(self) -> Bool {
+  phrase = @alert else return true
+  phrase[0].has(:places)
 }
 
 type MessageStyle = Style

@@ -1,3 +1,5 @@
+import ./samples
+
 const beijing: Str = embed "../examples/beijing.json"
 
 // Returns what's wrong with Beijing's setup once `from` is replaced by `to`.
@@ -16,7 +18,8 @@ test "the bands are clean through the one that's named, or else just the first i
   expect parse(beijing).worst_clean() == 1
   expect parse(beijing.replace(`"clean_through": "low",`, "")).worst_clean() == 0
   for band, step in parse(beijing).bands {
-    named = beijing.replace(`"clean_through": "low"`, "\"clean_through\": \"{step.name}\"")
+    named = samples.without_alerts(beijing)
+      .replace(`"clean_through": "low"`, "\"clean_through\": \"{step.name}\"")
     expect parse(named).worst_clean() == band
   }
 }
@@ -109,4 +112,78 @@ test "no name that a listener has to tell from another may be repeated" {
       expect complaint("\"{name}\"", "\"{other}\"").contains("name")
     }
   }
+}
+
+test "an alert needs a name of its own, a band that isn't clean, and an hour or more" {
+  expect complaint(`"name": "Red"`, `"name": " "`) == `"alerts[2].name": can't be blank`
+  expect complaint(`"name": "Red"`, `"name": "Yellow"`)
+    == `"alerts": needs a different name for each`
+  expect complaint(`"band": "severe"`, `"band": "Severe"`)
+    == `"alerts[2].band": "Severe" isn't the name of a band`
+  expect complaint(`"band": "severe"`, `"band": "low"`) == `"alerts[2].band": "low" is clean`
+  expect complaint(`"band": "severe"`, `"band": "minimal"`)
+    == `"alerts[2].band": "minimal" is clean`
+  expect complaint(`"band": "severe"`, `"band": "light"`) == "nothing"
+  expect complaint(`"hours": 12`, `"hours": 0`) == `"alerts[0].hours": must be at least 1`
+  expect complaint(`"hours": 12`, "\"hours\": {each(1, 10_000)}") == "nothing"
+}
+
+test "an alert's wordings all have its name, and the first has its time and place" {
+  slots = `needs {alert}, and may have {places} and {when}`
+  expect complaint(`"{alert} alert."`, each(`"Alert."`, `"{alert}: {band}."`, `"{alert} {day}."`))
+    == "\"message.alert[1]\": {slots}"
+  expect complaint(`["{alert} alert {when}.", "{alert} alert."]`, each("[]", `["{alert} alert."]`))
+    == `"message.alert": needs a first wording that has {when}`
+  expect complaint(`alert for {places} {when}`, `alert {when}`)
+    == `"bulletin": needs {places} in the first wording of alert`
+}
+
+test "no other phrase can name an alert" {
+  expect complaint(`"{band} at worst."`, `"{band}: {alert}."`)
+    == `"message.worst[1]": needs {band}, and may have {places} and {when}`
+  expect complaint(`"{places}:"`, `"{places} {alert}:"`)
+    == `"message.opening[1]": may only have {places} and {when}`
+}
+
+test "advice is one or more wordings with no slots" {
+  line =
+    1 + (beijing.lines().find_where(text => text.contains("Go out less")) else panic("it's there"))
+  expect complaint(`"Go out less."`, each(`"Go out less {when}."`, `"{alert}: go out less."`))
+    == "\"message.advice.*[1], line {line}\": can't have slots"
+  expect complaint(`"Go out less."`, each(`" "`, `"Go out\nless."`))
+    .starts_with("\"message.advice.*[1], line {line}\": must be one line of words")
+  expect complaint(`["Limit time outdoors.", "Go out less."]`, "[]")
+    == "\"message.advice.*, line {line}\": needs a wording"
+}
+
+// Returns what's wrong with Beijing's setup once the value at `path` has been changed.
+fn complaint_after(path: [Str], change: fn(edit json.Tree)) -> Text {
+  var tree = json.parse(beijing).tree()
+  change_at(edit tree, path, change)
+  complaint(beijing, tree.json())
+}
+
+fn change_at(edit tree: json.Tree, path: [Str], change: fn(edit json.Tree)) {
+  name = path.first() else return change(edit tree)
+  var inner = tree.remove(name) else panic("the setup has that field")
+  change_at(edit inner, path[1..], change)
+  expect tree.put(name, inner)
+}
+
+test "each kind of text needs an alert phrase, and advice for just the alerts" {
+  style = each("bulletin", "radio", "message")
+  expect complaint_after([style], fields => _ = fields.remove("alert"))
+    == "\"{style}.alert\": is needed, since there are alerts"
+  expect complaint_after([style], fields => _ = fields.remove("advice"))
+    == "\"{style}.advice\": needs a wording for \"Yellow\""
+  expect complaint_after([style, "advice"], advice => _ = advice.remove("Orange"))
+    == "\"{style}.advice\": needs a wording for \"Orange\""
+  expect complaint_after([style, "advice"], advice => _ = advice.put("Blue", :list([:text("Go.")])))
+    == "\"{style}.advice\": \"Blue\" isn't one of the alerts"
+}
+
+test "a setup needs no alerts, but then it can't have advice" {
+  expect parse(samples.without_alerts(beijing)).alerts.is_empty()
+  expect complaint_after(["alerts"], all => all = :list([]))
+    == `"bulletin.advice": "Yellow" isn't one of the alerts`
 }

@@ -6,7 +6,7 @@ pub type Name = Words where not it.is_blank(), "can't be blank"
 
 pub fn is_printable(text: Str) -> Bool { not text.chars.any(char => char.is_unsafe_to_print()) }
 
-pub type Slot = band | places | when | day | part | hour | weekday | date | month
+pub type Slot = band | alert | places | when | day | part | hour | weekday | date | month
 
 type Piece = words(Text) | slot(Slot)
 
