@@ -8,7 +8,12 @@ import ./template { Name }
 // A band for each hour of the period, or none where there's no prediction.
 pub type Levels = List<Band?>
 
-pub data District { name: Name, levels: Levels }
+// An hour that has a prediction. `hour` counts from the period's start, and may be outside it.
+pub data Reading { hour: Int, band: Band }
+
+// `readings` come from all the file's rows, in order of time.
+pub data District { name: Name, levels: Levels, readings: List<Reading> = [] }
+
 pub data Forecast { period: Period, districts: List<District> }
 
 // What the setup says about the grid.
@@ -42,7 +47,7 @@ pub Problem is Shown {
 
 data Row { line: Size, levels: Map<Text, Band> }
 
-// The period begins at `first`, or else at the earliest row. Rows outside it are left out only if
+// The period begins at `first`, or else at the earliest row. Rows outside it are accepted only if
 // `first` was given, so that a late peak is never lost unless someone chose that.
 pub fn parse(text: Str, layout: Layout, first: Hour?) -> Forecast {
   // No district of the setup is left out, and no hour of the period, even if the grid lacks them.
@@ -64,14 +69,16 @@ pub fn parse(text: Str, layout: Layout, first: Hour?) -> Forecast {
     layout.districts.map(name => District { name, levels: List.filled(covered.size, none) })
 
   for hour, row in rows {
-    at = covered.position(hour) else {
-      if first is none { fail Problem.past_the_end(row.line, hour, covered) }
-      continue
+    position = covered.position(hour)
+    if position is none and first is none { fail Problem.past_the_end(row.line, hour, covered) }
+    for edit district in districts {
+      band = row.levels.get(district.name) else continue
+      district.readings.push(Reading { hour: hour.number - covered.first.number, band })
+      if position is some(at) { district.levels[at] = band }
     }
-
-    for edit district in districts { district.levels[at] = row.levels.get(district.name) }
   }
 
+  for edit district in districts { district.readings.sort_by_int(reading => reading.hour) }
   Forecast { period: covered, districts }
 }
 

@@ -1,10 +1,14 @@
 // Reads four hours for the districts A and B, whose values are in band 1 above 35.
-fn levels(text: Str, first: Str = "") -> List<Levels> {
+fn parsed(text: Str, first: Str) -> List<District> {
   scale: Scale = [bands.Step { name: "low", up_to: 35.0 }, bands.Step { name: "high", up_to: none }]
   districts: List<Name> = ["A", "B"]
   missing_marks: List<Text> = ["NA", "9999", " 0 ", "-- ", "7\u{3000}", "\u{a0}8", "９"]
   layout = Layout { districts, scale, missing_marks, hours: 4 }
-  parse(text, layout, Hour.read(first)).districts.map(district => district.levels)
+  parse(text, layout, Hour.read(first)).districts
+}
+
+fn levels(text: Str, first: Str = "") -> List<Levels> {
+  parsed(text, first).map(district => district.levels)
 }
 
 test "rows and columns may come in any order" {
@@ -39,6 +43,14 @@ test "rows outside the period are left out only on request" {
   text = "time,A\n2027-01-08T00:00,1\n2027-01-08T04:00,99\n"
   expect levels(text) fails Problem.past_the_end(3, _, _)
   expect levels(text, first: "2027-01-08T02:00")[0] == [none, none, 1, none]
+}
+
+test "every known hour of the file is a reading, in order of time, even outside the period" {
+  text =
+    "time,A\n2027-01-09T00:00,99\n2027-01-08T03:00,1\n2027-01-08T04:00,NA\n2027-01-08T00:00,99\n"
+  readings = parsed(text, "2027-01-08T02:00")
+    .map(district => district.readings.map(reading => (reading.hour, reading.band)))
+  expect readings == [[(-2, 1), (1, 0), (22, 1)], []]
 }
 
 test "a grid that's unclear is refused" {
