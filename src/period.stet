@@ -50,6 +50,8 @@ pub fn Span.hull(self, other: Span) -> Span {
   Span { start: min(@start, other.start), end: max(@end, other.end) }
 }
 
+pub fn Span.widened(self, other: Span?) -> Span { @hull(other else self) }
+
 pub fn Span.overlap(self, other: Span) -> Span? {
   start = max(@start, other.start)
   end = min(@end, other.end)

@@ -1,10 +1,20 @@
 // Short ways to write a district's hours in tests.
 import ./bands { Band }
-import ./forecast { District }
+import ./forecast { District, Reading }
 
 // A digit is an hour in that band, and a dot is a missing one. A space ends a part of the day.
 pub fn levels(picture: Str) -> List<Band?> {
   picture.replace(" ", "").bytes.map(mark => if mark == '.' { none } else { Int(mark - '0') })
+}
+
+// The period begins `from` hours into the picture.
+pub fn readings(picture: Str, from: Int = 0) -> List<Reading> {
+  var known = List<Reading>()
+  for at, level in levels(picture) {
+    if level is some(band) { known.push(Reading { hour: at - from, band }) }
+  }
+
+  known
 }
 
 pub fn part_starts(picture: Str) -> List<Bool> {
@@ -18,6 +28,7 @@ pub fn districts(pictures: [Str]) -> List<District> {
   List.filled_by(pictures.size, at => District {
     name: "{Char(u8('A' + at))}",
     levels: levels(pictures[at]),
+    readings: readings(pictures[at]),
   })
 }
 
