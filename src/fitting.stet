@@ -13,8 +13,15 @@ data Chosen { text: Text, position: Int }
 
 // Joins all the required sentences, and as many optional ones as fit in `limit` characters. Both
 // lists are in order of rank. A sentence gets the first of its wordings that there's room for.
-// Nothing optional is added unless the sentence of highest rank is told in full.
-pub fn fit(required: [Sentence], optional: [Sentence], separator: Str, limit: Size) -> Text {
+// Nothing optional is added unless the `top` sentences of highest rank are told in full.
+pub fn fit(
+  required: [Sentence],
+  top: Size,
+  optional: [Sentence],
+  separator: Str,
+  limit: Size,
+) -> Text {
+  require top <= required.size
   claim if succeeds { result.char_count() <= limit }
   claim if succeeds {
     every sentence in required {
@@ -25,7 +32,7 @@ pub fn fit(required: [Sentence], optional: [Sentence], separator: Str, limit: Si
   claim if succeeds {
     any told: List<Text> {
       result == told.join(separator)
-        and is_selection(told, required, optional)
+        and is_selection(told, required, top, optional)
         and skips_none(told, required, optional)
     }
   }
@@ -49,7 +56,7 @@ pub fn fit(required: [Sentence], optional: [Sentence], separator: Str, limit: Si
   }
 
   // Otherwise a text could say where the air is fair, but not where it's worst.
-  is_top_shortened = required.size > 0 and chosen[0].text != required[0].wordings[0]
+  is_top_shortened = any i in 0..top { chosen[i].text != required[i].wordings[0] }
   spec var added = 0
   for at, sentence in optional {
     invariant added == at and chosen.size == required.size + added
@@ -61,7 +68,7 @@ pub fn fit(required: [Sentence], optional: [Sentence], separator: Str, limit: Si
     invariant if is_top_shortened {
       chosen.size == required.size
     } else {
-      required.is_empty() or chosen[0].text == required[0].wordings[0]
+      every i in 0..top { chosen[i].text == required[i].wordings[0] }
     }
 
     if is_top_shortened { break }
@@ -91,22 +98,31 @@ pub fn fit(required: [Sentence], optional: [Sentence], separator: Str, limit: Si
     every text in texts { offers(required, text) }
   }
 
-  prove if not is_top_shortened and required.size > 0 { texts.has(required[0].wordings[0]) }
-  prove is_selection(texts, required, optional)
+  prove if not is_top_shortened { has_in_full(texts, required, top) }
+  prove is_selection(texts, required, top, optional)
   prove tells_just(texts, required, optional[..added])
   join(chosen, separator)
 }
 
 // What's told has a wording of each required sentence, and nothing that wasn't offered. It has
-// nothing optional unless the sentence of highest rank is in its first wording.
-pub spec fn is_selection(told: [Text], required: [Sentence], optional: [Sentence]) -> Bool {
+// nothing optional unless the `top` sentences of highest rank are in their first wordings.
+pub spec fn is_selection(
+  told: [Text],
+  required: [Sentence],
+  top: Int,
+  optional: [Sentence],
+) -> Bool {
   every sentence in required {
     any text in told { sentence.wordings.has(text) }
   }
     and every text in told { offers(required, text) or offers(optional, text) }
-    and (required.is_empty()
-      or told.has(required[0].wordings[0])
-      or every text in told { offers(required, text) })
+    and (has_in_full(told, required, top) or every text in told { offers(required, text) })
+}
+
+spec fn has_in_full(told: [Text], required: [Sentence], top: Int) -> Bool {
+  every at, sentence in required {
+    if at < top { told.has(sentence.wordings[0]) }
+  }
 }
 
 // An optional sentence is told only if all those of higher rank are.

@@ -3,7 +3,7 @@ fn sentence(position: Int, take wordings: Wordings) -> Sentence { Sentence { wor
 fn fit_sample(limit: Size) -> Text {
   required = [sentence(1, ["Severe at night.", "Severe."]), sentence(0, ["Haidian:", "HD:"])]
   optional = [sentence(3, ["Clearing on Monday.", "Clear Monday."]), sentence(2, ["Dry."])]
-  fit(required, optional, " ", limit)
+  fit(required, 1, optional, " ", limit)
 }
 
 test "sentences are told by position, and dropped from the lowest rank" {
@@ -25,20 +25,29 @@ test "required sentences shrink from the lowest rank, and are never dropped" {
 
 test "nothing optional is told while the top sentence is cut short" {
   required = [sentence(0, ["Severe in Daxing, Fangshan and Fengtai.", "Severe."])]
-  expect fit(required, [sentence(1, ["Low in Miyun."])], " ", 30) == "Severe."
+  expect fit(required, 1, [sentence(1, ["Low in Miyun."])], " ", 30) == "Severe."
+}
+
+test "several sentences may have to be in full before anything optional is told" {
+  required = [sentence(0, ["Severe."]), sentence(1, ["Red alert until Monday.", "Red alert."])]
+  optional = [sentence(2, ["Dry."])]
+  expect fit(required, 1, optional, " ", 30) == "Severe. Red alert. Dry."
+  expect fit(required, 2, optional, " ", 30) == "Severe. Red alert."
+  expect fit(required, 2, optional, " ", 36) == "Severe. Red alert until Monday. Dry."
 }
 
 test "a limit counts characters, and not bytes" {
-  expect fit([sentence(0, ["严重污染。", "严重。"])], [], "", 5) == "严重污染。"
+  expect fit([sentence(0, ["严重污染。", "严重。"])], 1, [], "", 5) == "严重污染。"
 }
 
 test "any text is within its limit, and has what's required" (
   required: List<Sentence>,
+  top: u8,
   optional: List<Sentence>,
   separator: Text,
   limit: u8,
 ) {
-  text = fit(required, optional, separator, limit) catch e {
+  text = fit(required, min(Int(top), required.size), optional, separator, limit) catch e {
     expect e.needed > limit
     return
   }

@@ -77,6 +77,7 @@ fn write(
 
   var required = List<Sentence>()
   if plan.lead is some(lead) { required.push(context.sentence(lead, lead_position)) }
+  top = required.size  // These have to be in full before any detail is told.
   if plan.notice is some(notice) { required.push(context.notice(notice)) }
   if context.frame(openings, opening_position) is some(opening) { required.push(opening) }
   if context.frame(style.closing, hours.size) is some(closing) { required.push(closing) }
@@ -96,12 +97,12 @@ fn write(
   prove context.are_true(required) and context.are_true(details)
   prove context.has_essentials(required)
   prove every told: List<Text> {
-    if fitting.is_selection(told, required, details) {
+    if fitting.is_selection(told, required, top, details) {
       context.is_whole_truth(told) and context.puts_worst_first(told)
     }
   }
 
-  fitting.fit(required, details, style.separator, style.limit) catch e {
+  fitting.fit(required, top, details, style.separator, style.limit) catch e {
     fail NoRoom { what, limit: style.limit, needed: e.needed }
   }
 }
