@@ -2,6 +2,7 @@
 import server/scenarios { CommandResult, run_command, write_file }
 import ./listener
 import ./made_up { Case, Grid, Limits }
+import ./samples
 
 const beijing: Str = embed "../examples/beijing.json"
 const episode: Str = embed "../examples/episode.csv"
@@ -35,9 +36,13 @@ test "every word comes from the setup, so the texts can be in Chinese" with scen
   with_tool(() => {
     write_file("setup", chinese_setup)
     write_file("grid", chinese_episode)
-    expect run_command("setup grid --only bulletin").stdout.lines()[..3] == [
+    expect run_command("setup grid --only bulletin").stdout.lines()[..7] == [
       "北京市空气质量预报（1月8日上午至1月9日夜间）",
       "已有预报中最差为严重污染，出现在南部周五傍晚至周六下午。",
+      "周五下午至周六下午，南部空气重污染橙色预警。",
+      "当地居民应避免户外运动，外出请戴口罩。",
+      "周五傍晚至周六下午，城六区空气重污染黄色预警。",
+      "当地儿童、老年人和心肺疾病患者应留在室内。",
       "周六10时至周六13时，延庆暂无预报。",
     ]
     expect not run_command("setup grid --only messages").stdout.bytes.any(byte => byte.is_letter())
@@ -65,7 +70,7 @@ test "a year can be told from the earliest hour that's read, and from the latest
 
 test "the shortest message still has the worst band" with scenarios {
   with_tool(() => {
-    write_file("setup", beijing.replace(`"limit": 160`, `"limit": 29`))
+    write_file("setup", samples.without_alerts(beijing).replace(`"limit": 160`, `"limit": 29`))
     expect first_message() == "Dongcheng: heavy at worst."
   })
 }
@@ -98,7 +103,7 @@ test "a setup whose worst_known can't leave out its times is refused, even with 
 
 test "a limit with no room for the worst band fails, and nothing is printed" with scenarios {
   with_tool(() => {
-    write_file("setup", beijing.replace(`"limit": 160`, `"limit": 26`))
+    write_file("setup", samples.without_alerts(beijing).replace(`"limit": 160`, `"limit": 26`))
     expect run_command("setup grid") == CommandResult {
       exit_code: 1,
       stderr: "smog: the message for Shijingshan needs at least 28 characters for what must be said, but its limit is 26\n",
@@ -122,23 +127,29 @@ test "bad input exits with 2, and says where it is" with scenarios {
   })
 }
 
-// Writes Beijing's setup for just Daxing, Haidian and Miyun, and a grid from Friday morning on.
-// Each column is given as runs of a cell, with the hours for which it's repeated.
-fn write_three_districts(columns: [List<(Text, Int)>]) {
+// A column of the grid, as runs of a cell, with the hours for which it's repeated.
+type Runs = List<(Text, Int)>
+
+// Writes Beijing's setup for just these districts, and a grid from Friday morning on.
+fn write_districts(names: [Str], columns: [Runs]) {
   cells = columns.map(runs => runs.flat_map(((cell, hours)) => List.filled(hours, cell)))
   friday = Hour.read("2027-01-08T06:00") else panic("that's an hour")
-  var grid = "time,Daxing,Haidian,Miyun\n"
+  var grid = "time,{names.join(",")}\n"
   for at in 0..cells[0].size {
     grid.add("{friday.plus(at)},{cells.map(column => column[at]).join(",")}\n")
   }
 
   (head, some(rest)) = beijing.cut_text(`"districts"`) else panic("it has districts")
   (_, some(tail)) = rest.cut_text(`"comma"`) else panic("a comma follows its regions")
-  names = `"districts": ["Daxing", "Haidian", "Miyun"]`
-  regions = "\"regions\": [\{\"name\": \"all districts\", {names}}]"
+  districts = "\"districts\": [\"{names.join(`", "`)}\"]"
+  regions = "\"regions\": [\{\"name\": \"all districts\", {districts}}]"
   write_file("grid", grid)
-  write_file("setup", "{head}{names}, {regions}, \"comma\"{tail}")
+  write_file("setup", "{head}{districts}, {regions}, \"comma\"{tail}")
   change_setup(`"hours": 48`, "\"hours\": {cells[0].size}")
+}
+
+fn write_three_districts(columns: [Runs]) {
+  write_districts(["Daxing", "Haidian", "Miyun"], columns)
 }
 
 fn change_setup(from: Str, to: Str) {
@@ -262,6 +273,155 @@ test "an earlier peak, or one elsewhere, doesn't take the place of an all-clear"
     ])
     expect script_within(300)
       == "Expect severe pollution in all districts on Friday evening. In Daxing, it's heavy on Friday morning. In Daxing and Haidian, it's down to minimal from Friday night through Saturday afternoon."
+  })
+}
+
+// Fangshan and Daxing have 24 severe hours, and Tongzhou has 23. Haidian has 12 heavy ones, and
+// Miyun has 11.
+fn write_three_alerts() {
+  write_districts(
+    ["Fangshan", "Daxing", "Tongzhou", "Haidian", "Miyun"],
+    [
+      [("60", 6), ("200", 6), ("300", 24), ("200", 4), ("20", 8)],
+      [("60", 6), ("200", 6), ("300", 24), ("20", 12)],
+      [("60", 12), ("200", 1), ("300", 23), ("20", 12)],
+      [("60", 14), ("200", 12), ("20", 22)],
+      [("60", 16), ("200", 11), ("20", 21)],
+    ],
+  )
+  south = `{"name": "the south", "districts": ["Fangshan", "Daxing", "Tongzhou"]}`
+  change_setup(`"regions": [`, "\"regions\": [{south}, ")
+}
+
+test "alerts follow the lead, highest first, each with its advice" with scenarios {
+  with_tool(() => {
+    write_three_alerts()
+    expect run_command("setup grid").stdout.lines() == [
+      "== Bulletin ==",
+      "Beijing smog bulletin, from Friday (8 January) morning through Saturday (9 January) night.",
+      "Pollution will be severe in the south from Friday evening through Saturday afternoon.",
+      "Red alert for Fangshan and Daxing from Friday afternoon through Saturday evening.",
+      "Everyone there should stay indoors and keep the windows shut.",
+      "Orange alert for Tongzhou from Friday evening through Saturday afternoon.",
+      "Everyone there should avoid exercise outdoors, and wear a mask outside.",
+      "Yellow alert for Haidian from Friday evening through Saturday morning.",
+      "Children, older people and anyone with heart or lung disease there should stay indoors.",
+      "It will be low in the south and Haidian on Friday morning.",
+      "It will be low in Miyun from Friday morning through Friday evening.",
+      "It will build to heavy levels in Fangshan and Daxing on Friday afternoon.",
+      "It will build to heavy levels in Haidian and Miyun from Friday evening through Saturday morning.",
+      "It will have eased to minimal levels in Daxing, Tongzhou, Haidian and Miyun from Saturday evening through Saturday night.",
+      "It will have eased to heavy levels in Fangshan on Saturday evening.",
+      "It will have eased to minimal levels in Fangshan on Saturday night.",
+      "",
+      "== Radio script ==",
+      "Here is the smog forecast for Beijing. Expect severe pollution in the south from Friday evening through Saturday afternoon. Red alert for Fangshan and Daxing from Friday afternoon through Saturday evening. If you're there, stay indoors with the windows shut. Orange alert for Tongzhou from Friday evening through Saturday afternoon. If you're there, wear a mask outside. Yellow alert for Haidian from Friday evening through Saturday morning. If you're there, limit your time outdoors. In Haidian and Miyun, it builds to heavy from Friday evening through Saturday morning. That's the smog forecast.",
+      "",
+      "== District messages ==",
+      "Fangshan smog: severe from Friday evening through Saturday afternoon. Red alert from Friday afternoon through Saturday evening. Stay indoors, windows shut.",
+      "Daxing smog: severe from Friday evening through Saturday afternoon. Red alert from Friday afternoon through Saturday afternoon. Stay indoors, windows shut.",
+      "Tongzhou smog: severe from Friday evening through Saturday afternoon. Orange alert from Friday evening through Saturday afternoon. Wear a mask outside.",
+      "Haidian smog: heavy from Friday evening through Saturday morning. Yellow alert from Friday evening through Saturday morning. Limit time outdoors.",
+      "Miyun smog: heavy from Friday night through Saturday morning. Down to minimal from Saturday afternoon through Saturday night.",
+    ]
+  })
+}
+
+test "room goes to the highest alert first, and no detail follows a short one" with scenarios {
+  with_tool(() => {
+    write_three_alerts()
+    expect script_within(345)
+      == "Expect severe pollution in the south from Friday evening through Saturday afternoon. Red alert for Fangshan and Daxing from Friday afternoon through Saturday evening. Stay indoors. Orange alert in some districts. Wear a mask. Yellow alert in some districts. Limit time outdoors."
+  })
+}
+
+test "a short dip or missing hours neither end a stretch nor count toward it" with scenarios {
+  with_tool(() => {
+    write_districts(
+      ["Daxing", "Fangshan", "Tongzhou", "Haidian", "Shunyi", "Pinggu", "Miyun"],
+      [
+        [("200", 10), ("60", 2), ("200", 14), ("20", 22)],
+        [("200", 10), ("60", 2), ("200", 12), ("20", 24)],
+        [("200", 10), ("60", 3), ("200", 11), ("20", 24)],
+        [("200", 6), ("60", 2), ("", 1), ("60", 2), ("200", 6), ("20", 31)],
+        [("60", 6), ("200", 12), ("", 30)],
+        [("200", 6), ("", 12), ("200", 5), ("20", 25)],
+        [("200", 12), ("20", 6), ("200", 24), ("20", 6)],
+      ],
+    )
+    change_setup(`"limit": 160`, `"limit": 200`)
+    expect run_command("setup grid --only messages").stdout.lines() == [
+      "Daxing smog: heavy from Friday morning through Saturday morning. Orange alert from Friday morning through Saturday morning. Wear a mask outside.",
+      "Fangshan smog: heavy from Friday morning through Friday night. Yellow alert from Friday morning through Friday night. Limit time outdoors. Down to minimal from Saturday morning through Saturday night.",
+      "Tongzhou smog: heavy at times from Friday morning through Friday night. Down to minimal from Saturday morning through Saturday night.",
+      "Haidian: worst known is heavy, from Friday morning through Friday night. Yellow alert from Friday morning through Friday night. Go out less. No forecast from 14:00 on Friday until 15:00 on Friday.",
+      "Shunyi smog: worst known is heavy, from Friday afternoon until 00:00 on Saturday. Yellow alert from Friday afternoon through Saturday night. Limit time outdoors. Forecast has gaps.",
+      "Pinggu smog: worst known is heavy, from Friday morning through Friday night. No forecast from Friday afternoon until 00:00 on Saturday. Down to minimal from Saturday morning through Saturday night.",
+      "Miyun smog: heavy at times from Friday morning through Saturday night. Orange alert from Friday morning through Saturday night. Wear a mask outside. Down to minimal on Friday evening.",
+    ]
+  })
+}
+
+test "rows that --from leaves out count toward a stretch that's in the period" with scenarios {
+  with_tool(() => {
+    write_districts(
+      ["Fangshan", "Daxing", "Tongzhou", "Haidian", "Miyun"],
+      [
+        [("300", 24), ("200", 6), ("20", 42)],
+        [("200", 30), ("20", 42)],
+        [("300", 24), ("20", 48)],
+        [("60", 42), ("200", 24), ("20", 6)],
+        [("60", 48), ("200", 24)],
+      ],
+    )
+    change_setup(`"hours": 72`, `"hours": 24`)
+    expect run_command("setup grid --only messages --from 2027-01-09T06:00").stdout.lines() == [
+      "Fangshan smog: heavy on Saturday morning. Orange alert on Saturday morning. Wear a mask outside. Down to minimal from Saturday afternoon through Saturday night.",
+      "Daxing smog: heavy on Saturday morning. Orange alert on Saturday morning. Wear a mask outside. Down to minimal from Saturday afternoon through Saturday night.",
+      "Tongzhou smog: minimal from Saturday morning through Saturday night.",
+      "Haidian smog: heavy on Saturday night. Orange alert on Saturday night. Wear a mask outside. Level low from Saturday morning through Saturday evening.",
+      "Miyun smog: low from Saturday morning through Saturday night.",
+    ]
+  })
+}
+
+test "an alert stands where the lead would, if the file ends in smog before the period"
+    with scenarios {
+  with_tool(() => {
+    write_districts(["Daxing"], [[("300", 48)]])
+    expect first_message("--from 9997-01-03T06:00")
+      == "Daxing smog: Red alert from Friday morning through Saturday night. Stay indoors, windows shut. No forecast from Friday morning through Saturday night."
+  })
+}
+
+test "the shortest message still has its alert and advice, or else it fails" with scenarios {
+  with_tool(() => {
+    write_districts(["Daxing"], [[("60", 6), ("200", 6), ("300", 24), ("20", 12)]])
+    change_setup(`"limit": 160`, `"limit": 49`)
+    expect first_message() == "Daxing: severe at worst. Red alert. Stay indoors."
+    change_setup(`"limit": 49`, `"limit": 48`)
+    expect run_command("setup grid --only messages") == CommandResult {
+      exit_code: 1,
+      stderr: "smog: the message for Daxing needs at least 49 characters for what must be said, but its limit is 48\n",
+    }
+  })
+}
+
+test "a faulty alert is refused, even if the air is clean and its text isn't asked for"
+    with scenarios {
+  (from, to, reason) = each(
+    (
+      `"Orange": ["If you're there, wear a mask outside.", "Wear a mask."],`,
+      "",
+      `"radio.advice": needs a wording for "Orange"`,
+    ),
+    (`"heavy", "hours": 12`, `"low", "hours": 12`, `"alerts[0].band": "low" is clean`),
+  )
+  with_tool(() => {
+    write_districts(["Daxing"], [[("20", 48)]])
+    change_setup(from, to)
+    expect run_command("setup grid --only messages")
+      == CommandResult { exit_code: 2, stderr: "smog: in the setup, {reason}\n" }
   })
 }
 

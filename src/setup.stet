@@ -5,6 +5,7 @@ import ./bands { Band, Scale }
 import ./calendar { Calendar }
 import ./period { Length }
 import ./places { Places }
+import ./stretches { Threshold }
 import ./template { Template }
 
 pub data Setup {
@@ -39,6 +40,15 @@ pub fn Setup.worst_clean(self) -> Band {
 
   name = @clean_through else return 0
   @band_named(name) else panic("clean_through names a band")
+}
+
+// Returns what it takes to meet each alert.
+pub fn Setup.thresholds(self) -> List<Threshold> {
+  @alerts.map(alert => Threshold {
+    band: @band_named(alert.band) else panic("an alert names a band"),
+    hours: alert.hours,
+    lasting: @lasting_hours,
+  })
 }
 
 fn Setup.band_named(self, name: Str) -> Band? { @bands.find_where(step => step.name == name) }

@@ -54,13 +54,13 @@ pub fn Template.fill(self, words_for: fn(Slot) -> Text) -> Text {
   filled
 }
 
-// Fills in the template of a sentence.
-pub fn Template.say(self, band: Str, places: Str, when: Str) -> Text {
-  claim result == @said(band, places, when)
-  claim if @has(:band) { result.contains(band) }
+// Fills in the template of a sentence. `name` is that of its band or its alert.
+pub fn Template.say(self, name: Str, places: Str, when: Str) -> Text {
+  claim result == @said(name, places, when)
+  claim if @has(:band) or @has(:alert) { result.contains(name) }
 
   @fill(slot => match slot {
-    :band => band
+    :band | :alert => name
     :places => places
     else => when
   })
@@ -74,6 +74,12 @@ pub spec fn Template.filled(self, words_for: fn(Slot) -> [u8]) -> [u8] {
   })
 }
 
-pub spec fn Template.said(self, band: [u8], places: [u8], when: [u8]) -> [u8] {
-  @filled(slot => if slot is :band { band } else if slot is :places { places } else { when })
+pub spec fn Template.said(self, name: [u8], places: [u8], when: [u8]) -> [u8] {
+  @filled(slot => if slot is :band | :alert {
+    name
+  } else if slot is :places {
+    places
+  } else {
+    when
+  })
 }

@@ -1,4 +1,5 @@
 // Puts a plan into the forecasters' words, within their lengths.
+import ./alerts { Raised }
 import ./calendar { DayNames }
 import ./fitting { Sentence, Wordings }
 import ./forecast { District, Forecast }
@@ -49,9 +50,12 @@ pub fn message(given: Setup, hours: Period, district: District) -> Text {
 }
 
 // Where each sentence is told. Details follow the notice in order of time.
-const opening_position = -3
-const lead_position = -2
+const opening_position = Int.min_value()
+const lead_position = opening_position + 1
 const notice_position = -1
+
+// Higher alerts come earlier, and each leaves the next position for its advice.
+fn alert_position(alert: Raised) -> Int { notice_position - 2 * (alert.rank + 1) }
 
 fn write(
   what: Str,
@@ -67,6 +71,7 @@ fn write(
   starts_part = List.filled_by(hours.size, at => given.times.starts_part(hours.first.plus(at)))
   timing = Timing { lasting_hours: given.lasting_hours, similar_hours: given.similar_hours }
   plan = planning.plan(districts, starts_part, timing, given.worst_clean())
+  raised = alerts.raise(districts, given.thresholds(), starts_part)
   context = Context { given, style, hours, districts }
 
   // An opening that runs on into a clean lead mustn't put back the times that the lead left out.
@@ -77,8 +82,10 @@ fn write(
 
   var required = List<Sentence>()
   if plan.lead is some(lead) { required.push(context.sentence(lead, lead_position)) }
+  required.append(raised.map(alert => context.alert(alert)))
   top = required.size  // These have to be in full before any detail is told.
   if plan.notice is some(notice) { required.push(context.notice(notice)) }
+  required.append(raised.map(alert => context.advice(alert)))
   if context.frame(openings, opening_position) is some(opening) { required.push(opening) }
   if context.frame(style.closing, hours.size) is some(closing) { required.push(closing) }
   details = plan.details.map(detail => context.sentence(detail, detail.span.start))
@@ -123,6 +130,21 @@ fn Context.notice(self, statement: Statement) -> Sentence {
   Sentence { wordings, position: notice_position }
 }
 
+fn Context.alert(self, alert: Raised) -> Sentence {
+  name = @given.alerts[alert.rank].name
+  places = @places(alert.districts)
+  when = @given.times.describe(@hours, alert.span, @given.times.day_names(@hours))
+  phrase = @style.alert else panic("a setup with alerts has a phrase for them")
+  wordings = phrase.map(wording => wording.say(name, places, when))
+  Sentence { wordings, position: alert_position(alert) }
+}
+
+fn Context.advice(self, alert: Raised) -> Sentence {
+  phrase = @style.advice.get(@given.alerts[alert.rank].name) else panic("each alert has advice")
+  wordings = phrase.map(wording => wording.say("", "", ""))
+  Sentence { wordings, position: alert_position(alert) + 1 }
+}
+
 // An opening or a closing is about all the districts and the whole period, and gives its dates.
 fn Context.frame(self, phrase: [Template], position: Int) -> Sentence? {
   claim (result is none) == phrase.is_empty()
@@ -145,9 +167,7 @@ fn Context.wordings(self, statement: Statement) -> Wordings {
       and every wording in result { wording.contains(@given.bands[band].name) }
   }
 
-  names = statement.districts.sorted().map(at => @districts[at].name)
-  places = @given.places.describe(names)
-  prove @names(places, statement.districts)
+  places = @places(statement.districts)
   when = @given.times.describe(@hours, statement.span, @given.times.day_names(@hours))
   band = statement.finding.band().map(each => @given.bands[each].name)
 
@@ -155,6 +175,12 @@ fn Context.wordings(self, statement: Statement) -> Wordings {
   is_untimed = planning.is_clean_over_gap(@districts, statement, @given.worst_clean())
   usable(phrase_for(@style, statement.finding), is_untimed)
     .map(wording => wording.say(band else "", places, when))
+}
+
+fn Context.places(self, positions: [Size]) -> Text {
+  claim @names(result, positions)
+
+  @given.places.describe(positions.sorted().map(at => @districts[at].name))
 }
 
 fn usable(phrase: [Template], is_untimed: Bool) -> List<Template> {
