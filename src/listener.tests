@@ -1,10 +1,11 @@
 // Reads a made-up case's texts back as a listener would, and checks them against the numbers. It
 // calls nothing of the program's.
 import time
+import ./alert_model
 import ./made_up { Case }
 
 // `start` and `end` count hours from the start of the period. A short wording has no times, and
-// may have no districts.
+// may have no districts. For an alert or its advice, `band` is the alert's name.
 pub data Heard { kind: Text, band: Int, districts: Text = "", start: Int = 0, end: Int = 0 }
 
 pub fn Heard.covers(self, district: u8, hour: Int) -> Bool {
@@ -182,6 +183,7 @@ pub fn check_text(case: Case, product: Str, about: Str, text: Str, limit: Int) {
     check_frame(case, about, closing)
   }
 
+  are_alerts_in_full = check_alerts(case, about, edit said)
   for heard in said {
     for district in heard.districts.bytes {
       expect about.has(district)
@@ -200,7 +202,7 @@ pub fn check_text(case: Case, product: Str, about: Str, text: Str, limit: Int) {
     lead = said.remove(0)
     check_lead(case, about, lead)
     is_shortened = if is_untimed(case, about) { lead.districts.is_empty() } else { lead.is_short() }
-    if is_shortened { expect said.size == Int(every_band.has(-1)) }
+    if is_shortened or not are_alerts_in_full { expect said.size == Int(every_band.has(-1)) }
   } else {
     expect said.size == 1
   }
@@ -211,11 +213,34 @@ pub fn check_text(case: Case, product: Str, about: Str, text: Str, limit: Int) {
   expect said.map(detail => detail.start).is_sorted()
 }
 
+// Checks the alerts and their advice, and takes them out of what's said. Returns true if each alert
+// is in its first wording.
+fn check_alerts(case: Case, about: Str, edit said: List<Heard>) -> Bool {
+  after_lead = Int(worst_band(case, about) >= 0)
+  var are_in_full = true
+  for due in alert_model.alerts(case, about) {
+    alert = said.remove(after_lead)
+    expect alert.kind == "alert" and alert.band == due.name
+    expect alert.districts == due.districts or (alert.is_short() and alert.districts.is_empty())
+    if alert.is_short() {
+      are_in_full = false
+    } else {
+      expect (alert.start, alert.end) == (due.start, due.end)
+    }
+
+    advice = said.remove(after_lead)
+    expect advice.kind is "full_advice" | "advice" and advice.band == due.name
+  }
+
+  are_in_full
+}
+
 // Returns the text in its shortest wordings, with nothing but what must be said.
 pub fn barest_text(case: Case, product: Str, about: Str) -> Text {
   every_band = about.bytes.flat_map(district => case.bands(district))
   var said: List<Text> = [if product == "message" { "message||{about}" } else { "{product}|" }]
   if every_band.max() is some(band) and band >= 0 { said.push("{lead_kind(case, about)}|{band}") }
+  for due in alert_model.alerts(case, about) { said.push("alert|{due.name};advice|{due.name}") }
   if every_band.has(-1) { said.push("gaps|") }
   if product == "radio" { said.push("end|") }
   said.join(";")

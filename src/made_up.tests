@@ -8,6 +8,12 @@ const coded: Str = embed "../test/data/coded.json"
 
 pub data Limits { bulletin: Size, radio: Size, message: Size }
 
+// An alert is named by its position.
+pub data Alert { band: Int, hours: Int }
+
+// Each district's values for the hours just before the period, and just after it.
+pub data Outside { earlier: List<List<Int?>>, later: List<List<Int?>> }
+
 pub data Case {
   districts: Text,      // Each is named by a letter,
   regions: List<Text>,  // and these list their letters.
@@ -17,6 +23,8 @@ pub data Case {
   lasting_hours: Int,
   values: List<List<Int?>>,  // Each district has one for each hour, or none if that's missing.
   worst_clean: Int = 0,
+  alerts: List<Alert> = [],
+  outside: Outside? = none,
 }
 
 pub const december_2027 = 21_153 * 24
@@ -48,6 +56,27 @@ pub fn case(seed: u64) -> Case {
     values: made_up_values(edit rng, districts.size, size),
     worst_clean: rng.below(4),
   }
+}
+
+// Returns a case that has alerts, in any order, and may have rows on each side of its period.
+pub fn case_with_alerts(seed: u64) -> Case {
+  var rng = random.new(seed)
+  plain = case(u64(rng.below(1 << 40)))
+  worst_clean = rng.below(3)
+  alerts = List.filled_by(rng.between(1, 4), _ => Alert {
+    band: rng.between(worst_clean + 1, 3),
+    hours: rng.between(1, 20),
+  })
+
+  start = rng.below(2) * rng.below(30)
+  end = start + plain.size
+  all = made_up_values(edit rng, plain.districts.size, end + rng.below(2) * rng.below(30))
+  outside = Outside {
+    earlier: all.map(row => copy row[..start]),
+    later: all.map(row => copy row[end..]),
+  }
+
+  Case { ..plain, values: all.map(row => copy row[start..end]), worst_clean, alerts, outside }
 }
 
 // Districts follow one course, each with its own delay and noise, so that they're often alike.
@@ -93,7 +122,15 @@ pub fn Case.setup(self, limits: Limits, similar_hours: Int) -> Text {
     "\{\"name\": \"{start}-{end}\", \"start\": {start}}"
   })
 
+  var alerts = List<Text>(), advice = List<Text>()
+  for name, alert in @alerts {
+    alerts.push("\{\"name\": \"{name}\", \"band\": \"{alert.band}\", \"hours\": {alert.hours}}")
+    advice.push("\"{name}\": [\"full_advice|{name}\", \"advice|{name}\"]")
+  }
+
   fields = [
+    ("alerts", "[{alerts.join(",")}]"),
+    ("advice", "\{{advice.join(",")}}"),
     ("hours", "{@size}"),
     ("lasting_hours", "{@lasting_hours}"),
     ("clean_through", "\"{@worst_clean}\""),
@@ -120,18 +157,21 @@ fn json_names(letters: Str) -> Text {
 pub data Grid { csv: Text, arguments: Text }
 
 // Returns one of the many files that give this forecast. Its rows and columns are in any order,
-// and those with no values may be absent. With --from, it has severe rows outside the period.
+// and those with no values may be absent. With --from, it has severe rows outside the period,
+// unless the case says what's there.
 pub fn Case.grid(self, seed: u64) -> Grid {
   var rng = random.new(seed), columns = List<Int>(), rows = List<Text>()
-  has_from = rng.chance(0.5)
-  for column, values in @values {
+  outside = @outside else @severe_margins(rng.below(2) * rng.below(4))
+  all = @with_margins(outside)
+  has_from = all[0].size > @size or rng.chance(0.25)
+  for column, values in all {
     if values.any(value => value is not none) or rng.chance(0.5) { columns.push(column) }
   }
 
   rng.shuffle(edit columns)
-  margin = if has_from { rng.below(4) } else { 0 }
-  for at in -margin..@size + margin {
-    values = columns.map(column => if 0 <= at < @size { @values[column][at] } else { 99 })
+  for row_number in 0..all[0].size {
+    at = row_number - outside.earlier[0].size
+    values = columns.map(column => all[column][row_number])
     sets_period = at == 0 and not has_from
     if values.all(value => value is none) and not sets_period and rng.chance(0.5) { continue }
     var row = @time(at)
@@ -147,6 +187,15 @@ pub fn Case.grid(self, seed: u64) -> Grid {
   }
 }
 
+fn Case.severe_margins(self, hours: Int) -> Outside {
+  margin = List.filled(@districts.size, List.filled(hours, some(99)))
+  Outside { earlier: margin, later: margin }
+}
+
+fn Case.with_margins(self, outside: Outside) -> List<List<Int?>> {
+  List.filled_by(@values.size, at => outside.earlier[at] + @values[at] + outside.later[at])
+}
+
 fn cell(edit rng: random.Rng, value: Int?) -> Text {
   number = value else return ["", " ", "NA", "-999", "-999.0", "0.50"][rng.below(6)]
   ["{number}", "{number}.0", " {number} ", "\"{number}\""][rng.below(4)]
@@ -158,8 +207,10 @@ fn Case.time(self, at: Int) -> Text {
 }
 
 // Returns the band of each hour of the period, with -1 for a missing one.
-pub fn Case.bands(self, district: u8) -> List<Int> {
-  @values[district - 'A'].map(value => match value {
+pub fn Case.bands(self, district: u8) -> List<Int> { bands_of(@values[district - 'A']) }
+
+pub fn bands_of(values: [Int?]) -> List<Int> {
+  values.map(value => match value {
     none => -1
     some(0..=10) => 0
     some(11..=20) => 1

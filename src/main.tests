@@ -335,6 +335,57 @@ test "room goes to the highest alert first, and no detail follows a short one" w
   })
 }
 
+test "room goes to the lead, the alerts, the notice, the advice, the opening and the closing"
+    with scenarios {
+  // Each sentence is here in the order that it's told, with its turn for room and its two wordings.
+  sentences: List<(Int, Text, Text)> = [
+    (6, "Here is the smog forecast for Beijing.", "Now the smog forecast."),
+    (
+      0,
+      "The worst that we know of is severe pollution in Daxing, at times from Friday morning through Friday night.",
+      "The worst that we know of is severe pollution.",
+    ),
+    (
+      1,
+      "Red alert for Daxing from Friday morning through Friday night.",
+      "Red alert in some districts.",
+    ),
+    (4, "If you're there, stay indoors with the windows shut.", "Stay indoors."),
+    (
+      2,
+      "Yellow alert for Haidian from Friday morning through Friday night.",
+      "Yellow alert in some districts.",
+    ),
+    (5, "If you're there, limit your time outdoors.", "Limit time outdoors."),
+    (3, "We're missing some hours for Haidian and Miyun.", "We're missing some hours."),
+    (7, "That's the smog forecast.", "That's all."),
+  ]
+
+  least = sentences.sum(sentence => sentence.2.size + 1) - 1
+  with_tool(
+    () => for slack in 0..=sentences.sum(sentence => sentence.1.size - sentence.2.size) {
+      var room = slack, told = sentences.map(sentence => sentence.2)
+      for turn in 0..sentences.size {
+        at = sentences.find_where(sentence => sentence.0 == turn) else panic("each has a turn")
+        extra = sentences[at].1.size - sentences[at].2.size
+        if extra <= room {
+          room -= extra
+          told[at] = sentences[at].1
+        }
+      }
+
+      write_three_districts([
+        [("300", 24)],
+        [("200", 23), ("", 1)],
+        [("", 1), ("200", 11), ("20", 12)],
+      ])
+      change_setup(`"That's the smog forecast."`, `"That's the smog forecast.", "That's all."`)
+      change_setup(`"limit": 700`, "\"limit\": {least + slack}")
+      expect run_command("setup grid --only radio").stdout == "{told.join(" ")}\n"
+    }
+  )
+}
+
 test "a short dip or missing hours neither end a stretch nor count toward it" with scenarios {
   with_tool(() => {
     write_districts(
@@ -476,6 +527,25 @@ fn texts_for(case: Case, grid: Grid, limits: Limits, similar_hours: Int) -> Text
   Texts { bulletin, radio, messages: messages.lines().map(line => "{line}") }
 }
 
+fn check_texts(case: Case, texts: Texts, limits: Limits) {
+  listener.check_text(case, "bulletin", case.districts, texts.bulletin, limits.bulletin)
+  listener.check_text(case, "radio", case.districts, texts.radio, limits.radio)
+  expect texts.messages.size == case.districts.size
+  for at, text in texts.messages {
+    listener.check_text(case, "message", case.districts[at..at + 1], text, limits.message)
+  }
+}
+
+fn least_limits(case: Case) -> Limits {
+  messages =
+    case.districts.bytes.map(district => listener.barest_text(case, "message", "{Char(district)}"))
+  Limits {
+    bulletin: listener.barest_text(case, "bulletin", case.districts).size,
+    radio: listener.barest_text(case, "radio", case.districts).size,
+    message: messages.map(text => text.size).max() else panic("there's a district"),
+  }
+}
+
 type Limit = Int where 31 <= it <= 900  // "radio|;worst_known|3;gaps|;end|" takes 31 characters.
 type Tolerance = Int where 0 <= it <= 12
 
@@ -490,25 +560,52 @@ test "every sentence is true of the numbers, at any length" (
   case = made_up.case(seed)
   with_tool(() => {
     limits = Limits { bulletin, radio, message }
-    texts = texts_for(case, case.grid(grid_seed), limits, similar_hours)
-    listener.check_text(case, "bulletin", case.districts, texts.bulletin, bulletin)
-    listener.check_text(case, "radio", case.districts, texts.radio, radio)
-    expect texts.messages.size == case.districts.size
-    for at, text in texts.messages {
-      listener.check_text(case, "message", case.districts[at..at + 1], text, message)
+    check_texts(case, texts_for(case, case.grid(grid_seed), limits, similar_hours), limits)
+  })
+}
+
+type Slack = Int where 0 <= it <= 600
+
+test "at any length, a text has just its districts' alerts, and each one's advice" (
+  seed: u64,
+  grid_seed: u64,
+  slack: Slack,
+) with scenarios {
+  case = made_up.case_with_alerts(seed)
+  least = least_limits(case)
+  tight = Limits {
+    bulletin: least.bulletin + slack,
+    radio: least.radio + slack / 2,
+    message: least.message + slack / 4,
+  }
+
+  with_tool(
+    () => for limits in [tight, roomy] {
+      check_texts(case, texts_for(case, case.grid(grid_seed), limits, 6), limits)
     }
+  )
+}
+
+test "with room for everything, alerts change no other sentence" (seed: u64) with scenarios {
+  case = made_up.case_with_alerts(seed)
+  with_tool(() => {
+    [alerted, plain] = [case, Case { ..case, alerts: [] }].map(version => {
+      texts = texts_for(version, case.grid(seed), roomy, 6)
+      ([texts.bulletin, texts.radio] + texts.messages).flat_map(
+        text => listener.hear_all(case, text)
+      )
+    }) else panic("there are two")
+
+    expect alerted.filter(heard => heard.kind is not "alert" | "full_advice") == plain
   })
 }
 
 test "a limit is refused only if it has no room for what must be said" (seed: u64) with scenarios {
-  case = made_up.case(seed)
+  case = each(made_up.case(seed), made_up.case_with_alerts(seed))
   grid = case.grid(seed)
   bulletin = listener.barest_text(case, "bulletin", case.districts)
   radio = listener.barest_text(case, "radio", case.districts)
-  messages =
-    case.districts.bytes.map(district => listener.barest_text(case, "message", "{Char(district)}"))
-  longest = messages.map(text => text.size).max() else panic("there's a district")
-  least = Limits { bulletin: bulletin.size, radio: radio.size, message: longest }
+  least = least_limits(case)
   with_tool(() => {
     texts = texts_for(case, grid, least, 6)
     expect texts.bulletin == bulletin and texts.radio == radio
@@ -651,7 +748,7 @@ test "the setup's similar_hours says how far apart merged districts may be" with
 
 test "the texts don't depend on how the grid is written" (seed: u64, one: u64, other: u64)
     with scenarios {
-  case = made_up.case(seed)
+  case = each(made_up.case(seed), made_up.case_with_alerts(seed))
   with_tool(() => {
     expect texts_for(case, case.grid(one), roomy, 6) == texts_for(case, case.grid(other), roomy, 6)
   })

@@ -5,6 +5,7 @@
   "missing_marks": ["NA", "-999", "0.5"],
   "bands": [{"name": "0", "up_to": 10}, {"name": "1", "up_to": 20}, {"name": "2", "up_to": 30}, {"name": "3"}],
   "clean_through": "$clean_through",
+  "alerts": "$alerts",
   "places": {"districts": "$districts", "regions": "$regions", "comma": "、", "last_comma": "和"},
   "times": {
     "parts": "$parts",
@@ -25,6 +26,8 @@
     "worst": ["worst|{band}|{places}|{when}", "worst|{band}"],
     "worst_at_times": ["worst_at_times|{band}|{places}|{when}", "worst_at_times|{band}"],
     "worst_known": ["worst_known|{band}|{places}|{when}", "worst_known|{band}|{places}", "worst_known|{band}"],
+    "alert": ["alert|{alert}|{places}|{when}", "alert|{alert}|{places}", "alert|{alert}"],
+    "advice": "$advice",
     "rise": ["rise|{band}|{places}|{when}"],
     "fall": ["fall|{band}|{places}|{when}"],
     "steady": ["steady|{band}|{places}|{when}"],
@@ -40,6 +43,8 @@
     "worst": ["worst|{band}|{places}|{when}", "worst|{band}"],
     "worst_at_times": ["worst_at_times|{band}|{places}|{when}", "worst_at_times|{band}"],
     "worst_known": ["worst_known|{band}|{places}|{when}", "worst_known|{band}|{places}", "worst_known|{band}"],
+    "alert": ["alert|{alert}|{places}|{when}", "alert|{alert}|{places}", "alert|{alert}"],
+    "advice": "$advice",
     "rise": ["rise|{band}|{places}|{when}"],
     "fall": ["fall|{band}|{places}|{when}"],
     "steady": ["steady|{band}|{places}|{when}"],
@@ -54,6 +59,8 @@
     "worst": ["worst|{band}|{places}|{when}", "worst|{band}"],
     "worst_at_times": ["worst_at_times|{band}|{places}|{when}", "worst_at_times|{band}"],
     "worst_known": ["worst_known|{band}|{places}|{when}", "worst_known|{band}|{places}", "worst_known|{band}"],
+    "alert": ["alert|{alert}|{places}|{when}", "alert|{alert}|{places}", "alert|{alert}"],
+    "advice": "$advice",
     "rise": ["rise|{band}|{places}|{when}"],
     "fall": ["fall|{band}|{places}|{when}"],
     "steady": ["steady|{band}|{places}|{when}"],
