@@ -335,6 +335,18 @@ test "room goes to the highest alert first, and no detail follows a short one" w
   })
 }
 
+test "a detail that would fit is left out if an alert isn't in its first wording" with scenarios {
+  with_tool(() => {
+    write_districts(["Daxing"], [[("200", 12), ("20", 4)]])
+    change_setup(
+      `"{alert} alert {when}."`,
+      `"The city's government has declared a {alert} alert, in force {when}."`,
+    )
+    expect first_message()
+      == "Daxing smog: heavy from Friday morning through Friday afternoon. Yellow alert. Limit time outdoors."
+  })
+}
+
 test "room goes to the lead, the alerts, the notice, the advice, the opening and the closing"
     with scenarios {
   // Each sentence is here in the order that it's told, with its turn for room and its two wordings.
