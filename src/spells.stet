@@ -54,7 +54,7 @@ pub spec fn ends_in(levels: [Band?], starts_part: [Bool], end: Int, band: Band?)
   }
 }
 
-spec fn in_one_part(starts_part: [Bool], start: Int, end: Int) -> Bool {
+pub spec fn in_one_part(starts_part: [Bool], start: Int, end: Int) -> Bool {
   every at, starts in starts_part {
     if start < at < end { not starts }
   }
