@@ -108,13 +108,13 @@ spec fn is_product(text: Text, given: Setup, predicted: Forecast, product: Produ
   opaque
   Forecast { period: hours, districts } = predicted
   match product {
-    :bulletin => writer.keeps_promises(text, given, given.bulletin, hours, districts)
-    :radio => writer.keeps_promises(text, given, given.radio, hours, districts)
+    :bulletin => writer.keeps_promises(text, :city, given, given.bulletin, hours, districts)
+    :radio => writer.keeps_promises(text, :city, given, given.radio, hours, districts)
     :messages => any messages: List<Text> {
       text == messages.join("\n")
         and messages.size == districts.size
         and every at, district in districts {
-          writer.keeps_promises(messages[at], given, given.message, hours, [district])
+          writer.keeps_promises(messages[at], :message, given, given.message, hours, [district])
         }
     }
   }

@@ -3,16 +3,20 @@ part of writer
 
 pub spec fn keeps_promises(
   text: Str,
+  form: Form,
   given: Setup,
   style: Style,
   hours: Period,
   districts: [District],
 ) -> Bool {
   opaque
-  context = Context { given, style, hours, districts }
+  context = Context { form, given, style, hours, districts }
   text.char_count() <= style.limit
     and every band, step in given.bands {
       if planning.is_worst(districts, band) { text.contains(step.name) }
+    }
+    and every rank, alert in given.alerts {
+      if context.is_due(rank) { text.contains(alert.name) }
     }
     and says_when_and_where(style, districts)
     and any told: List<Text> {
@@ -22,8 +26,9 @@ pub spec fn keeps_promises(
     }
 }
 
-// A detail with no time or place would seem to cover worse hours, or missing ones, and a lead's
-// first wording has them too. Only a text about one district can leave its place to the opening.
+// A detail with no time or place would seem to cover worse hours, or missing ones, and the first
+// wording of a lead or an alert has them too. Only a text about one district can leave its place to
+// the opening.
 spec fn says_when_and_where(style: Style, districts: [District]) -> Bool {
   full_wordings_have(style, :when)
     and (full_wordings_have(style, :places)
@@ -36,6 +41,7 @@ spec fn full_wordings_have(style: Style, slot: Slot) -> Bool {
     and style.worst[0].has(slot)
     and style.worst_at_times[0].has(slot)
     and style.worst_known[0].has(slot)
+    and if style.alert is some(phrase) { phrase[0].has(slot) }
 }
 
 spec fn all_have(phrase: [Template], slot: Slot) -> Bool {
@@ -46,17 +52,30 @@ spec fn all_have(phrase: [Template], slot: Slot) -> Bool {
 spec fn Context.is_whole_truth(self, told: [Text]) -> Bool {
   (planning.leads(@districts, none) or any sentence in told { @is_lead(sentence) })
     and (not planning.has_gaps(@districts) or any sentence in told { @is_notice(sentence) })
-    and (@style.opening.is_empty() or any sentence in told { @is_frame(sentence, @style.opening) })
-    and (@style.closing.is_empty() or any sentence in told { @is_frame(sentence, @style.closing) })
+    and every rank in 0..@given.alerts.size {
+      if @is_due(rank) {
+        any sentence in told { @is_alert(sentence, rank) }
+          and any sentence in told { @is_advice(sentence, rank) }
+      }
+    }
+    and (@style.opening.is_empty() or any sentence in told { @is_opening(sentence) })
+    and (@style.closing.is_empty() or any sentence in told { @is_closing(sentence) })
     and every sentence in told { @is_true(sentence) }
 }
 
 // No text goes into details without its lead in full, which says where and when the air is worst,
-// unless that would give a false all-clear.
+// unless that would give a false all-clear. Nor does it without each of its alerts in full.
 spec fn Context.puts_worst_first(self, told: [Text]) -> Bool {
-  planning.leads(@districts, none)
-    or every sentence in told { @is_essential(sentence) }
-    or any sentence in told { @is_full_lead(sentence) }
+  every sentence in told { @is_essential(sentence) } or @has_warnings_in_full(told)
+}
+
+spec fn Context.has_warnings_in_full(self, told: [Text]) -> Bool {
+  (planning.leads(@districts, none) or any sentence in told { @is_full_lead(sentence) })
+    and every rank in 0..@given.alerts.size {
+      if @is_due(rank) {
+        any sentence in told { @is_full_alert(sentence, rank) }
+      }
+    }
 }
 
 spec fn Context.is_true(self, sentence: [u8]) -> Bool {
@@ -66,8 +85,11 @@ spec fn Context.is_true(self, sentence: [u8]) -> Bool {
 spec fn Context.is_essential(self, sentence: [u8]) -> Bool {
   @is_lead(sentence)
     or @is_notice(sentence)
-    or @is_frame(sentence, @style.opening)
-    or @is_frame(sentence, @style.closing)
+    or any rank in 0..@given.alerts.size {
+      @is_due(rank) and (@is_alert(sentence, rank) or @is_advice(sentence, rank))
+    }
+    or @is_opening(sentence)
+    or @is_closing(sentence)
 }
 
 spec fn Context.is_lead(self, sentence: [u8]) -> Bool {
@@ -89,6 +111,44 @@ spec fn Context.tells_in_full(self, sentence: [u8], statement: Statement) -> Boo
   first = promised_phrase(@style, statement.finding)
     .first_where(wording => not @clears_missing_hour(wording, statement))
   first is some(wording) and @fills_in(sentence, wording, statement)
+}
+
+// One of the districts has the alert at this position in the setup.
+spec fn Context.is_due(self, rank: Int) -> Bool {
+  alerts.is_due(@districts, @thresholds(), @hours.size, rank)
+}
+
+spec fn Context.thresholds(self) -> [Threshold] {
+  @given.alerts.map(alert => Threshold {
+    band: @given.bands.find_where(step => step.name == alert.band) else @given.bands.size,
+    hours: alert.hours,
+    lasting: @given.lasting_hours,
+  })
+}
+
+spec fn Context.is_alert(self, sentence: [u8], rank: Int) -> Bool {
+  @style.alert is some(phrase) and any wording in phrase { @announces(sentence, wording, rank) }
+}
+
+spec fn Context.is_full_alert(self, sentence: [u8], rank: Int) -> Bool {
+  @style.alert is some(phrase) and @announces(sentence, phrase[0], rank)
+}
+
+// The sentence is this wording, with the alert's name, districts and times.
+spec fn Context.announces(self, sentence: [u8], wording: Template, rank: Int) -> Bool {
+  opaque
+  @given.alerts.get(rank) is some(alert) and any raised: Raised {
+    raised.rank == rank
+      and alerts.is_raised(@districts, @thresholds(), @part_starts(), raised)
+      and @says(sentence, wording, alert.name, raised.districts, raised.span)
+  }
+}
+
+spec fn Context.is_advice(self, sentence: [u8], rank: Int) -> Bool {
+  opaque
+  @given.alerts.get(rank) is some(alert)
+    and @style.advice.get(alert.name) is some(phrase)
+    and any wording in phrase { sentence == wording.said("", "", "") }
 }
 
 spec fn Context.is_notice(self, sentence: [u8]) -> Bool {
@@ -128,12 +188,24 @@ spec fn Context.fills_in(self, sentence: [u8], wording: Template, statement: Sta
   opaque
   if statement.finding.band() is some(each) and each >= @given.bands.size { return false }
   band = if statement.finding.band() is some(each) { @given.bands[each].name } else { "" }
+  @says(sentence, wording, band, statement.districts, statement.span)
+}
+
+// The sentence is this wording, with this name, the districts at these positions and these hours.
+spec fn Context.says(
+  self,
+  sentence: [u8],
+  wording: Template,
+  name: [u8],
+  positions: [Size],
+  span: Span,
+) -> Bool {
   days: DayNames = if @given.times.is_within_a_week(@hours) { :weekdays } else { :dates }
   any places: Text {
     any when: Text {
-      @names(places, statement.districts)
-        and @times(when, statement.span, days)
-        and sentence == wording.said(band, places, when)
+      @names(places, positions)
+        and @times(when, span, days)
+        and sentence == wording.said(name, places, when)
     }
   }
 }
@@ -159,14 +231,42 @@ spec fn Context.names(self, places: [u8], positions: [Size]) -> Bool {
   }
 }
 
-// The sentence is a wording of this opening or closing, about every district and the whole period.
-spec fn Context.is_frame(self, sentence: [u8], phrase: [Template]) -> Bool {
+// A message's opening has no times if its worst band is clean, and a missing hour comes between two
+// that are in that band.
+spec fn Context.is_opening(self, sentence: [u8]) -> Bool {
+  any wording in @style.opening {
+    @frames(sentence, wording)
+      and not (@form is :message and wording.has(:when) and @has_gap_in_clean_air())
+  }
+}
+
+spec fn Context.is_closing(self, sentence: [u8]) -> Bool {
+  any wording in @style.closing { @frames(sentence, wording) }
+}
+
+spec fn Context.has_gap_in_clean_air(self) -> Bool {
+  any band in 0..=@given.worst_clean() {
+    planning.is_worst(@districts, band)
+      and any district in @districts { has_gap_within(district.levels, band) }
+  }
+}
+
+spec fn has_gap_within(levels: [Band?], band: Band) -> Bool {
+  any gap, level in levels {
+    level is none
+      and any hour in 0..gap { levels[hour] == band }
+      and any hour in gap..levels.size { levels[hour] == band }
+  }
+}
+
+// The sentence is this wording of an opening or a closing, about every district and all hours.
+spec fn Context.frames(self, sentence: [u8], wording: Template) -> Bool {
   opaque
   any places: Text {
     any when: Text {
       @given.places.stands_for(places, @districts.map(district => district.name))
         and @times(when, Span { start: 0, end: @hours.size }, :dates)
-        and any wording in phrase { sentence == wording.said("", places, when) }
+        and sentence == wording.said("", places, when)
     }
   }
 }

@@ -1,13 +1,15 @@
 // Puts a plan into the forecasters' words, within their lengths.
 import ./alerts { Raised }
+import ./bands { Band }
 import ./calendar { DayNames }
 import ./fitting { Sentence, Wordings }
 import ./forecast { District, Forecast }
 import ./merging { Timing }
 import ./period { Period, Span }
-import ./planning { Finding, Statement }
+import ./planning { Finding, Plan, Statement }
 import ./setup { Setup, Style }
 import ./story { Trend }
+import ./stretches { Threshold }
 import ./template { Name, Slot, Template }
 
 part promises
@@ -26,7 +28,7 @@ pub NoRoom is Shown {
 
 pub fn bulletin(given: Setup, predicted: Forecast) -> Text {
   claim if succeeds {
-    keeps_promises(result, given, given.bulletin, predicted.period, predicted.districts)
+    keeps_promises(result, :city, given, given.bulletin, predicted.period, predicted.districts)
   }
 
   write("the bulletin", :city, given, given.bulletin, predicted.period, predicted.districts)
@@ -34,7 +36,7 @@ pub fn bulletin(given: Setup, predicted: Forecast) -> Text {
 
 pub fn radio_script(given: Setup, predicted: Forecast) -> Text {
   claim if succeeds {
-    keeps_promises(result, given, given.radio, predicted.period, predicted.districts)
+    keeps_promises(result, :city, given, given.radio, predicted.period, predicted.districts)
   }
 
   write("the radio script", :city, given, given.radio, predicted.period, predicted.districts)
@@ -43,7 +45,7 @@ pub fn radio_script(given: Setup, predicted: Forecast) -> Text {
 // A message is planned for its district alone, so its times owe nothing to a merge.
 pub fn message(given: Setup, hours: Period, district: District) -> Text {
   claim if succeeds {
-    keeps_promises(result, given, given.message, hours, [district])
+    keeps_promises(result, :message, given, given.message, hours, [district])
   }
 
   write("the message for {district.name}", :message, given, given.message, hours, [district])
@@ -66,55 +68,85 @@ fn write(
   districts: [District],
 ) -> Text {
   proved require says_when_and_where(style, districts)
-  claim if succeeds { keeps_promises(result, given, style, hours, districts) }
+  proved require form is :city or any wording in style.opening { not wording.has(:when) }
+  claim if succeeds { keeps_promises(result, form, given, style, hours, districts) }
 
   starts_part = List.filled_by(hours.size, at => given.times.starts_part(hours.first.plus(at)))
   timing = Timing { lasting_hours: given.lasting_hours, similar_hours: given.similar_hours }
   plan = planning.plan(districts, starts_part, timing, given.worst_clean())
   raised = alerts.raise(districts, given.thresholds(), starts_part)
-  context = Context { given, style, hours, districts }
+  context = Context { form, given, style, hours, districts }
+  prove starts_part == context.part_starts()
+  prove given.thresholds() == context.thresholds()
 
-  // An opening that runs on into a clean lead mustn't put back the times that the lead left out.
-  is_untimed = form is :message
-    and plan.lead is some(first)
-    and planning.is_clean_over_gap(districts, first, given.worst_clean())
-  openings = usable(style.opening, is_untimed)
-
-  var required = List<Sentence>()
-  if plan.lead is some(lead) { required.push(context.sentence(lead, lead_position)) }
-  required.append(raised.map(alert => context.alert(alert)))
-  top = required.size  // These have to be in full before any detail is told.
-  if plan.notice is some(notice) { required.push(context.notice(notice)) }
-  required.append(raised.map(alert => context.advice(alert)))
-  if context.frame(openings, opening_position) is some(opening) { required.push(opening) }
-  if context.frame(style.closing, hours.size) is some(closing) { required.push(closing) }
+  warnings = context.warnings(plan.lead, raised)
+  required = warnings + context.other_essentials(plan, raised)
   details = plan.details.map(detail => context.sentence(detail, detail.span.start))
 
   // Every wording is true, so the promises are kept whichever of them there's room for.
-  prove starts_part == context.part_starts()
-  prove if plan.lead is not none {
-    every wording in required[0].wordings { context.is_lead(wording) }
-      and context.is_full_lead(required[0].wordings[0])
-  }
+  prove context.names_warnings(required)
+  proof keeps_truth(context, required, warnings, details)
 
-  prove every sentence in required {
-    every wording in sentence.wordings { context.is_essential(wording) }
-  }
-
-  prove context.are_true(required) and context.are_true(details)
-  prove context.has_essentials(required)
-  prove every told: List<Text> {
-    if fitting.is_selection(told, required, top, details) {
-      context.is_whole_truth(told) and context.puts_worst_first(told)
-    }
-  }
-
-  fitting.fit(required, top, details, style.separator, style.limit) catch e {
+  fitting.fit(required, warnings.size, details, style.separator, style.limit) catch e {
     fail NoRoom { what, limit: style.limit, needed: e.needed }
   }
 }
 
-data Context { given: read Setup, style: read Style, hours: Period, districts: [District] }
+data Context {
+  form: Form,
+  given: read Setup,
+  style: read Style,
+  hours: Period,
+  districts: [District],
+}
+
+// Returns the lead and the alerts, which have the first call on room.
+fn Context.warnings(self, lead: Statement?, raised: [Raised]) -> List<Sentence> {
+  proved require planning.leads(@districts, lead), @are_raised(raised)
+  proved require if lead is some(first) {
+    planning.is_lead(@districts, @part_starts(), first, @given.lasting_hours)
+  }
+
+  claim @are_essential(result), @has_warnings(result), @names_warnings(result)
+  claim @has_warnings_in_full(result.map(sentence => sentence.wordings[0]))
+
+  var sentences = List<Sentence>()
+  if lead is some(first) { sentences.push(@sentence(first, lead_position)) }
+  spec after_lead = sentences.size
+  sentences.append(raised.map(alert => @alert(alert)))
+  spec firsts = sentences.map(sentence => sentence.wordings[0])
+  prove if lead is not none { @is_full_lead(firsts[0]) }
+  prove every band, step in @given.bands {
+    if planning.is_worst(@districts, band) {
+      every wording in sentences[0].wordings { wording.contains(step.name) }
+    }
+  }
+
+  prove every at, alert in raised {
+    @is_full_alert(firsts[after_lead + at], alert.rank)
+      and every wording in sentences[after_lead + at].wordings {
+        wording.contains(@given.alerts[alert.rank].name)
+      }
+  }
+
+  sentences
+}
+
+// Returns the rest of what must be said, in the order that it's given room.
+fn Context.other_essentials(self, plan: Plan, raised: [Raised]) -> List<Sentence> {
+  proved require planning.leads(@districts, plan.lead), @are_raised(raised)
+  proved require (plan.notice is not none) == planning.has_gaps(@districts)
+  proved require if plan.notice is some(notice) { planning.is_notice(@districts, notice) }
+  proved require @form is :city or any wording in @style.opening { not wording.has(:when) }
+  claim @are_essential(result), @has_other_essentials(result)
+
+  var sentences = List<Sentence>()
+  if plan.notice is some(notice) { sentences.push(@notice(notice)) }
+  sentences.append(raised.map(alert => @advice(alert)))
+  if @opening(plan.lead) is some(opening) { sentences.push(opening) }
+  if @frame(@style.closing, @hours.size) is some(closing) { sentences.push(closing) }
+  sentences
+}
 
 fn Context.sentence(self, statement: Statement, position: Int) -> Sentence {
   Sentence { wordings: @wordings(statement), position }
@@ -131,6 +163,12 @@ fn Context.notice(self, statement: Statement) -> Sentence {
 }
 
 fn Context.alert(self, alert: Raised) -> Sentence {
+  proved require alerts.is_raised(@districts, @thresholds(), @part_starts(), alert)
+  claim every wording in result.wordings { @is_alert(wording, alert.rank) }
+  claim @is_full_alert(result.wordings[0], alert.rank)
+  claim alert.rank < @given.alerts.size
+    and every wording in result.wordings { wording.contains(@given.alerts[alert.rank].name) }
+
   name = @given.alerts[alert.rank].name
   places = @places(alert.districts)
   when = @given.times.describe(@hours, alert.span, @given.times.day_names(@hours))
@@ -140,16 +178,35 @@ fn Context.alert(self, alert: Raised) -> Sentence {
 }
 
 fn Context.advice(self, alert: Raised) -> Sentence {
+  claim every wording in result.wordings { @is_advice(wording, alert.rank) }
+
   phrase = @style.advice.get(@given.alerts[alert.rank].name) else panic("each alert has advice")
   wordings = phrase.map(wording => wording.say("", "", ""))
   Sentence { wordings, position: alert_position(alert) + 1 }
+}
+
+// An opening that runs on into a clean lead mustn't put back the times that the lead left out.
+fn Context.opening(self, lead: Statement?) -> Sentence? {
+  proved require planning.leads(@districts, lead)
+  proved require @form is :city or any wording in @style.opening { not wording.has(:when) }
+  claim (result is none) == @style.opening.is_empty()
+  claim if result is some(sentence) {
+    every wording in sentence.wordings { @is_opening(wording) }
+  }
+
+  is_untimed = @form is :message
+    and lead is some(first)
+    and planning.is_clean_over_gap(@districts, first, @given.worst_clean())
+  @frame(usable(@style.opening, is_untimed), opening_position)
 }
 
 // An opening or a closing is about all the districts and the whole period, and gives its dates.
 fn Context.frame(self, phrase: [Template], position: Int) -> Sentence? {
   claim (result is none) == phrase.is_empty()
   claim if result is some(sentence) {
-    every wording in sentence.wordings { @is_frame(wording, phrase) }
+    every text in sentence.wordings {
+      any wording in phrase { @frames(text, wording) }
+    }
   }
 
   if phrase.is_empty() { return none }
@@ -211,18 +268,85 @@ spec fn Context.are_true(self, sentences: [Sentence]) -> Bool {
   }
 }
 
-// All that must be said is required, and is said by each of its wordings.
-spec fn Context.has_essentials(self, required: [Sentence]) -> Bool {
-  (planning.leads(@districts, none) or any sentence in required {
+spec fn Context.are_essential(self, sentences: [Sentence]) -> Bool {
+  every sentence in sentences {
+    every wording in sentence.wordings { @is_essential(wording) }
+  }
+}
+
+// These are all the alerts that the districts have, and no others.
+spec fn Context.are_raised(self, raised: [Raised]) -> Bool {
+  every alert in raised {
+    @is_due(alert.rank) and alerts.is_raised(@districts, @thresholds(), @part_starts(), alert)
+  }
+    and every rank in 0..@given.alerts.size {
+      if @is_due(rank) {
+        any alert in raised { alert.rank == rank }
+      }
+    }
+}
+
+// The lead and each alert have a sentence, and are said by each of its wordings.
+spec fn Context.has_warnings(self, sentences: [Sentence]) -> Bool {
+  (planning.leads(@districts, none) or any sentence in sentences {
     every wording in sentence.wordings { @is_lead(wording) }
   })
-    and (not planning.has_gaps(@districts) or any sentence in required {
-      every wording in sentence.wordings { @is_notice(wording) }
+    and every rank in 0..@given.alerts.size {
+      if @is_due(rank) {
+        any sentence in sentences {
+          every wording in sentence.wordings { @is_alert(wording, rank) }
+        }
+      }
+    }
+}
+
+spec fn Context.names_warnings(self, sentences: [Sentence]) -> Bool {
+  every band, step in @given.bands {
+    if planning.is_worst(@districts, band) { always_names(sentences, step.name) }
+  }
+    and every rank, alert in @given.alerts {
+      if @is_due(rank) { always_names(sentences, alert.name) }
+    }
+}
+
+spec fn always_names(sentences: [Sentence], name: Str) -> Bool {
+  any sentence in sentences {
+    every wording in sentence.wordings { wording.contains(name) }
+  }
+}
+
+spec fn Context.has_other_essentials(self, sentences: [Sentence]) -> Bool {
+  (not planning.has_gaps(@districts) or any sentence in sentences {
+    every wording in sentence.wordings { @is_notice(wording) }
+  })
+    and every rank in 0..@given.alerts.size {
+      if @is_due(rank) {
+        any sentence in sentences {
+          every wording in sentence.wordings { @is_advice(wording, rank) }
+        }
+      }
+    }
+    and (@style.opening.is_empty() or any sentence in sentences {
+      every wording in sentence.wordings { @is_opening(wording) }
     })
-    and (@style.opening.is_empty() or any sentence in required {
-      every wording in sentence.wordings { @is_frame(wording, @style.opening) }
+    and (@style.closing.is_empty() or any sentence in sentences {
+      every wording in sentence.wordings { @is_closing(wording) }
     })
-    and (@style.closing.is_empty() or any sentence in required {
-      every wording in sentence.wordings { @is_frame(wording, @style.closing) }
-    })
+}
+
+proof fn keeps_truth(
+  context: Context,
+  required: [Sentence],
+  warnings: [Sentence],
+  details: [Sentence],
+) {
+  require context.are_essential(required), context.are_true(details)
+  require context.has_warnings(required), context.has_other_essentials(required)
+  require warnings.size <= required.size, required[..warnings.size] == warnings
+  require context.has_warnings_in_full(warnings.map(sentence => sentence.wordings[0]))
+  claim every told: List<Text> {
+    if fitting.is_selection(told, required, warnings.size, details) {
+      context.is_whole_truth(told) and context.puts_worst_first(told)
+    }
+  }
 }
