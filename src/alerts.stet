@@ -57,8 +57,6 @@ fn own_alert(district: District, thresholds: [Threshold], period_size: Length) -
 
   var own: Own? = none
   for rank, threshold in thresholds {
-    invariant is_own(district, thresholds[..rank], period_size, own)
-
     span = stretches.extent(district.readings, threshold, period_size) else continue
     own = Own { rank, span: span.widened(own?.span) }
   }

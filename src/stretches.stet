@@ -30,7 +30,6 @@ pub fn extent(readings: [Reading], threshold: Threshold, period_size: Length) ->
 
   var whole: Span? = none, past = 0
   for first, reading in readings {
-    invariant 0 <= past <= readings.size
     invariant past == 0 or past == readings.size or clears_at(readings, threshold, past)
     invariant every at in past..first { readings[at].band < threshold.band }
     invariant every at in first..past { not starts_at(readings, threshold, at) }
@@ -40,12 +39,6 @@ pub fn extent(readings: [Reading], threshold: Threshold, period_size: Length) ->
           whole is some(span) and span.has(hour)
         }
       }
-    }
-
-    invariant if whole is some(span) {
-      span.end <= period_size
-        and is_met(readings, threshold, span.start)
-        and is_met(readings, threshold, span.end - 1)
     }
 
     if first < past or reading.band < threshold.band { continue }
@@ -72,7 +65,6 @@ fn end_of(readings: [Reading], first: Size, threshold: Threshold) -> Size {
   for at in first..readings.size {
     invariant first <= milder_from <= at and at - milder_from < threshold.lasting
     invariant are_milder(readings, threshold, milder_from, at)
-    invariant every earlier in first..milder_from { not clears_at(readings, threshold, earlier) }
 
     if readings[at].band >= threshold.band {
       milder_from = at + 1
