@@ -1,5 +1,6 @@
 #!/usr/bin/env python3
-"""Runs the built program on a whole year of noisy hours, and on 2,000 districts."""
+"""Runs the built program on a whole year of noisy hours, on 2,000 districts, and on ten years of
+rows before the period."""
 import datetime
 import json
 import os
@@ -56,3 +57,19 @@ country = json.loads(EXAMPLE.read_text())
 country["hours"] = 7 * 24
 country["places"]["districts"] += [f"County {number}" for number in range(1984)]
 check(country)
+
+# Only the first day is heavy. Every dip after it is an hour short of lasting, so its alert stands.
+decade = json.loads(EXAMPLE.read_text())
+decade["lasting_hours"] = 365 * 24
+districts = decade["places"]["districts"]
+rows = ["time," + ",".join(districts)]
+for hour in range(10 * 365 * 24):
+    cell = "200" if hour < 24 else "" if hour % (365 * 24) == 0 else "20"
+    rows.append(f"{FIRST + datetime.timedelta(hours=hour)}" + f",{cell}" * len(districts))
+
+pathlib.Path("setup.json").write_text(json.dumps(decade))
+pathlib.Path("grid.csv").write_text("\n".join(rows) + "\n")
+command = [os.environ["PROGRAM"], "setup.json", "grid.csv", "--from", "2037-01-02T06:00"]
+output = subprocess.check_output(command, encoding="utf-8")
+assert output.count("Orange alert") == 2 + len(districts), output
+assert "Orange alert for all districts from Friday morning through Saturday night." in output, output
