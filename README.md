@@ -2,7 +2,8 @@
 
 `smog` turns hourly district forecasts into a full bulletin, a radio script and a short message for
 each district, all within set lengths. It finds lasting rises and falls, merges districts with
-similar stories, says the worst first, and drops the least important sentences until the text fits.
+similar stories, says the worst first, raises alerts with their health advice, and drops the least
+important sentences until the text fits.
 
     stet release -o out/smog
     out/smog examples/beijing.json examples/episode.csv
@@ -12,13 +13,15 @@ similar stories, says the worst first, and drops the least important sentences u
 The first run prints [examples/episode.txt](examples/episode.txt), from made-up numbers. It has:
 
     Pollution will be severe in the south from Friday evening through Saturday afternoon.
+    Orange alert for the south from Friday afternoon through Saturday afternoon.
+    Everyone there should avoid exercise outdoors, and wear a mask outside.
     It will build to heavy levels in the urban districts from Friday evening through Saturday afternoon.
     It will have eased to minimal levels in all districts on Saturday night.
 
 - `--only bulletin`, `--only radio` or `--only messages` prints just that, with no title. Messages
   come one to a line, in the order of the setup's districts.
-- `--from HOUR` begins the period there, and leaves out rows that are outside it. Without it, the
-  period begins at the earliest row, and a row past its end is an error.
+- `--from HOUR` begins the period there, and rows that are outside it count only toward alerts.
+  Without it, the period begins at the earliest row, and a row past its end is an error.
 
 It exits with 1 if a limit has no room for what must be said, with 2 for bad input, and with 3 if
 output was lost. After 1 or 2, nothing has been printed but the reason.
@@ -46,18 +49,20 @@ A JSON file, which holds every word of the texts. Start from a copy of
 | `missing_marks` | Cells that mean "no prediction", such as `NA` or `-999`. |
 | `bands` | The severity bands, best first. Each includes its `up_to`, and the last has none. |
 | `clean_through` | The name of a band. It and all better ones are clean. By default, only the first is. |
+| `alerts` | Optional, lowest first. Each has a `name` of its own, a `band` that isn't clean, and `hours` from 1 up. See [Alerts](#alerts). |
 | `places` | The districts, named groups of them, which may overlap, and the words that join a list. |
 | `times` | The parts of the day, and the phrases for a span. A part lasts until the next one starts, so 02:00 on Saturday may be Friday night. |
 | `bulletin`, `radio`, `message` | A `limit` in characters, the `separator` between sentences, and the phrases below. |
 
 Each phrase is a list of wordings, and the first that fits is used. So end each phrase that's always
 said with a short wording. Slots in brackets may be left out, and so may `{places}` in any phrase of
-a message but its opening. The first wording of each lead needs its `{when}`, though, and outside a
-message its `{places}`.
+a message but its opening. The first wording of each lead, and of `alert`, needs its `{when}`,
+though, and outside a message its `{places}`.
 
 Each `worst_known` also needs a wording without `{when}`. If the lead's band is clean, and its times
 would take in a missing hour of one of its districts, it uses only such wordings. The first of them
-then counts as the lead in full, so details may follow it, even if it has no `{places}`.
+then counts as the lead in full, so details may follow it, even if it has no `{places}`. A
+message's opening then uses only its own wordings without `{when}`, so it always needs one too.
 
 | Phrase | What it says | Slots |
 |-|-|-|
@@ -65,24 +70,43 @@ then counts as the lead in full, so details may follow it, even if it has no `{p
 | `worst` | The lead, which is always said: the worst band, in one shared spell. | `{band}` [`{places}` `{when}`] |
 | `worst_at_times` | The lead, if that band comes and goes, or its times differ by district. | the same |
 | `worst_known` | The lead, if any hour is missing. Word it so that it speaks only of known hours. | the same |
+| `alert` | An alert, which is always said. It's needed if there are `alerts`. | `{alert}` [`{places}` `{when}`] |
+| `advice` | An object with a phrase for each alert's name, and no other. It always follows its alert. | none |
 | `rise`, `fall` | A detail: a lasting change to this band. | `{band}` `{places}` `{when}` |
 | `steady` | A detail: the air is in this band, with no lasting change. | the same |
 | `at_times` | A detail: the air only touches this band. | the same |
 | `missing` | All of these hours are missing. | `{places}` `{when}` |
 | `gaps` | Some hours are missing. If any are, this or `missing` is always said. | [`{places}` `{when}`] |
 
+## Alerts
+For each alert, a district's *stretch* starts at an hour in that alert's band or worse. It ends only
+where `lasting_hours` known, milder hours in a row begin, so a short dip, missing hours and the end
+of the file don't end it. It meets the alert if at least `hours` of its hours are in that band or
+worse. Stretches are found in all the file's rows, and those wholly outside the period are ignored.
+
+A district has one alert: the highest that any of its stretches meets. A text has a sentence for
+each alert that its districts have, which names just those districts. Its times run from the
+earliest start to the latest end of their stretches that meet any alert, widened to whole parts of
+the day, and cut to the period.
+
 ## What's proved, and what's tested
 These are proved of the printed words, for every run that doesn't crash. The proofs start from the
 setup and the hourly bands as they were read. [src/promises.stet](src/promises.stet) has the claims.
 - No bulletin, script or message is longer than its limit, and there's a message for each district.
 - However short a text is, it has its opening and closing, a lead that names the worst band if any
-  hour has a forecast, and a notice if any hour is missing. It has nothing else but details.
+  hour has a forecast, and a notice if any hour is missing. It names each alert that its districts
+  have, and gives that alert's advice. It has nothing else but details, and so no other alert.
+- An alert is about just the districts that have it. Its times are the fewest whole parts of the
+  day, cut to the period, that take in each hour of their stretches that meet any alert.
 - The lead is about just the districts that reach the worst band. Its times take in every hour that
   does, and begin and end in parts of the day that have such an hour.
 - A text that has details has the lead in its first wording, which gives its time, and its place
   unless a message's opening does. A clean lead whose times would take in a missing hour of one of
-  its districts is in its first wording without `{when}` instead, which may have no place.
+  its districts is in its first wording without `{when}` instead, which may have no place. The
+  text also has each alert in its first wording, which gives its time and place as a lead's does.
 - No sentence gives a clean band with times that take in a missing hour of one of its districts.
+- A message's opening has no times if its worst band is clean, and a missing hour comes between two
+  hours in that band.
 - The lead is `worst_known` exactly when an hour is missing. It's plainly `worst` only if its times
   suit each of its districts, and in each the band fills them, or else lasts for `lasting_hours` and
   has no break as long as that.
@@ -92,7 +116,8 @@ setup and the hourly bands as they were read. [src/promises.stet](src/promises.s
   districts: in its hours, none is missing or worse, and at least one is in its band. If it's
   `missing`, all of them are.
 - A sentence's `{places}` name just its districts, and a region only if it has the whole region. Its
-  `{when}` names just its hours. A short wording of the lead or the notice may leave these out.
+  `{when}` names just its hours. A short wording of the lead, an alert or the notice may leave these
+  out.
 - Days have dates wherever the period could mention one weekday in two weeks.
 - If a file is refused, or a limit has no room, no text is printed.
 
@@ -100,6 +125,9 @@ These are proved of one step, and only tests check that the command passes it th
 - A value goes in the first band whose top it doesn't pass.
 - Reading the grid leaves out no district, and no hour of the period.
 - The check of the regions passes just those with known districts and a name of their own.
+- A district meets an alert only if the file has at least `hours` of its hours in that band or
+  worse. Its last such stretch stops short of the period's end only at an hour that's known and
+  milder.
 - A district's spell is a rise or steady only if its band lasts, or fills it.
 - Merging loses no spell, and cuts no hours from one that's the worst air of its district.
 - No fall ranks ahead of a detail with a later peak in one of its districts, unless that peak is
@@ -109,19 +137,25 @@ These are proved of one step, and only tests check that the command passes it th
 
 These are only tested:
 - Reading the files and the options, including which cells are missing and which hour a row is for.
-  So it's only tested that cutting a forecast short can't change an hour's band.
-- The rest of what makes a detail a rise, a fall, steady or at times, and which districts are merged.
+  So it's only tested that cutting a forecast short can't change an hour's band, and that alerts go
+  by all the file's known hours, in order of time.
+- That a setup with faulty alerts or advice is refused.
+- The rest of what makes a detail a rise, a fall, steady or at times, and which districts are
+  merged.
 - Which details are told, the rest of their ranking, and the order of the sentences. So it's only
   tested that a district which the lead leaves out hears of its own worst air before any that's
   milder, and that a printed text with a fall has every later peak there that isn't clean.
+- Which sentences get room for their longer wordings first, and that a message's opening keeps its
+  times wherever it may.
 - That the lead is `worst`, and the notice `missing`, where they can be.
 - The exit codes, and the absence of crashes.
 
 The main tests run the command on random setups and grids, read the words of all three kinds of text
 back, and check each sentence against the numbers. They vary the limits, the parts of the day, the
-regions, `clean_through`, `lasting_hours`, `similar_hours` and `--from`, and shuffle or leave out rows
-and columns. Their periods have up to 200 hours and 6 districts. A script runs a year, and 2,000
-districts.
+regions, `clean_through`, `lasting_hours`, `similar_hours`, the alerts and `--from`, and shuffle or
+leave out rows and columns. They check alerts against a slow model that goes hour by hour. Their
+periods have up to 200 hours and 6 districts. A script runs a year, 2,000 districts, and ten years
+of rows before the period.
 
 Nothing checks that the forecasters' own wordings and names mean what they should. A name that's
 repeated is refused, but not one that only looks or sounds like another.
