@@ -72,4 +72,5 @@ pathlib.Path("grid.csv").write_text("\n".join(rows) + "\n")
 command = [os.environ["PROGRAM"], "setup.json", "grid.csv", "--from", "2037-01-02T06:00"]
 output = subprocess.check_output(command, encoding="utf-8")
 assert output.count("Orange alert") == 2 + len(districts), output
-assert "alert for all districts from Friday morning through Saturday night." in output, output
+alert = "Orange alert for all districts from Friday morning through Saturday night."
+assert alert in output, output
