@@ -1,14 +1,13 @@
 # Notes
 
 ## Open questions
-- **Should a message's opening also lose its times when a clean lead is only shortened?** It keeps
-  them, since the lead has no times for another reason. But if the missing hours all lie outside the
-  lead's times, and its first wording doesn't fit, "{places}, {when}:" may still run on into "worst
-  known is minimal". Neither example has such an opening. The alternative is to leave out the
-  opening's times whenever a message has a clean lead and a missing hour.
-- **Should an alert lapse when the forecast stops?** It doesn't, since neither missing hours nor the
-  end of the file end a stretch. So a file that ends in smog gives its alert to any later `--from`,
-  even one that's months on. The text then says that it has no forecast.
+- **Should `--skip-clean` leave out a district whose known hours are clean, if others are missing?**
+  It doesn't, though the ticket goes by the worst band alone. No message means clean air, and rule 4
+  and SPEC.md say that a missing hour is never described as clean. So one missing hour in the period
+  costs a message, which tells of the gap.
+- **Should it leave out a district that's clean throughout, but has an alert?** It doesn't, since its
+  subscribers would miss an alert and advice that the bulletin gives (rule 8). That can only happen
+  if `hours` is less than `lasting_hours`, so that the whole period fits in a short dip in the smog.
 
 ## Rules that must always hold
 1. However short a text is, it names the worst band that's forecast for its districts.
@@ -22,7 +21,11 @@
    each one's advice.
 9. An alert names only districts that have it, and its times never stop while one of their stretches
    that meets an alert is still going on in the period.
-10. A message's opening never puts back the times that a clean lead left out over a missing hour.
+10. A message that has a clean lead and a missing hour has no times in its opening.
+11. A district that's forecast to be worse than clean at any hour of the period always gets its
+    message.
+12. `--skip-clean` changes no word of any bulletin, script or message that's printed.
+13. A stale file raises no alert: a `--from` that's later than the file's latest row is refused.
 
 ## Other rules
 - A text has its opening, the lead, the alerts from the highest down, each followed by its advice,
@@ -67,6 +70,7 @@
 - A time that starts or ends inside a part of the day, as at missing hours, is given by the clock.
 - Days go by their weekdays, but have dates in an opening or a closing, and wherever the period
   could mention the same weekday in two weeks.
+- A file with no rows is refused without `--from`. With any `--from`, all of its hours are missing.
 - A time with a zone or with minutes is refused, as are a repeated hour and an unknown column.
 - A final line break is LF or CR LF. A forecast that's cut off between two rows is accepted, and the
   lost rows are missing. One that's cut off inside a character is refused for not being UTF-8.
