@@ -21,7 +21,9 @@ The first run prints [examples/episode.txt](examples/episode.txt), from made-up 
 - `--only bulletin`, `--only radio` or `--only messages` prints just that, with no title. Messages
   come one to a line, in the order of the setup's districts.
 - `--from HOUR` begins the period there, and rows that are outside it count only toward alerts.
-  Without it, the period begins at the earliest row, and a row past its end is an error.
+  Without it, the period begins at the earliest row, and a row past its end is an error. An `HOUR`
+  that's later than the file's latest row is refused, so that a stale file can't raise an alert. Any
+  row counts for that, whatever its cells hold.
 
 It exits with 1 if a limit has no room for what must be said, with 2 for bad input, and with 3 if
 output was lost. After 1 or 2, nothing has been printed but the reason.

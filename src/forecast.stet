@@ -28,6 +28,7 @@ pub type Problem =
   | bad_value(line: Size, district: Text, cell: Text)
   | no_rows
   | past_the_end(line: Size, hour: Hour, period: Period)
+  | stale(first: Hour, latest: Hour)
 
 pub Problem is Shown {
   fn text(self) -> Text {
@@ -41,6 +42,7 @@ pub Problem is Shown {
       :bad_value(line, district, cell) => "line {line}: {district} has \"{cell}\", which isn't a number from 0 up, or a mark for missing"
       :no_rows => "there are no rows"
       :past_the_end(line, hour, period) => "line {line}: {hour} is past the {period.size} hours from {period.first}; to cover only some rows, use --from"
+      :stale(first, latest) => "--from {first} is later than the latest row, which is for {latest}"
     }
   }
 }
@@ -63,6 +65,13 @@ pub fn parse(text: Str, layout: Layout, first: Hour?) -> Forecast {
   if not text.ends_with("\n") { fail Problem.cut_off }
 
   rows = read_rows(text, layout)
+  latest = rows.keys().max_by(hour => hour.number)
+
+  // The end of the file doesn't end a stretch, so old smog would raise an alert for ever.
+  if first is some(start) and latest is some(last) and start.number > last.number {
+    fail Problem.stale(start, last)
+  }
+
   earliest = rows.keys().min_by(hour => hour.number)
   covered = Period { first: first else earliest else fail Problem.no_rows, size: layout.hours }
   var districts =

@@ -45,6 +45,17 @@ test "rows outside the period are left out only on request" {
   expect levels(text, first: "2027-01-08T02:00")[0] == [none, none, 1, none]
 }
 
+test "the period may begin at the latest row, whatever its cells hold, and no later" {
+  text = "time,A\n2027-01-08T05:00,{each("1", "99", "", "NA")}\n2027-01-08T00:00,99\n"
+  expect levels(text, first: "2027-01-08T05:00")[0][1..] == [none, none, none]
+  expect levels(text, first: "2027-01-08T06:00") fails Problem.stale(_, _)
+}
+
+test "a file with no rows is never stale, and nor is one whose rows all follow the period" {
+  text = each("time,A\n", "time,A\n2027-02-01T00:00,99\n")
+  expect levels(text, first: "2027-01-08T06:00")[0] == [none, none, none, none]
+}
+
 test "every known hour of the file is a reading, in order of time, even outside the period" {
   text =
     "time,A\n2027-01-09T00:00,99\n2027-01-08T03:00,1\n2027-01-08T04:00,NA\n2027-01-08T00:00,99\n"

@@ -168,11 +168,15 @@ pub fn Case.grid(self, seed: u64) -> Grid {
     if values.any(value => value is not none) or rng.chance(0.5) { columns.push(column) }
   }
 
+  // A file is refused if it has rows, and all of them come before the period.
+  before = outside.earlier[0].size
+  could_be_stale = before > 0 and all.all(values => values[before..].all(value => value is none))
+
   rng.shuffle(edit columns)
   for row_number in 0..all[0].size {
-    at = row_number - outside.earlier[0].size
+    at = row_number - before
     values = columns.map(column => all[column][row_number])
-    sets_period = at == 0 and not has_from
+    sets_period = at == 0 and (not has_from or could_be_stale)
     if values.all(value => value is none) and not sets_period and rng.chance(0.5) { continue }
     var row = @time(at)
     for value in values { row.add(",{cell(edit rng, value)}") }

@@ -53,6 +53,7 @@ test "hours past the last row are missing, and not clean" with scenarios {
   with_tool(() => {
     expect first_message("--from 2027-01-09T22:00")
       == "Dongcheng smog: worst known is minimal, on Saturday night. No forecast from Sunday morning through Monday evening."
+    write_file("grid", episode + "2027-02-01T06:00{",".repeat(16)}\n")
     expect first_message("--from 2027-02-01T06:00")
       == "Dongcheng smog: No forecast from Monday morning through Tuesday night."
   })
@@ -63,6 +64,7 @@ test "a year can be told from the earliest hour that's read, and from the latest
     write_file("setup", beijing.replace(`"hours": 48`, `"hours": 8760`))
     expect first_message("--from 0001-01-01T00:00")
       == "Dongcheng smog: No forecast from 00:00 on Monday (1 January) until 00:00 on Tuesday (1 January)."
+    write_file("grid", episode + "9997-12-31T23:00{",".repeat(16)}\n")
     expect first_message("--from 9997-12-31T23:00")
       == "Dongcheng smog: No forecast from 23:00 on Wednesday (31 December) until 23:00 on Thursday (31 December)."
   })
@@ -448,12 +450,28 @@ test "rows that --from leaves out count toward a stretch that's in the period" w
   })
 }
 
-test "an alert stands where the lead would, if the file ends in smog before the period"
+test "an alert stands where the lead would, if the last known hours are smog before the period"
     with scenarios {
   with_tool(() => {
     write_districts(["Daxing"], [[("300", 48)]])
+    grid = scenarios.read_file("grid") else panic("there's a grid")
+    write_file("grid", "{grid}9997-01-03T06:00,\n")
     expect first_message("--from 9997-01-03T06:00")
       == "Daxing smog: Red alert from Friday morning through Saturday night. Stay indoors, windows shut. No forecast from Friday morning through Saturday night."
+  })
+}
+
+test "a --from that's later than the latest row is refused, with alerts or without" with scenarios {
+  has_alerts = each(true, false)
+  arguments = each("", "--only bulletin", "--only messages")
+  with_tool(() => {
+    write_districts(["Daxing"], [[("300", 24)]])
+    if not has_alerts { write_file("setup", samples.without_alerts(beijing)) }
+    expect run_command("setup grid --from 2027-01-09T05:00 {arguments}").exit_code == 0
+    expect run_command("setup grid --from 2027-01-09T06:00 {arguments}") == CommandResult {
+      exit_code: 2,
+      stderr: "smog: in the forecast, --from 2027-01-09T06:00 is later than the latest row, which is for 2027-01-09T05:00\n",
+    }
   })
 }
 
