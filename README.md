@@ -63,8 +63,9 @@ though, and outside a message its `{places}`.
 
 Each `worst_known` also needs a wording without `{when}`. If the lead's band is clean, and its times
 would take in a missing hour of one of its districts, it uses only such wordings. The first of them
-then counts as the lead in full, so details may follow it, even if it has no `{places}`. A
-message's opening then uses only its own wordings without `{when}`, so it always needs one too.
+then counts as the lead in full, so details may follow it, even if it has no `{places}`. If a
+message has a clean lead and any missing hour, its opening uses only its own wordings without
+`{when}`, so it always needs one too.
 
 | Phrase | What it says | Slots |
 |-|-|-|
@@ -107,8 +108,7 @@ setup and the hourly bands as they were read. [src/promises.stet](src/promises.s
   its districts is in its first wording without `{when}` instead, which may have no place. The
   text also has each alert in its first wording, which gives its time and place as a lead's does.
 - No sentence gives a clean band with times that take in a missing hour of one of its districts.
-- A message's opening has no times if its worst band is clean, and a missing hour comes between two
-  hours in that band.
+- A message's opening has no times if its worst band is clean, and any hour is missing.
 - The lead is `worst_known` exactly when an hour is missing. It's plainly `worst` only if its times
   suit each of its districts, and in each the band fills them, or else lasts for `lasting_hours` and
   has no break as long as that.

@@ -176,7 +176,7 @@ pub fn check_text(case: Case, product: Str, about: Str, text: Str, limit: Int) {
   opening = said.remove(0)
   expect opening.kind == product
   check_frame(case, about, opening)
-  if product == "message" and is_untimed(case, about) { expect opening.is_short() }
+  if product == "message" and is_clean_with_gaps(case, about) { expect opening.is_short() }
   if product == "radio" {
     closing = said.pop() else panic("a script has a closing")
     expect closing.kind == "end"
@@ -274,6 +274,11 @@ pub fn is_untimed(case: Case, about: Str) -> Bool {
   if not 0 <= band <= case.worst_clean { return false }
   (start, end) = worst_times(case, about, band)
   reaching(case, about, band).bytes.any(district => case.bands(district)[start..end].has(-1))
+}
+
+// The worst band is clean, and some hour is missing.
+pub fn is_clean_with_gaps(case: Case, about: Str) -> Bool {
+  0 <= worst_band(case, about) <= case.worst_clean and not reaching(case, about, -1).is_empty()
 }
 
 fn worst_band(case: Case, about: Str) -> Int {

@@ -239,6 +239,24 @@ test "a message's opening doesn't put back the times that a clean lead left out"
   })
 }
 
+test "a message's opening has no times just if its lead is clean and any hour is missing"
+    with scenarios {
+  timed = "Miyun, from Friday (8 January) morning through Friday (8 January) night:"
+  (cell, opening, band) =
+    each(("20", "Miyun:", "minimal"), ("75", "Miyun:", "low"), ("76", timed, "light"))
+  with_tool(() => {
+    write_districts(["Miyun"], [[("", 6), (cell, 10), ("", 8)]])
+    change_setup(`"{places} smog:"`, `"{places}, {when}:"`)
+    change_setup(
+      `"worst known is {band}, {when}."`,
+      `"the worst air in the hours for which we have a forecast is {band}, {when}."`,
+    )
+    change_setup(`"Forecast has gaps {when}.", `, "")
+    change_setup(`"limit": 160`, `"limit": 120`)
+    expect first_message() == "{opening} worst known is {band}. Forecast has gaps."
+  })
+}
+
 // Returns the radio script at this limit, between its opening and its closing.
 fn script_within(limit: Size) -> Text {
   change_setup(`"limit": 700`, "\"limit\": {limit}")
@@ -698,7 +716,8 @@ test "with room for everything, only a clean lead over a missing hour has no tim
     for text in [texts.bulletin, texts.radio] + texts.messages {
       [opening, lead, ..] = listener.hear_all(case, text) else panic("a text has two sentences")
       expect lead.is_short() == listener.is_untimed(case, opening.districts)
-      expect opening.is_short() == (lead.is_short() and opening.kind == "message")
+      expect opening.is_short()
+        == (opening.kind == "message" and listener.is_clean_with_gaps(case, opening.districts))
     }
   })
 }

@@ -231,12 +231,11 @@ spec fn Context.names(self, places: [u8], positions: [Size]) -> Bool {
   }
 }
 
-// A message's opening has no times if its worst band is clean, and a missing hour comes between two
-// that are in that band.
+// A message's opening has no times if its worst band is clean, and any hour is missing.
 spec fn Context.is_opening(self, sentence: [u8]) -> Bool {
   any wording in @style.opening {
     @frames(sentence, wording)
-      and not (@form is :message and wording.has(:when) and @has_gap_in_clean_air())
+      and not (@form is :message and wording.has(:when) and @is_clean_with_gaps())
   }
 }
 
@@ -244,19 +243,9 @@ spec fn Context.is_closing(self, sentence: [u8]) -> Bool {
   any wording in @style.closing { @frames(sentence, wording) }
 }
 
-spec fn Context.has_gap_in_clean_air(self) -> Bool {
-  any band in 0..=@given.worst_clean() {
-    planning.is_worst(@districts, band)
-      and any district in @districts { has_gap_within(district.levels, band) }
-  }
-}
-
-spec fn has_gap_within(levels: [Band?], band: Band) -> Bool {
-  any gap, level in levels {
-    level is none
-      and any hour in 0..gap { levels[hour] == band }
-      and any hour in gap..levels.size { levels[hour] == band }
-  }
+spec fn Context.is_clean_with_gaps(self) -> Bool {
+  planning.has_gaps(@districts)
+    and any band in 0..=@given.worst_clean() { planning.is_worst(@districts, band) }
 }
 
 // The sentence is this wording of an opening or a closing, about every district and all hours.

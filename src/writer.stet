@@ -1,6 +1,5 @@
 // Puts a plan into the forecasters' words, within their lengths.
 import ./alerts { Raised }
-import ./bands { Band }
 import ./calendar { DayNames }
 import ./fitting { Sentence, Wordings }
 import ./forecast { District, Forecast }
@@ -185,7 +184,7 @@ fn Context.advice(self, alert: Raised) -> Sentence {
   Sentence { wordings, position: alert_position(alert) + 1 }
 }
 
-// An opening that runs on into a clean lead mustn't put back the times that the lead left out.
+// An opening that runs on into a clean lead mustn't give it times that take in a missing hour.
 fn Context.opening(self, lead: Statement?) -> Sentence? {
   proved require planning.leads(@districts, lead)
   proved require @form is :city or any wording in @style.opening { not wording.has(:when) }
@@ -195,8 +194,9 @@ fn Context.opening(self, lead: Statement?) -> Sentence? {
   }
 
   is_untimed = @form is :message
-    and lead is some(first)
-    and planning.is_clean_over_gap(@districts, first, @given.worst_clean())
+    and lead?.finding.band() is some(band)
+    and band <= @given.worst_clean()
+    and @districts.any(district => district.levels.has(none))
   @frame(usable(@style.opening, is_untimed), opening_position)
 }
 
