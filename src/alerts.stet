@@ -48,6 +48,10 @@ pub fn raise(districts: [District], thresholds: [Threshold], starts_part: [Bool]
   raised
 }
 
+pub fn has_any(district: District, thresholds: [Threshold], period_size: Length) -> Bool {
+  own_alert(district, thresholds, period_size) is not none
+}
+
 // A district's one alert. Its times take in the stretches that meet lower ones too, or they could
 // stop while the smog goes on.
 data Own { rank: Size, span: Span }

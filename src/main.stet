@@ -2,6 +2,7 @@
 import cli
 import io
 import system
+import ./clean_air
 import ./forecast { Forecast, Layout }
 import ./period { Hour }
 import ./setup { Setup }
@@ -13,6 +14,7 @@ data Options {
   forecast_file: cli.File,  // the predictions as CSV, with a row for each hour
   from: Hour?,              // begin at this hour, and leave out rows that are outside the period
   only: Product?,           // print just this
+  skip_clean: Bool,         // leave out the messages of districts whose air is known to be clean
 }
 
 Options is cli.Cli {
@@ -59,28 +61,45 @@ fn run(options: Options) {
   }
 
   // All is written before any is printed, so that a failure can't leave half of it to be sent out.
-  output = write_all(given, predicted, options.only) catch e { fail Failure.no_room(e) }
-  io.write_stdout("{output}\n") catch e { fail Failure.lost_output("{e}") }
+  output = write_all(given, predicted, options.only, options.skip_clean) catch e {
+    fail Failure.no_room(e)
+  }
+
+  io.write_stdout(output) catch e { fail Failure.lost_output("{e}") }
 }
 
-fn write_all(given: Setup, predicted: Forecast, only: Product?) -> Text {
+fn write_all(given: Setup, predicted: Forecast, only: Product?, skip_clean: Bool) -> Text {
   claim if succeeds { is_output(result, given, predicted, only) }
 
-  if only is some(product) { return write(given, predicted, product) }
+  if only is some(product) {
+    text = write(given, predicted, product, skip_clean) else return ""
+    return "{text}\n"
+  }
+
   Product.all
-    .map(product => "== {product.title} ==\n{write(given, predicted, product)}")
-    .join("\n\n")
+    .filter_map(product => section(product.title, try write(given, predicted, product, skip_clean)))
+    .join("\n")
 }
 
-fn write(given: Setup, predicted: Forecast, product: Product) -> Text {
-  claim if succeeds { is_product(result, given, predicted, product) }
+fn section(title: Str, text: Str) -> Text { "== {title} ==\n{text}\n" }
+
+// Returns none for the messages if all are left out.
+fn write(given: Setup, predicted: Forecast, product: Product, skip_clean: Bool) -> Text? {
+  claim if succeeds and not skip_clean {
+    result is some(text) and is_product(text, given, predicted, product)
+  }
 
   match product {
     :bulletin => writer.bulletin(given, predicted)
     :radio => writer.radio_script(given, predicted)
-    :messages => predicted.districts
-      .map(district => writer.message(given, predicted.period, district))
-      .join("\n")
+    :messages => {
+      messages = predicted.districts.filter_map(district => {
+        if skip_clean and clean_air.is_all_clear(given, predicted.period, district) { return none }
+        writer.message(given, predicted.period, district)
+      })
+
+      if messages.is_empty() { none } else { messages.join("\n") }
+    }
   }
 }
 

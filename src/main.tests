@@ -481,7 +481,7 @@ test "an alert stands where the lead would, if the last known hours are smog bef
 
 test "a --from that's later than the latest row is refused, with alerts or without" with scenarios {
   has_alerts = each(true, false)
-  arguments = each("", "--only bulletin", "--only messages")
+  arguments = each("", "--only bulletin", "--only messages", "--skip-clean")
   with_tool(() => {
     write_districts(["Daxing"], [[("300", 24)]])
     if not has_alerts { write_file("setup", samples.without_alerts(beijing)) }
@@ -506,6 +506,82 @@ test "the shortest message still has its alert and advice, or else it fails" wit
   })
 }
 
+test "one hour that's worse than clean keeps a message" with scenarios {
+  with_tool(() => {
+    write_three_districts([[("75", 24)], [("75", 8), ("75.1", 1), ("75", 15)], [("20", 24)]])
+    expect run_command("setup grid --only messages --skip-clean") == CommandResult {
+      stdout: "Haidian smog: light at times on Friday afternoon. Level low on Friday morning. Level low from Friday evening through Friday night.\n",
+    }
+  })
+}
+
+test "worse air outside the period keeps no message, and then nothing is printed" with scenarios {
+  with_tool(() => {
+    write_districts(["Daxing", "Miyun"], [[("100", 24), ("50", 24)], [("20", 48)]])
+    change_setup(`"hours": 48`, `"hours": 24`)
+    expect run_command("setup grid --only messages --from 2027-01-09T06:00 --skip-clean")
+      == CommandResult {}
+  })
+}
+
+test "by default only the first band is clean, so low air keeps its messages" with scenarios {
+  with_tool(() => {
+    write_districts(["Daxing", "Miyun"], [[("50", 24)], [("36", 24)]])
+    change_setup(`"clean_through": "low",`, "")
+    expect run_command("setup grid --skip-clean").stdout.lines() == [
+      "== Bulletin ==",
+      "Beijing smog bulletin, from Friday (8 January) morning through Friday (8 January) night.",
+      "Pollution will be low in all districts from Friday morning through Friday night.",
+      "",
+      "== Radio script ==",
+      "Here is the smog forecast for Beijing. Expect low pollution in all districts from Friday morning through Friday night. That's the smog forecast.",
+      "",
+      "== District messages ==",
+      "Daxing smog: low from Friday morning through Friday night.",
+      "Miyun smog: low from Friday morning through Friday night.",
+    ]
+  })
+}
+
+test "a message that's left out needs no room, and one that's kept still does" with scenarios {
+  with_tool(() => {
+    write_districts(["Shijingshan", "Miyun"], [[("20", 24)], [("100", 24)]])
+    change_setup(`"limit": 160`, `"limit": 22`)
+    expect run_command("setup grid --only messages").exit_code == 1
+    expect run_command("setup grid --only messages --skip-clean")
+      == CommandResult { stdout: "Miyun: light at worst.\n" }
+    expect run_command("setup grid --skip-clean").exit_code == 0
+    change_setup(`"limit": 22`, `"limit": 21`)
+    expect run_command("setup grid --skip-clean") == CommandResult {
+      exit_code: 1,
+      stderr: "smog: the message for Miyun needs at least 22 characters for what must be said, but its limit is 21\n",
+    }
+  })
+}
+
+test "a missing hour isn't clean, so it keeps a message" with scenarios {
+  with_tool(() => {
+    write_three_districts([[("20", 23), ("NA", 1)], [("", 24)], [("20", 24)]])
+    expect run_command("setup grid --only messages --skip-clean").stdout.lines() == [
+      "Daxing smog: worst known is minimal, from Friday morning until 05:00 on Saturday. No forecast from 05:00 on Saturday until 06:00 on Saturday.",
+      "Haidian smog: No forecast from Friday morning through Friday night.",
+    ]
+  })
+}
+
+test "an alert keeps a message, even if the whole period is a clean dip in the smog"
+    with scenarios {
+  with_tool(() => {
+    write_districts(
+      ["Daxing", "Miyun"],
+      [[("300", 24), ("20", 2), ("300", 4)], [("300", 24), ("20", 3), ("300", 3)]],
+    )
+    change_setup(`"hours": 30`, `"hours": 2`)
+    expect run_command("setup grid --only messages --from 2027-01-09T06:00 --skip-clean").stdout
+      == "Daxing smog: minimal from Saturday morning until 08:00 on Saturday. Red alert from Saturday morning until 08:00 on Saturday. Stay indoors, windows shut.\n"
+  })
+}
+
 test "a faulty alert is refused, even if the air is clean and its text isn't asked for"
     with scenarios {
   (from, to, reason) = each(
@@ -516,10 +592,11 @@ test "a faulty alert is refused, even if the air is clean and its text isn't ask
     ),
     (`"heavy", "hours": 12`, `"low", "hours": 12`, `"alerts[0].band": "low" is clean`),
   )
+  arguments = each("", "--skip-clean")
   with_tool(() => {
     write_districts(["Daxing"], [[("20", 48)]])
     change_setup(from, to)
-    expect run_command("setup grid --only messages")
+    expect run_command("setup grid --only messages {arguments}")
       == CommandResult { exit_code: 2, stderr: "smog: in the setup, {reason}\n" }
   })
 }
