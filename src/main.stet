@@ -76,9 +76,14 @@ fn write_all(given: Setup, predicted: Forecast, only: Product?, skip_clean: Bool
     return "{text}\n"
   }
 
-  Product.all
-    .filter_map(product => section(product.title, try write(given, predicted, product, skip_clean)))
-    .join("\n")
+  var sections = Product.all.filter_map(
+    product => section(product.title, try write(given, predicted, product, skip_clean))
+  )
+  if skip_clean and clean_air.name_districts(given, predicted) is some(places) {
+    sections.push(section("Clean air, so no message", places))
+  }
+
+  sections.join("\n")
 }
 
 fn section(title: Str, text: Str) -> Text { "== {title} ==\n{text}\n" }

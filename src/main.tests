@@ -506,6 +506,66 @@ test "the shortest message still has its alert and advice, or else it fails" wit
   })
 }
 
+test "the districts that get no message are named in a last section" with scenarios {
+  with_tool(() => {
+    write_districts(
+      ["Daxing", "Haidian", "Shunyi", "Huairou", "Miyun", "Yanqing"],
+      [
+        [("100", 6), ("200", 18)],
+        [("50", 24)],
+        [("50", 12), ("100", 12)],
+        [("20", 24)],
+        [("20", 12), ("60", 12)],
+        [("20", 24)],
+      ],
+    )
+    north = `{"name": "the far north", "districts": ["Huairou", "Miyun", "Yanqing"]}`
+    change_setup(`"regions": [`, "\"regions\": [{north}, ")
+    expect run_command("setup grid --skip-clean").stdout.lines() == [
+      "== Bulletin ==",
+      "Beijing smog bulletin, from Friday (8 January) morning through Friday (8 January) night.",
+      "Pollution will be heavy in Daxing from Friday afternoon through Friday night.",
+      "Yellow alert for Daxing from Friday afternoon through Friday night.",
+      "Children, older people and anyone with heart or lung disease there should stay indoors.",
+      "It will be low in Haidian from Friday morning through Friday night.",
+      "It will be minimal in Huairou and Yanqing from Friday morning through Friday night.",
+      "It will be light in Daxing on Friday morning.",
+      "It will be low in Shunyi from Friday morning through Friday afternoon.",
+      "It will be minimal in Miyun from Friday morning through Friday afternoon.",
+      "It will build to light levels in Shunyi from Friday evening through Friday night.",
+      "It will build to low levels in Miyun from Friday evening through Friday night.",
+      "",
+      "== Radio script ==",
+      "Here is the smog forecast for Beijing. Expect heavy pollution in Daxing from Friday afternoon through Friday night. Yellow alert for Daxing from Friday afternoon through Friday night. If you're there, limit your time outdoors. In Haidian, it's low from Friday morning through Friday night. In Huairou and Yanqing, it's minimal from Friday morning through Friday night. In Daxing, it's light on Friday morning. In Shunyi, it's low from Friday morning through Friday afternoon. In Shunyi, it builds to light from Friday evening through Friday night. In Miyun, it builds to low from Friday evening through Friday night. That's the smog forecast.",
+      "",
+      "== District messages ==",
+      "Daxing smog: heavy from Friday afternoon through Friday night. Yellow alert from Friday afternoon through Friday night. Limit time outdoors.",
+      "Shunyi smog: light from Friday evening through Friday night. Level low from Friday morning through Friday afternoon.",
+      "",
+      "== Clean air, so no message ==",
+      "the far north and Haidian",
+    ]
+  })
+}
+
+test "if no district gets a message, their section has no title either" with scenarios {
+  with_tool(() => {
+    write_three_districts([[("50", 24)], [("20", 24)], [("20", 24)]])
+    expect run_command("setup grid --skip-clean").stdout.lines() == [
+      "== Bulletin ==",
+      "Beijing smog bulletin, from Friday (8 January) morning through Friday (8 January) night.",
+      "Pollution will be low in Daxing from Friday morning through Friday night.",
+      "It will be minimal in Haidian and Miyun from Friday morning through Friday night.",
+      "",
+      "== Radio script ==",
+      "Here is the smog forecast for Beijing. Expect low pollution in Daxing from Friday morning through Friday night. In Haidian and Miyun, it's minimal from Friday morning through Friday night. That's the smog forecast.",
+      "",
+      "== Clean air, so no message ==",
+      "all districts",
+    ]
+  })
+}
+
 test "one hour that's worse than clean keeps a message" with scenarios {
   with_tool(() => {
     write_three_districts([[("75", 24)], [("75", 8), ("75.1", 1), ("75", 15)], [("20", 24)]])
@@ -566,6 +626,7 @@ test "a missing hour isn't clean, so it keeps a message" with scenarios {
       "Daxing smog: worst known is minimal, from Friday morning until 05:00 on Saturday. No forecast from 05:00 on Saturday until 06:00 on Saturday.",
       "Haidian smog: No forecast from Friday morning through Friday night.",
     ]
+    expect run_command("setup grid --skip-clean").stdout.ends_with("no message ==\nMiyun\n")
   })
 }
 
