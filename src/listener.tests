@@ -37,7 +37,7 @@ fn hear(case: Case, sentence: Str) -> Heard {
 fn number(text: Str) -> Int { text.to_int() else panic("that's a number") }
 
 // Returns the districts' letters, in order and once each.
-fn hear_places(case: Case, places: Str) -> Text {
+pub fn hear_places(case: Case, places: Str) -> Text {
   names = places.replace("和", "、").split_text("、").map(name => "{name}")
   expect Set.of(names).size == names.size
   for name in names {
@@ -279,6 +279,12 @@ pub fn is_untimed(case: Case, about: Str) -> Bool {
 // The worst band is clean, and some hour is missing.
 pub fn is_clean_with_gaps(case: Case, about: Str) -> Bool {
   0 <= worst_band(case, about) <= case.worst_clean and not reaching(case, about, -1).is_empty()
+}
+
+// Every hour of the district is known and clean, and it has no alert.
+pub fn is_all_clear(case: Case, district: u8) -> Bool {
+  case.bands(district).all(band => 0 <= band <= case.worst_clean)
+    and alert_model.alerts(case, "{Char(district)}").is_empty()
 }
 
 fn worst_band(case: Case, about: Str) -> Int {

@@ -752,21 +752,23 @@ test "every sentence is true of the numbers, at any length" (
 
 type Slack = Int where 0 <= it <= 600
 
+fn tight_limits(case: Case, slack: Slack) -> Limits {
+  least = least_limits(case)
+  Limits {
+    bulletin: least.bulletin + slack,
+    radio: least.radio + slack / 2,
+    message: least.message + slack / 4,
+  }
+}
+
 test "at any length, a text has just its districts' alerts, and each one's advice" (
   seed: u64,
   grid_seed: u64,
   slack: Slack,
 ) with scenarios {
   case = made_up.case_with_alerts(seed)
-  least = least_limits(case)
-  tight = Limits {
-    bulletin: least.bulletin + slack,
-    radio: least.radio + slack / 2,
-    message: least.message + slack / 4,
-  }
-
   with_tool(
-    () => for limits in [tight, roomy] {
+    () => for limits in [tight_limits(case, slack), roomy] {
       check_texts(case, texts_for(case, case.grid(grid_seed), limits, 6), limits)
     }
   )
@@ -938,5 +940,41 @@ test "the texts don't depend on how the grid is written" (seed: u64, one: u64, o
   case = each(made_up.case(seed), made_up.case_with_alerts(seed))
   with_tool(() => {
     expect texts_for(case, case.grid(one), roomy, 6) == texts_for(case, case.grid(other), roomy, 6)
+  })
+}
+
+test "--skip-clean leaves out and names just the all-clear districts, and changes no other word" (
+  seed: u64,
+  slack: Slack,
+) with scenarios {
+  case = each(made_up.case(seed), made_up.case_with_alerts(seed))
+  grid = case.grid(seed)
+  with_tool(() => {
+    usual = texts_for(case, grid, tight_limits(case, slack), 6)
+    var messages = "", left_out = ""
+    for at, district in case.districts.bytes {
+      if listener.is_all_clear(case, district) {
+        left_out.push_char(Char(district))
+      } else {
+        messages.add("{usual.messages[at]}\n")
+      }
+    }
+
+    command = "setup grid --skip-clean {grid.arguments}"
+    expect run_command("{command} --only bulletin")
+      == CommandResult { stdout: "{usual.bulletin}\n" }
+    expect run_command("{command} --only radio") == CommandResult { stdout: "{usual.radio}\n" }
+    expect run_command("{command} --only messages") == CommandResult { stdout: messages }
+
+    ran = run_command(command)
+    var expected = "== Bulletin ==\n{usual.bulletin}\n\n== Radio script ==\n{usual.radio}\n"
+    if not messages.is_empty() { expected.add("\n== District messages ==\n{messages}") }
+    if not left_out.is_empty() {
+      places = ran.stdout.lines().last() else panic("there's output")
+      expect listener.hear_places(case, places) == left_out
+      expected.add("\n== Clean air, so no message ==\n{places}\n")
+    }
+
+    expect ran == CommandResult { stdout: expected }
   })
 }
