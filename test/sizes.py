@@ -29,21 +29,38 @@ def check(setup):
     pathlib.Path("setup.json").write_text(json.dumps(setup))
     pathlib.Path("grid.csv").write_text("\n".join(rows) + "\n")
 
-    def run(product):
-        command = [os.environ["PROGRAM"], "setup.json", "grid.csv", "--only", product]
+    def run(*arguments):
+        command = [os.environ["PROGRAM"], "setup.json", "grid.csv", *arguments]
         return subprocess.check_output(command, encoding="utf-8").removesuffix("\n")
 
     for product in ["bulletin", "radio"]:
-        text = run(product)
+        text = run("--only", product)
         assert len(text) <= setup[product]["limit"], text
         assert "severe" in text and districts[-1] in text, text
 
-    messages = run("messages").split("\n")
+    messages = run("--only", "messages").split("\n")
     assert len(messages) == len(districts)
     for district, message in zip(districts, messages):
         assert message.startswith(district) and len(message) <= setup["message"]["limit"], message
         assert ("severe" in message) == (district == districts[-1]), message
     assert "Forecast has gaps" in messages[0], messages[0]
+
+    # If all but severe air is clean, only the first district and the last need a message.
+    red = setup["alerts"][-1]
+    setup.update(clean_through="heavy", alerts=[red])
+    for style in [setup["bulletin"], setup["radio"], setup["message"]]:
+        style["advice"] = {red["name"]: style["advice"][red["name"]]}
+    setup["places"]["regions"] = []
+    pathlib.Path("setup.json").write_text(json.dumps(setup))
+    messages = run("--only", "messages").split("\n")
+    assert run("--skip-clean").split("\n")[-6:] == [
+        "== District messages ==",
+        messages[0],
+        messages[-1],
+        "",
+        "== Clean air, so no message ==",
+        ", ".join(districts[1:-2]) + " and " + districts[-2],
+    ]
 
 
 random.seed(1)
