@@ -49,6 +49,9 @@ pub fn raise(districts: [District], thresholds: [Threshold], starts_part: [Bool]
 }
 
 pub fn has_any(district: District, thresholds: [Threshold], period_size: Length) -> Bool {
+  claim result
+    == any rank in 0..thresholds.size { is_due([district], thresholds, period_size, rank) }
+
   own_alert(district, thresholds, period_size) is not none
 }
 

@@ -3,8 +3,8 @@ import cli
 import io
 import system
 import ./clean_air
-import ./forecast { Forecast, Layout }
-import ./period { Hour }
+import ./forecast { District, Forecast, Layout }
+import ./period { Hour, Period }
 import ./setup { Setup }
 import ./writer
 
@@ -38,7 +38,8 @@ fn run(options: Options) {
     any setup.parse(_) returned parsed {
       any forecast.parse(_, _, _) returned grid {
         any text: Text {
-          io.printed() == "{text}\n".bytes and is_output(text, parsed, grid, options.only)
+          io.printed() == text.bytes
+            and is_output(text, parsed, grid, options.only, options.skip_clean)
         }
       }
     }
@@ -69,78 +70,138 @@ fn run(options: Options) {
 }
 
 fn write_all(given: Setup, predicted: Forecast, only: Product?, skip_clean: Bool) -> Text {
-  claim if succeeds { is_output(result, given, predicted, only) }
+  claim if succeeds { is_output(result, given, predicted, only, skip_clean) }
 
   if only is some(product) {
     text = write(given, predicted, product, skip_clean) else return ""
     return "{text}\n"
   }
 
-  var sections = Product.all.filter_map(
-    product => section(product.title, try write(given, predicted, product, skip_clean))
-  )
-  if skip_clean and clean_air.name_districts(given, predicted) is some(places) {
-    sections.push(section("Clean air, so no message", places))
+  var sections =
+    Product.all.map(product => section(product.title, write(given, predicted, product, skip_clean)))
+  if skip_clean {
+    sections.push(section("Clean air, so no message", clean_air.name_districts(given, predicted)))
   }
 
-  sections.join("\n")
+  sections.filter_map(each => each).join("\n")
 }
 
-fn section(title: Str, text: Str) -> Text { "== {title} ==\n{text}\n" }
+// A section with no text has no title either.
+fn section(title: Str, text: Text?) -> Text? { "== {title} ==\n{try text}\n" }
 
 // Returns none for the messages if all are left out.
 fn write(given: Setup, predicted: Forecast, product: Product, skip_clean: Bool) -> Text? {
-  claim if succeeds and not skip_clean {
-    result is some(text) and is_product(text, given, predicted, product)
-  }
+  claim if succeeds { is_product(result, given, predicted, product, skip_clean) }
 
   match product {
     :bulletin => writer.bulletin(given, predicted)
     :radio => writer.radio_script(given, predicted)
     :messages => {
-      messages = predicted.districts.filter_map(district => {
-        if skip_clean and clean_air.is_all_clear(given, predicted.period, district) { return none }
-        writer.message(given, predicted.period, district)
-      })
-
+      messages = write_messages(given, predicted, skip_clean)
       if messages.is_empty() { none } else { messages.join("\n") }
     }
   }
 }
 
-// The output is the product that was asked for, or else all three under their titles.
-spec fn is_output(output: [u8], given: Setup, predicted: Forecast, only: Product?) -> Bool {
+fn write_messages(given: Setup, predicted: Forecast, skip_clean: Bool) -> List<Text> {
+  claim if succeeds {
+    are_messages(
+      result,
+      given,
+      predicted.period,
+      addressed(given, predicted.period, predicted.districts, skip_clean),
+    )
+  }
+
+  Forecast { period: hours, districts } = predicted
+  var messages = List<Text>()
+  for at, district in districts {
+    invariant are_messages(
+      messages,
+      given,
+      hours,
+      addressed(given, hours, districts[..at], skip_clean),
+    )
+
+    if skip_clean and clean_air.is_all_clear(given, hours, district) { continue }
+    messages.push(writer.message(given, hours, district))
+  }
+
+  messages
+}
+
+// The output is the product that was asked for, or else each that has a text, under its title, and
+// then any districts whose messages were left out.
+spec fn is_output(
+  output: [u8],
+  given: Setup,
+  predicted: Forecast,
+  only: Product?,
+  skip_clean: Bool,
+) -> Bool {
   if only is some(product) {
-    return any text: Text {
-      output == text.bytes and is_product(text, given, predicted, product)
+    return any text: Text? {
+      is_product(text, given, predicted, product, skip_clean)
+        and if text is some(words) { output == "{words}\n".bytes } else { output.is_empty() }
     }
   }
 
-  any sections: List<Text> {
-    output == sections.join("\n\n").bytes
-      and sections.size == Product.all.size
+  any sections: List<Text?> {
+    output == sections.filter_map(each => each).join("\n").bytes
+      and sections.size == Product.all.size + Int(skip_clean)
       and every at, product in Product.all {
-        any text: Text {
-          sections[at] == "== {product.title} ==\n{text}"
-            and is_product(text, given, predicted, product)
+        any text: Text? {
+          is_section(sections[at], product.title, text)
+            and is_product(text, given, predicted, product, skip_clean)
+        }
+      }
+      and if skip_clean {
+        any places: Text? {
+          is_section(sections[Product.all.size], "Clean air, so no message", places)
+            and clean_air.names_all_clear(places, given, predicted)
         }
       }
   }
 }
 
-spec fn is_product(text: Text, given: Setup, predicted: Forecast, product: Product) -> Bool {
+spec fn is_section(printed: Text?, title: Str, text: Text?) -> Bool {
+  words = text else return printed is none
+  printed is some(whole) and whole == "== {title} ==\n{words}\n"
+}
+
+spec fn is_product(
+  text: Text?,
+  given: Setup,
+  predicted: Forecast,
+  product: Product,
+  skip_clean: Bool,
+) -> Bool {
   opaque
   Forecast { period: hours, districts } = predicted
+  kept = addressed(given, hours, districts, skip_clean)
+  words = text else return product is :messages and kept.is_empty()
   match product {
-    :bulletin => writer.keeps_promises(text, :city, given, given.bulletin, hours, districts)
-    :radio => writer.keeps_promises(text, :city, given, given.radio, hours, districts)
+    :bulletin => writer.keeps_promises(words, :city, given, given.bulletin, hours, districts)
+    :radio => writer.keeps_promises(words, :city, given, given.radio, hours, districts)
     :messages => any messages: List<Text> {
-      text == messages.join("\n")
-        and messages.size == districts.size
-        and every at, district in districts {
-          writer.keeps_promises(messages[at], :message, given, given.message, hours, [district])
-        }
+      words == messages.join("\n") and kept.size > 0 and are_messages(messages, given, hours, kept)
     }
+  }
+}
+
+// The districts that get a message.
+spec fn addressed(
+  given: Setup,
+  hours: Period,
+  districts: [District],
+  skip_clean: Bool,
+) -> [District] {
+  districts.filter(district => not (skip_clean and clean_air.all_clear(given, hours, district)))
+}
+
+spec fn are_messages(messages: [Text], given: Setup, hours: Period, districts: [District]) -> Bool {
+  messages.size == districts.size and every at, district in districts {
+    writer.keeps_promises(messages[at], :message, given, given.message, hours, [district])
   }
 }
 

@@ -26,6 +26,12 @@ pub spec fn keeps_promises(
     }
 }
 
+// The district's message has to name an alert.
+pub spec fn has_alert(given: Setup, hours: Period, district: District) -> Bool {
+  context = Context { form: :message, given, style: given.message, hours, districts: [district] }
+  any rank in 0..given.alerts.size { context.is_due(rank) }
+}
+
 // A detail with no time or place would seem to cover worse hours, or missing ones, and the first
 // wording of a lead or an alert has them too. Only a text about one district can leave its place to
 // the opening.
