@@ -169,6 +169,7 @@ spec fn is_section(printed: Text?, title: Str, text: Text?) -> Bool {
   printed is some(whole) and whole == "== {title} ==\n{words}\n"
 }
 
+// Each text is word for word the writer's, and the writer knows nothing of `skip_clean`.
 spec fn is_product(
   text: Text?,
   given: Setup,
@@ -182,7 +183,11 @@ spec fn is_product(
   words = text else return product is :messages and kept.is_empty()
   match product {
     :bulletin => writer.keeps_promises(words, :city, given, given.bulletin, hours, districts)
+      and writer.bulletin(given, predicted) returns usual
+      and words == usual
     :radio => writer.keeps_promises(words, :city, given, given.radio, hours, districts)
+      and writer.radio_script(given, predicted) returns usual
+      and words == usual
     :messages => any messages: List<Text> {
       words == messages.join("\n") and kept.size > 0 and are_messages(messages, given, hours, kept)
     }
@@ -202,6 +207,8 @@ spec fn addressed(
 spec fn are_messages(messages: [Text], given: Setup, hours: Period, districts: [District]) -> Bool {
   messages.size == districts.size and every at, district in districts {
     writer.keeps_promises(messages[at], :message, given, given.message, hours, [district])
+      and writer.message(given, hours, district) returns usual
+      and messages[at] == usual
   }
 }
 
