@@ -113,6 +113,16 @@ fn write_messages(given: Setup, predicted: Forecast, skip_clean: Bool) -> List<T
     )
   }
 
+  // Whatever counts as all clear, nobody is left to take smog, or an unknown hour, for clean air.
+  claim if succeeds {
+    every district in predicted.districts {
+      every level in district.levels { level is some(band) and band <= given.worst_clean() }
+        or any text in result {
+          writer.keeps_promises(text, :message, given, given.message, predicted.period, [district])
+        }
+    }
+  }
+
   Forecast { period: hours, districts } = predicted
   var messages = List<Text>()
   for at, district in districts {
