@@ -24,6 +24,7 @@ The first run prints [examples/episode.txt](examples/episode.txt), from made-up 
   Without it, the period begins at the earliest row, and a row past its end is an error. An `HOUR`
   that's later than the file's latest row is refused, so that a stale file can't raise an alert. Any
   row counts for that, whatever its cells hold.
+- `--skip-clean` leaves out the messages of districts with [clean air](#clean-air).
 
 It exits with 1 if a limit has no room for what must be said, with 2 for bad input, and with 3 if
 output was lost. After 1 or 2, nothing has been printed but the reason.
@@ -92,10 +93,30 @@ each alert that its districts have, which names just those districts. Its times 
 earliest start to the latest end of their stretches that meet any alert, widened to whole parts of
 the day, and cut to the period.
 
+## Clean air
+A district is *all clear* if every hour of the period is known and clean, going by `clean_through`,
+and it has no alert. `--skip-clean` leaves out just those districts' messages, so no message means
+clean air. One worse hour keeps a message, and so does one missing hour. A message that's left out
+can't fail for lack of room. The bulletin and the script still cover every district.
+
+If any message is left out, the full output ends with one line, of any length, that says whose:
+
+    == Clean air, so no message ==
+    the far north and Haidian
+
+If all are, there's no section of district messages, and `--only messages` prints nothing, not even a
+line break, and exits with 0.
+
 ## What's proved, and what's tested
 These are proved of the printed words, for every run that doesn't crash. The proofs start from the
 setup and the hourly bands as they were read. [src/promises.stet](src/promises.stet) has the claims.
-- No bulletin, script or message is longer than its limit, and there's a message for each district.
+- No bulletin, script or message is longer than its limit.
+- There's a message for each district, in order, except that `--skip-clean` leaves out just those
+  that are all clear. So a district with an hour that's missing or worse than clean, or with an
+  alert, always gets its message.
+- `--skip-clean` changes no word of any bulletin, script or message that's printed.
+- The full output has the clean air section just if a message was left out, and it names just those
+  districts. If no message remains, nothing is printed for the messages, not even a title.
 - However short a text is, it has its opening and closing, a lead that names the worst band if any
   hour has a forecast, and a notice if any hour is missing. It names each alert that its districts
   have, and gives that alert's advice. It has nothing else but details, and so no other alert.
@@ -141,7 +162,8 @@ These are only tested:
 - Reading the files and the options, including which cells are missing and which hour a row is for.
   So it's only tested that cutting a forecast short can't change an hour's band, and that alerts go
   by all the file's known hours, in order of time.
-- That a setup with faulty alerts or advice is refused.
+- That a setup with faulty alerts or advice is refused, as is a `--from` after the latest row.
+- That a message which is left out can't fail for lack of room.
 - The rest of what makes a detail a rise, a fall, steady or at times, and which districts are
   merged.
 - Which details are told, the rest of their ranking, and the order of the sentences. So it's only
@@ -155,9 +177,9 @@ These are only tested:
 The main tests run the command on random setups and grids, read the words of all three kinds of text
 back, and check each sentence against the numbers. They vary the limits, the parts of the day, the
 regions, `clean_through`, `lasting_hours`, `similar_hours`, the alerts and `--from`, and shuffle or
-leave out rows and columns. They check alerts against a slow model that goes hour by hour. Their
-periods have up to 200 hours and 6 districts. A script runs a year, 2,000 districts, and ten years
-of rows before the period.
+leave out rows and columns. They check alerts against a slow model that goes hour by hour, and
+`--skip-clean` against a run without it. Their periods have up to 200 hours and 6 districts. A
+script runs a year, 2,000 districts, and ten years of rows before the period.
 
 Nothing checks that the forecasters' own wordings and names mean what they should. A name that's
 repeated is refused, but not one that only looks or sounds like another.
