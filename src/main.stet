@@ -83,6 +83,8 @@ fn write_all(given: Setup, predicted: Forecast, only: Product?, skip_clean: Bool
     sections.push(section("Clean air, so no message", clean_air.name_districts(given, predicted)))
   }
 
+  // The prover needs a much longer search without this step.
+  prove are_sections(sections, given, predicted, skip_clean)
   sections.filter_map(each => each).join("\n")
 }
 
@@ -158,20 +160,30 @@ spec fn is_output(
 
   any sections: List<Text?> {
     output == sections.filter_map(each => each).join("\n").bytes
-      and sections.size == Product.all.size + Int(skip_clean)
-      and every at, product in Product.all {
-        any text: Text? {
-          is_section(sections[at], product.title, text)
-            and is_product(text, given, predicted, product, skip_clean)
-        }
-      }
-      and if skip_clean {
-        any places: Text? {
-          is_section(sections[Product.all.size], "Clean air, so no message", places)
-            and clean_air.names_all_clear(places, given, predicted)
-        }
-      }
+      and are_sections(sections, given, predicted, skip_clean)
   }
+}
+
+spec fn are_sections(
+  sections: [Text?],
+  given: Setup,
+  predicted: Forecast,
+  skip_clean: Bool,
+) -> Bool {
+  opaque
+  sections.size == Product.all.size + Int(skip_clean)
+    and every at, product in Product.all {
+      any text: Text? {
+        is_section(sections[at], product.title, text)
+          and is_product(text, given, predicted, product, skip_clean)
+      }
+    }
+    and if skip_clean {
+      any places: Text? {
+        is_section(sections[Product.all.size], "Clean air, so no message", places)
+          and clean_air.names_all_clear(places, given, predicted)
+      }
+    }
 }
 
 spec fn is_section(printed: Text?, title: Str, text: Text?) -> Bool {
