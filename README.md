@@ -108,12 +108,18 @@ If all are, there's no section of district messages, and `--only messages` print
 line break, and exits with 0.
 
 ## What's proved, and what's tested
-These are proved of the printed words, for every run that doesn't crash. The proofs start from the
-setup and the hourly bands as they were read. [src/promises.stet](src/promises.stet) has the claims.
+It's proved that nothing is printed if a file is refused, or if any text that's asked for has no
+room. Then no district gets its message, however bad its air. So check the exit code before you take
+no message for clean air.
+
+These are proved of the printed words, for every run that succeeds. The proofs start from the setup
+and the hourly bands as they were read. [src/promises.stet](src/promises.stet) and
+[src/main.stet](src/main.stet) have the claims. The *notice* is the sentence that's always said if
+hours are missing.
 - No bulletin, script or message is longer than its limit.
 - There's a message for each district, in order, except that `--skip-clean` leaves out just those
   that are all clear. So a district with an hour that's missing or worse than clean, or with an
-  alert, always gets its message.
+  alert, is never left out.
 - `--skip-clean` changes no word of any bulletin, script or message that's printed.
 - The full output has the clean air section just if a message was left out, and it names just those
   districts. If no message remains, nothing is printed for the messages, not even a title.
@@ -124,15 +130,15 @@ setup and the hourly bands as they were read. [src/promises.stet](src/promises.s
   day, cut to the period, that take in each hour of their stretches that meet any alert.
 - The lead is about just the districts that reach the worst band. Its times take in every hour that
   does, and begin and end in parts of the day that have such an hour.
-- A text that has details has the lead in its first wording, which gives its time, and its place
-  unless a message's opening does. A clean lead whose times would take in a missing hour of one of
-  its districts is in its first wording without `{when}` instead, which may have no place. The
-  text also has each alert in its first wording, which gives its time and place as a lead's does.
+- A text has details only if its lead and its alerts are in their first wordings, and so say when
+  and where. A message may leave the place to its opening. A clean lead that can't have times, by
+  the next rule, is in its first wording without `{when}` instead, which may have no place.
 - No sentence gives a clean band with times that take in a missing hour of one of its districts.
 - A message's opening has no times if its worst band is clean, and any hour is missing.
-- The lead is `worst_known` exactly when an hour is missing. It's plainly `worst` only if its times
-  suit each of its districts, and in each the band fills them, or else lasts for `lasting_hours` and
-  has no break as long as that.
+- The lead is `worst_known` exactly when an hour is missing.
+- The lead is `worst` only if each of its districts reaches the band in the first and the last part
+  of the day that it covers. In each, the band also fills the lead's times, or else lasts for
+  `lasting_hours` and has no break as long as that.
 - The notice is about just the districts with missing hours, from the first such hour to the last.
   It's `missing` only if all of those hours are.
 - A detail gives its time, and its place unless a message's opening does. It holds for each of its
@@ -142,11 +148,13 @@ setup and the hourly bands as they were read. [src/promises.stet](src/promises.s
   `{when}` names just its hours. A short wording of the lead, an alert or the notice may leave these
   out.
 - Days have dates wherever the period could mention one weekday in two weeks.
-- If a file is refused, or a limit has no room, no text is printed.
 
-These are proved of one step, and only tests check that the command passes it the right things:
+These are proved of one step, and only tests check that the command passes it the right things. A
+*spell* is a run of one district's hours that's told by one band, and a *peak* is a spell with no
+worse one next to it.
 - A value goes in the first band whose top it doesn't pass.
-- Reading the grid leaves out no district, and no hour of the period.
+- Once the forecast is read, each district has an entry, known or missing, for each hour of the
+  period. That the entries match the file is only tested.
 - The check of the regions passes just those with known districts and a name of their own.
 - A district meets an alert only if the file has at least `hours` of its hours in that band or
   worse. Its last such stretch stops short of the period's end only at an hour that's known and
@@ -164,15 +172,15 @@ These are only tested:
   by all the file's known hours, in order of time.
 - That a setup with faulty alerts or advice is refused, as is a `--from` after the latest row.
 - That a message which is left out can't fail for lack of room.
-- The rest of what makes a detail a rise, a fall, steady or at times, and which districts are
-  merged.
+- The rest of what makes a detail a rise, a fall, steady or at times, which spells are peaks, and
+  which districts are merged.
 - Which details are told, the rest of their ranking, and the order of the sentences. So it's only
   tested that a district which the lead leaves out hears of its own worst air before any that's
   milder, and that a printed text with a fall has every later peak there that isn't clean.
 - Which sentences get room for their longer wordings first, and that a message's opening keeps its
   times wherever it may.
 - That the lead is `worst`, and the notice `missing`, where they can be.
-- The exit codes, and the absence of crashes.
+- That good input is accepted, that the exit codes are right, and that nothing crashes.
 
 The main tests run the command on random setups and grids, read the words of all three kinds of text
 back, and check each sentence against the numbers. They vary the limits, the parts of the day, the
