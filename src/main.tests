@@ -132,8 +132,8 @@ test "bad input exits with 2, and says where it is" with scenarios {
 // A column of the grid, as runs of a cell, with the hours for which it's repeated.
 type Runs = List<(Text, Int)>
 
-// Writes Beijing's setup for just these districts, and a grid from Friday morning on.
-fn write_districts(names: [Str], columns: [Runs]) {
+// Writes a grid from Friday morning on.
+fn write_grid(names: [Str], columns: [Runs]) {
   cells = columns.map(runs => runs.flat_map(((cell, hours)) => List.filled(hours, cell)))
   friday = Hour.read("2027-01-08T06:00") else panic("that's an hour")
   var grid = "time,{names.join(",")}\n"
@@ -141,13 +141,18 @@ fn write_districts(names: [Str], columns: [Runs]) {
     grid.add("{friday.plus(at)},{cells.map(column => column[at]).join(",")}\n")
   }
 
+  write_file("grid", grid)
+}
+
+// Writes Beijing's setup for just these districts, and their grid.
+fn write_districts(names: [Str], columns: [Runs]) {
+  write_grid(names, columns)
   (head, some(rest)) = beijing.cut_text(`"districts"`) else panic("it has districts")
   (_, some(tail)) = rest.cut_text(`"comma"`) else panic("a comma follows its regions")
   districts = "\"districts\": [\"{names.join(`", "`)}\"]"
   regions = "\"regions\": [\{\"name\": \"all districts\", {districts}}]"
-  write_file("grid", grid)
   write_file("setup", "{head}{districts}, {regions}, \"comma\"{tail}")
-  change_setup(`"hours": 48`, "\"hours\": {cells[0].size}")
+  change_setup(`"hours": 48`, "\"hours\": {columns[0].sum(run => run.1)}")
 }
 
 fn write_three_districts(columns: [Runs]) {
@@ -293,6 +298,39 @@ test "an earlier peak, or one elsewhere, doesn't take the place of an all-clear"
     ])
     expect script_within(300)
       == "Expect severe pollution in all districts on Friday evening. In Daxing, it's heavy on Friday morning. In Daxing and Haidian, it's down to minimal from Friday night through Saturday afternoon."
+  })
+}
+
+test "news of clean air doesn't crowd out heavy smog" with scenarios {
+  names = setup.parse(beijing).places.districts
+  day: Runs = [("50", 6), ("20", 6), ("50", 4), ("20", 8)]
+  var columns: List<Runs> = List.filled(names.size, [("20", 48)])
+  for at in 1..=6 { columns[at] = day + day }
+  columns[7] = [("300", 6), ("20", 18), ("200", 11), ("20", 13)]
+  six = "In Xicheng, Chaoyang, Haidian, Fengtai, Shijingshan and Fangshan"
+  with_tool(() => {
+    write_grid(names.map(name => name[..]), columns)
+    expect script_within(700)
+      == [
+        "Expect severe pollution in Daxing on Friday morning.",
+        "{six}, it's low on Friday morning.",
+        "{six}, it builds to low on Friday evening.",
+        "In Daxing, it builds to heavy from Saturday morning through Saturday afternoon.",
+        "{six}, it builds to low on Saturday morning.",
+        "{six}, it builds to low on Saturday evening.",
+      ].join(" ")
+  })
+}
+
+test "the worse peak is told first, even if a milder one reaches more districts" with scenarios {
+  with_tool(() => {
+    milder: Runs = [("140", 6), ("20", 6), ("100", 4), ("20", 8)]
+    write_districts(
+      ["Daxing", "Miyun", "Pinggu"],
+      [[("300", 6), ("20", 6), ("200", 4), ("20", 8)], milder, milder],
+    )
+    expect script_within(240)
+      == "Expect severe pollution in Daxing on Friday morning. In Miyun and Pinggu, it's moderate on Friday morning. In Daxing, it builds to heavy on Friday evening."
   })
 }
 
