@@ -14,6 +14,9 @@ pub fn Heard.covers(self, district: u8, hour: Int) -> Bool {
 
 pub fn Heard.is_short(self) -> Bool { @end == 0 }
 
+// This is a detail that gives a band.
+pub fn Heard.is_on_air(self) -> Bool { @kind is "rise" | "fall" | "steady" | "at_times" }
+
 pub fn hear_all(case: Case, text: Str) -> List<Heard> {
   text.split(';').map(sentence => hear(case, sentence))
 }
@@ -132,9 +135,7 @@ pub fn check_returns(case: Case, said: [Heard], district: u8, story: [Heard]) {
   peaks = story.filter(spell => spell.band > case.worst_clean and is_peak(spell, story))
   for fall in own.filter(heard => heard.kind == "fall") {
     for peak in peaks.filter(peak => peak.start >= fall.end) {
-      expect own.any(
-        heard => heard.band == peak.band and heard.start < peak.end and peak.start < heard.end
-      )
+      expect own.any(heard => heard.tells_of(peak))
     }
 
     // Whatever counts as a peak, the listener is warned of the worst hour that's still to come.
@@ -142,6 +143,19 @@ pub fn check_returns(case: Case, said: [Heard], district: u8, story: [Heard]) {
       expect own.any(heard => heard.band >= worst and heard.end >= fall.end)
     }
   }
+}
+
+// If what's said has a detail on clean air, it also has each peak in the district that isn't clean.
+// The lead tells of those that are in its band.
+pub fn check_peaks(case: Case, said: [Heard], district: u8, story: [Heard]) {
+  if not said.any(heard => heard.is_on_air() and heard.band <= case.worst_clean) { return }
+  for peak in story.filter(spell => spell.band > case.worst_clean and is_peak(spell, story)) {
+    expect said.any(heard => heard.districts.has(district) and heard.tells_of(peak))
+  }
+}
+
+fn Heard.tells_of(self, spell: Heard) -> Bool {
+  @band == spell.band and @start < spell.end and spell.start < @end
 }
 
 fn is_peak(spell: Heard, story: [Heard]) -> Bool {

@@ -920,14 +920,33 @@ test "at any length, a text with a fall has each later peak there that isn't cle
   })
 }
 
+test "at any length, a text with a detail on clean air has each peak that isn't clean" (
+  seed: u64,
+  similar_hours: Tolerance,
+) with scenarios {
+  // Of the four bands, these leave one or two that are neither clean nor the worst.
+  case = Case { ..made_up.case(seed), worst_clean: each(0, 1) }
+  grid = case.grid(seed)
+  with_tool(() => {
+    stories = texts_for(case, grid, roomy, 0).messages.map(text => listener.hear_all(case, text))
+    for limit in 150..=550 by 100 {
+      limits = Limits { bulletin: limit, radio: limit + 100, message: limit }
+      texts = texts_for(case, grid, limits, similar_hours)
+      for at, district in case.districts.bytes {
+        for text in [texts.bulletin, texts.radio, texts.messages[at]] {
+          listener.check_peaks(case, listener.hear_all(case, text), district, stories[at])
+        }
+      }
+    }
+  })
+}
+
 test "each trend goes by the air that lasts" (seed: u64) with scenarios {
   case = made_up.case(seed)
   with_tool(
     () => for at, text in texts_for(case, case.grid(seed), roomy, 6).messages {
       for heard in listener.hear_all(case, text) {
-        if heard.kind is "rise" | "fall" | "steady" | "at_times" {
-          listener.check_trend(case, heard, case.districts[at])
-        }
+        if heard.is_on_air() { listener.check_trend(case, heard, case.districts[at]) }
       }
     }
   )
@@ -938,8 +957,7 @@ test "a dip that doesn't last isn't mentioned" (seed: u64) with scenarios {
   with_tool(
     () => for at, text in texts_for(case, case.grid(seed), roomy, 6).messages {
       bands = case.bands(case.districts[at])
-      details = listener.hear_all(case, text)
-        .filter(heard => heard.kind is "rise" | "fall" | "steady" | "at_times")
+      details = listener.hear_all(case, text).filter(heard => heard.is_on_air())
       for early in details {
         for late in details.filter(late => late.band == early.band and early.end <= late.start) {
           between = bands[early.end..late.start]

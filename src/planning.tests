@@ -96,8 +96,9 @@ test "a merged detail ranks as a warning if it's the worst air of any of its dis
   ]
 }
 
-test "a district's worst air outranks all of its milder air" (seed: u64) {
-  var rng = random.new(seed), districts = List<District>()
+// Returns twelve districts with four hours each.
+fn made_up_districts(edit rng: random.Rng) -> List<District> {
+  var districts = List<District>()
   for at in 0..12 {
     top = rng.below(6)  // This keeps most districts out of the lead.
     districts.push(District {
@@ -106,6 +107,12 @@ test "a district's worst air outranks all of its milder air" (seed: u64) {
     })
   }
 
+  districts
+}
+
+test "a district's worst air outranks all of its milder air" (seed: u64) {
+  var rng = random.new(seed)
+  districts = made_up_districts(edit rng)
   made = plan(
     districts,
     [true; 4],
@@ -119,4 +126,28 @@ test "a district's worst air outranks all of its milder air" (seed: u64) {
       if warned.add(at) { expect detail.finding.band() == worst }
     }
   }
+}
+
+test "smog comes first: districts' worst air, and then other peaks, each by band, reach and time" (
+  seed: u64,
+) {
+  var rng = random.new(seed)
+  districts = made_up_districts(edit rng)
+  worst_clean = rng.below(4)
+
+  // With this timing, each detail has just the hours of a run of one band.
+  made = plan(districts, [true; 4], Timing { lasting_hours: 1, similar_hours: 0 }, worst_clean)
+  keys = made.details.map(detail => {
+    band = detail.finding.band() else panic("no hour is missing")
+    Span { start, end } = detail.span
+    own = detail.districts.map(at => districts[at].levels.filter_map(level => level))
+    is_peak = own.any(bands => bands[max(start - 1, 0)..min(end + 1, 4)].max() == band)
+    if not is_peak or band <= worst_clean or band == made.lead?.finding.band() {
+      return (2, 0, 0, 0)
+    }
+
+    (if own.any(bands => bands.max() == band) { 0 } else { 1 }, -band, -own.size, start)
+  })
+
+  expect keys.is_sorted()
 }
