@@ -26,18 +26,22 @@
     message.
 12. `--skip-clean` changes no word of any bulletin, script or message that's printed.
 13. A stale file raises no alert: a `--from` that's later than the file's latest row is refused.
+14. A text that has a detail on clean air also tells of every peak that's neither clean nor in the
+    lead's band.
 
 ## Other rules
 - A text has its opening, the lead, the alerts from the highest down, each followed by its advice,
   the notice of missing hours, details in order of time, and then its closing.
-- Details are ranked in this order: the worst air of each district that the lead leaves out, worst
-  first; other peaks and the ends of lasting falls; closer times for the lead; closer times for the
-  notice; the rest. Ties go to the one with more districts, then the worse band, then the earlier.
+- Details are ranked in this order:
+  1. The worst air of each district that the lead leaves out, if it isn't clean.
+  2. Other peaks that are neither clean nor in the lead's band.
+  3. The worst air of each district that the lead leaves out, if it's clean.
+  4. Other clean peaks, and the ends of lasting falls.
+  5. Closer times for the lead, then closer times for the notice, and then the rest.
+
+  Within 1, 2 and 3, the worse band goes first, and then the one with more districts. Elsewhere it's
+  the other way round. Ties go to the earlier. A merged detail ranks as the highest of its spells.
 - A peak is a spell with no worse one next to it, so it may be a spike, or border on missing hours.
-- A fall's returns are the details with a later peak in one of its districts, in a band that's
-  neither clean nor the lead's. After ranking, each return moves up to just ahead of the highest of
-  its falls, and those that move there keep their order. In a merged detail, "later" and "peak" go
-  by the district's own spells, and not by the sentence's times.
 - Details are added by rank until one doesn't fit. None is added if the lead or an alert had to be
   shortened.
 - Room for longer wordings goes to the lead, then the alerts from the highest down, the notice, the

@@ -161,8 +161,8 @@ worse one next to it.
   milder.
 - A district's spell is a rise or steady only if its band lasts, or fills it.
 - Merging loses no spell, and cuts no hours from one that's the worst air of its district.
-- No fall ranks ahead of a detail with a later peak in one of its districts, unless that peak is
-  clean or in the lead's band. Moving those details up loses none.
+- No fall, and no detail on clean air, ranks ahead of a detail with a peak that's neither clean nor
+  in the lead's band. Ranking loses no detail.
 - Shortening fails only if the required sentences can't fit. It keeps a detail only if it keeps all
   those of higher rank.
 
@@ -176,7 +176,8 @@ These are only tested:
   which districts are merged.
 - Which details are told, the rest of their ranking, and the order of the sentences. So it's only
   tested that a district which the lead leaves out hears of its own worst air before any that's
-  milder, and that a printed text with a fall has every later peak there that isn't clean.
+  milder, that a printed text with a fall has every later peak there that isn't clean, and that one
+  with a detail on clean air has every peak that isn't clean.
 - Which sentences get room for their longer wordings first, and that a message's opening keeps its
   times wherever it may.
 - That the lead is `worst`, and the notice `missing`, where they can be.

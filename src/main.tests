@@ -289,7 +289,7 @@ test "a later peak that's clean doesn't take the place of an all-clear" with sce
   })
 }
 
-test "an earlier peak, or one elsewhere, doesn't take the place of an all-clear" with scenarios {
+test "an earlier peak, or one elsewhere, takes the place of an all-clear" with scenarios {
   with_tool(() => {
     write_three_districts([
       [("200", 6), ("100", 6), ("300", 4), ("20", 20)],
@@ -297,7 +297,7 @@ test "an earlier peak, or one elsewhere, doesn't take the place of an all-clear"
       [("100", 12), ("300", 4), ("100", 14), ("200", 6)],
     ])
     expect script_within(300)
-      == "Expect severe pollution in all districts on Friday evening. In Daxing, it's heavy on Friday morning. In Daxing and Haidian, it's down to minimal from Friday night through Saturday afternoon."
+      == "Expect severe pollution in all districts on Friday evening. In Daxing, it's heavy on Friday morning. In Miyun, it builds to heavy on Saturday afternoon."
   })
 }
 

@@ -33,10 +33,7 @@ pub fn merge(districts: [District], members: [Member], timing: Timing) -> List<G
 
   claim every group in result { is_fair_to_all(districts, group) }
   claim every group in result { keeps_worst_air(districts, group) }
-  claim every group in result {
-    every member in group.members { member.episode.trend == group.trend }
-  }
-
+  claim every group in result { is_alike(group) }
   claim every member in members {
     any group in result { group.members.has(member) }
   }
@@ -69,6 +66,12 @@ pub spec fn is_fair_to_all(districts: [District], group: Group) -> Bool {
   }
 }
 
+pub spec fn is_alike(group: Group) -> Bool {
+  every member in group.members {
+    member.episode.trend == group.trend and member.episode.band == group.band
+  }
+}
+
 // If an episode is the worst air of its district, all of its hours are told.
 spec fn keeps_worst_air(districts: [District], group: Group) -> Bool {
   every member in group.members {
@@ -92,6 +95,8 @@ fn find_group(
       and joined.members == groups[at].members + [member]
       and joined.trend == groups[at].trend
       and joined.trend == member.episode.trend
+      and joined.band == groups[at].band
+      and joined.band == member.episode.band
   }
 
   for at, group in reverse groups {

@@ -49,6 +49,16 @@ test "other districts' worst air comes next, the worst first, however few it rea
     == ["worst(3) D 0-3", "air(steady, 2) C 0-3", "air(steady, 1) AB 0-3"]
 }
 
+test "a district's worst air, if it's clean, comes after smog and ahead of the rest" {
+  expect planned(["444 000 222", "111 111 111", "000 000 000", "000 000 000"], worst_clean: 1) == [
+    "worst(4) A 0-3",
+    "air(rise, 2) A 6-9",
+    "air(steady, 1) B 0-9",
+    "air(steady, 0) CD 0-9",
+    "air(fall, 0) A 3-6",
+  ]
+}
+
 test "a second peak outranks relief, which outranks the steps on the way" {
   expect planned(["000 111 444 000 333"]) == [
     "worst(4) A 6-9",
@@ -59,7 +69,7 @@ test "a second peak outranks relief, which outranks the steps on the way" {
   ]
 }
 
-test "a return moves just ahead of its fall, unless it's clean" {
+test "a return outranks its fall, unless it's clean" {
   pictures = ["444 000 000 333", "444 000 000 444"]
   expect planned(pictures)[1..3] == ["air(rise, 3) A 9-12", "air(fall, 0) AB 3-9"]
   expect planned(pictures, worst_clean: 3)[1..3] == ["air(fall, 0) AB 3-9", "air(rise, 3) A 9-12"]

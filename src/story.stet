@@ -14,6 +14,7 @@ pub type Shape = peak | trough | step
 
 // A spell that has a forecast.
 pub data Episode { span: Span, band: Band, trend: Trend, shape: Shape }
+  where trend is not :fall or shape is not :peak
 
 // A change is lasting if it holds for `lasting` hours in a row. Nothing is known of how the air
 // changes across missing hours, so the story starts afresh after them.
@@ -28,7 +29,6 @@ pub fn episodes(levels: [Band?], all: [Spell], lasting: Int) -> List<Episode> {
   }
 
   claim every episode in result { earns_trend(levels, episode, lasting) }
-  claim every episode in result { episode.trend is not :fall or episode.shape is not :peak }
 
   var told = List<Episode>()
   var settled: Band? = none  // This is the worst band to have lasted since the air last came down.
