@@ -700,6 +700,42 @@ test "a faulty alert is refused, even if the air is clean and its text isn't ask
   })
 }
 
+// Gives the setup these alerts, each as its name, its band and its hours.
+fn change_alerts(alerts: [(Str, Str, Int)]) {
+  (_, some(rest)) = beijing.cut_text(`"alerts": [`) else panic("it has alerts")
+  listed = alerts.map(
+    ((name, band, hours)) => "\{\"name\": \"{name}\", \"band\": \"{band}\", \"hours\": {hours}}"
+  )
+  change_setup(rest.cut(']').0, listed.join(", "))
+}
+
+test "alerts that are listed highest first are refused" with scenarios {
+  with_tool(() => {
+    write_districts(["Daxing"], [[("300", 48)]])
+    change_alerts([("Red", "severe", 24), ("Orange", "heavy", 24), ("Yellow", "heavy", 12)])
+    expect run_command("setup grid --only messages") == CommandResult {
+      exit_code: 2,
+      stderr: "smog: in the setup, \"alerts[0]\": \"Red\" could never be raised, since a later alert has the same or a milder band, and the same or fewer hours; alerts go lowest first\n",
+    }
+  })
+}
+
+test "a later alert may have a milder band with more hours, or a worse one with fewer"
+    with scenarios {
+  with_tool(() => {
+    write_districts(
+      ["Daxing", "Miyun", "Pinggu"],
+      [[("300", 48)], [("300", 6), ("20", 42)], [("200", 12), ("20", 36)]],
+    )
+    change_alerts([("Yellow", "heavy", 12), ("Orange", "severe", 6), ("Red", "heavy", 48)])
+    expect run_command("setup grid --only messages").stdout.lines() == [
+      "Daxing smog: severe from Friday morning through Saturday night. Red alert from Friday morning through Saturday night. Stay indoors, windows shut.",
+      "Miyun smog: severe on Friday morning. Orange alert on Friday morning. Wear a mask outside. Down to minimal from Friday afternoon through Saturday night.",
+      "Pinggu smog: heavy from Friday morning through Friday afternoon. Yellow alert from Friday morning through Friday afternoon. Limit time outdoors.",
+    ]
+  })
+}
+
 test "a forecast that's cut off inside its last cell is refused" with scenarios {
   arguments = each("", "--from 2027-01-08T06:00", "--from 2027-01-08T00:00")
   with_tool(() => {
