@@ -63,11 +63,7 @@ pub fn case_with_alerts(seed: u64) -> Case {
   var rng = random.new(seed)
   plain = case(u64(rng.below(1 << 40)))
   worst_clean = rng.below(3)
-  alerts = List.filled_by(rng.between(1, 4), _ => Alert {
-    band: rng.between(worst_clean + 1, 3),
-    hours: rng.between(1, 20),
-  })
-
+  alerts = any_alerts(edit rng, worst_clean, most_hours: 20)
   start = rng.below(2) * rng.below(30)
   end = start + plain.size
   all = made_up_values(edit rng, plain.districts.size, end + rng.below(2) * rng.below(30))
@@ -77,6 +73,31 @@ pub fn case_with_alerts(seed: u64) -> Case {
   }
 
   Case { ..plain, values: all.map(row => copy row[start..end]), worst_clean, alerts, outside }
+}
+
+// Returns up to four alerts, in any order.
+pub fn any_alerts(edit rng: random.Rng, worst_clean: Int, most_hours: Int) -> List<Alert> {
+  List.filled_by(rng.between(1, 4), _ => Alert {
+    band: rng.between(worst_clean + 1, 3),
+    hours: rng.between(1, most_hours),
+  })
+}
+
+// Returns a case with the least smog that meets the alert. If that raises a higher one, so does any
+// that meets it.
+pub fn least_smog(alerts: [Alert], name: Int) -> Case {
+  Alert { band, hours } = alerts[name]
+  Case {
+    districts: "A",
+    regions: [],
+    part_starts: [0],
+    first: december_2027,
+    size: hours,
+    lasting_hours: 3,
+    values: [List.filled(hours, some(10 * band + 5))],
+    alerts,
+    outside: Outside { earlier: [[]], later: [[]] },
+  }
 }
 
 // Districts follow one course, each with its own delay and noise, so that they're often alike.

@@ -1,5 +1,7 @@
 // These tests run the real main on a simulated machine.
+import random
 import server/scenarios { CommandResult, run_command, write_file }
+import ./alert_model
 import ./listener
 import ./made_up { Case, Grid, Limits }
 import ./samples
@@ -844,6 +846,28 @@ test "at any length, a text has just its districts' alerts, and each one's advic
   with_tool(
     () => for limits in [tight_limits(case, slack), roomy] {
       check_texts(case, texts_for(case, case.grid(grid_seed), limits, 6), limits)
+    }
+  )
+}
+
+test "a setup is accepted just if each of its alerts can be raised" (seed: u64) with scenarios {
+  var rng = random.new(seed)
+  alerts = made_up.any_alerts(edit rng, worst_clean: 0, most_hours: 4)
+  cases = List.filled_by(alerts.size, name => made_up.least_smog(alerts, name))
+  first_lost = List
+    .filled_by(alerts.size, name => alert_model.alerts(cases[name], "A")[0].name == name)
+    .find(false)
+  with_tool(
+    () => for name, case in cases {
+      grid = case.grid(seed)
+      write_file("setup", case.setup(roomy, 6))
+      write_file("grid", grid.csv)
+      ran = run_command("setup grid --only messages {grid.arguments}")
+      if first_lost is some(lost) {
+        expect ran.exit_code == 2 and ran.stderr.contains("\"{lost}\" could never be raised")
+      } else {
+        expect ran.stdout.contains(";alert|{name}|")
+      }
     }
   )
 }
