@@ -28,6 +28,7 @@
 13. A stale file raises no alert: a `--from` that's later than the file's latest row is refused.
 14. A text that has a detail on clean air also tells of every peak that's neither clean nor in the
     lead's band.
+15. Every alert in a setup that's accepted can be raised.
 
 ## Other rules
 - A text has its opening, the lead, the alerts from the highest down, each followed by its advice,
@@ -46,8 +47,7 @@
   shortened.
 - Room for longer wordings goes to the lead, then the alerts from the highest down, the notice, the
   advice from the highest down, the opening and the closing.
-- Alerts rank by their order in the setup alone, so a higher one may have a milder band or fewer
-  hours. An alert's `hours` may be more than the period has.
+- An alert's `hours` may be more than the period has.
 - In a setup with no alerts, an `alert` phrase is checked but not used, and any advice is refused.
 - If a limit has no room for what must be said, the command prints no text, exits with 1, and says
   how many characters it needs.

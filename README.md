@@ -93,6 +93,10 @@ each alert that its districts have, which names just those districts. Its times 
 earliest start to the latest end of their stretches that meet any alert, widened to whole parts of
 the day, and cut to the period.
 
+Alerts rank by their order in the setup, lowest first. A setup is refused if one of them could never
+be raised, because a later one has the same or a milder band, and the same or fewer hours. A later
+alert may have a milder band with more hours, or a worse band with fewer.
+
 ## Clean air
 A district is *all clear* if every hour of the period is known and clean, going by `clean_through`,
 and it has no alert. `--skip-clean` leaves out just those districts' messages, so no message means
@@ -170,7 +174,8 @@ These are only tested:
 - Reading the files and the options, including which cells are missing and which hour a row is for.
   So it's only tested that cutting a forecast short can't change an hour's band, and that alerts go
   by all the file's known hours, in order of time.
-- That a setup with faulty alerts or advice is refused, as is a `--from` after the latest row.
+- That a setup with faulty alerts or advice is refused, as is a `--from` after the latest row, and
+  that each alert of a setup that's accepted can be raised.
 - That a message which is left out can't fail for lack of room.
 - The rest of what makes a detail a rise, a fall, steady or at times, which spells are peaks, and
   which districts are merged.

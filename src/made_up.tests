@@ -58,12 +58,18 @@ pub fn case(seed: u64) -> Case {
   }
 }
 
-// Returns a case that has alerts, in any order, and may have rows on each side of its period.
+// Returns a case that has alerts, and may have rows on each side of its period.
 pub fn case_with_alerts(seed: u64) -> Case {
   var rng = random.new(seed)
   plain = case(u64(rng.below(1 << 40)))
   worst_clean = rng.below(3)
-  alerts = any_alerts(edit rng, worst_clean, most_hours: 20)
+
+  // In this order each can be raised, though a later one may have a milder band, or fewer hours.
+  hours_per_band = rng.between(1, 20)
+  alerts = Set.of(any_alerts(edit rng, worst_clean, most_hours: 20))
+    .keys()
+    .sorted_by(alert => alert.band * hours_per_band + alert.hours)
+
   start = rng.below(2) * rng.below(30)
   end = start + plain.size
   all = made_up_values(edit rng, plain.districts.size, end + rng.below(2) * rng.below(30))

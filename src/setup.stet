@@ -60,6 +60,7 @@ pub type AlertError =
   | no_phrase(style: Text)
   | no_advice(style: Text, alert: Text)
   | stray_advice(style: Text, name: Text)
+  | never_raised(at: Size, name: Text)
 
 pub AlertError is Shown {
   fn text(self) -> Text {
@@ -69,6 +70,7 @@ pub AlertError is Shown {
       :no_phrase(style) => "\"{style}.alert\": is needed, since there are alerts"
       :no_advice(style, alert) => "\"{style}.advice\": needs a wording for \"{alert}\""
       :stray_advice(style, name) => "\"{style}.advice\": \"{name}\" isn't one of the alerts"
+      :never_raised(at, name) => "\"alerts[{at}]\": \"{name}\" could never be raised, since a later alert has the same or a milder band, and the same or fewer hours; alerts go lowest first"
     }
   }
 }
@@ -83,6 +85,14 @@ fn Setup.check_alerts(self) {
   @bulletin.check_alerts("bulletin", @alerts)
   @radio.check_alerts("radio", @alerts)
   @message.check_alerts("message", @alerts)
+
+  // A district has just the last alert that it meets.
+  thresholds = @thresholds()
+  for at, own in thresholds {
+    if thresholds[at + 1..].any(later => later.band <= own.band and later.hours <= own.hours) {
+      fail AlertError.never_raised(at, @alerts[at].name)
+    }
+  }
 }
 
 fn Style.check_alerts(self, style: Str, all: Alerts) {

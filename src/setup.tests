@@ -123,9 +123,19 @@ test "an alert needs a name of its own, a band that isn't clean, and an hour or 
   expect complaint(`"band": "severe"`, `"band": "low"`) == `"alerts[2].band": "low" is clean`
   expect complaint(`"band": "severe"`, `"band": "minimal"`)
     == `"alerts[2].band": "minimal" is clean`
-  expect complaint(`"band": "severe"`, `"band": "light"`) == "nothing"
+  expect complaint(`"heavy", "hours": 12`, `"light", "hours": 12`) == "nothing"
   expect complaint(`"hours": 12`, `"hours": 0`) == `"alerts[0].hours": must be at least 1`
-  expect complaint(`"hours": 12`, "\"hours\": {each(1, 10_000)}") == "nothing"
+  expect complaint(`"severe", "hours": 24`, "\"severe\", \"hours\": {each(1, 10_000)}") == "nothing"
+}
+
+test "the first alert that could never be raised is named" {
+  (from, to, named) = each(
+    (`"hours": 12`, `"hours": 24`, `"alerts[0]": "Yellow"`),
+    (`"hours": 12`, `"hours": 10000`, `"alerts[0]": "Yellow"`),
+    (`"band": "severe"`, `"band": "light"`, `"alerts[1]": "Orange"`),
+    (`"severe", "hours": 24`, `"heavy", "hours": 12`, `"alerts[0]": "Yellow"`),
+  )
+  expect complaint(from, to).starts_with("{named} could never be raised")
 }
 
 test "an alert's wordings all have its name, and the first has its time and place" {
