@@ -508,6 +508,54 @@ test "rows that --from leaves out count toward a stretch that's in the period" w
   })
 }
 
+// Leaves out the grid's rows that have only empty cells.
+fn drop_empty_rows() {
+  grid = scenarios.read_file("grid") else panic("there's a grid")
+  rows = grid.lines().filter(row => row.trim_chars(",").has(','))
+  write_file("grid", "{rows.join("\n")}\n")
+}
+
+test "month-old smog raises no alert on a clean day" with scenarios {
+  (cell, has_empty_rows) = each(("", false), ("", true), ("NA", true))
+  with_tool(() => {
+    write_districts(["Daxing"], [[("300", 24), (cell, 721), ("20", 23)]])
+    if not has_empty_rows { drop_empty_rows() }
+    change_setup(`"hours": 768`, `"hours": 24`)
+    expect first_message("--from 2027-02-08T06:00")
+      == "Daxing smog: worst known is minimal, from 07:00 on Monday through Monday night. No forecast from Monday morning until 07:00 on Monday."
+  })
+}
+
+test "smog counts across 47 missing hours on each side of the period, but not across 48"
+    with scenarios {
+  with_tool(() => {
+    write_districts(
+      ["Daxing", "Miyun", "Pinggu", "Shunyi"],
+      [
+        [("300", 24), ("", 48), ("300", 6), ("", 72)],
+        [("300", 25), ("", 47), ("300", 6), ("", 72)],
+        [("", 72), ("300", 6), ("", 48), ("300", 24)],
+        [("", 72), ("300", 6), ("", 47), ("300", 25)],
+      ],
+    )
+    drop_empty_rows()
+    change_setup(`"hours": 150`, `"hours": 6`)
+    expect run_command("setup grid --only messages --from 2027-01-11T06:00").stdout.lines() == [
+      "Daxing smog: severe on Monday morning.",
+      "Miyun smog: severe on Monday morning. Red alert on Monday morning. Stay indoors, windows shut.",
+      "Pinggu smog: severe on Monday morning.",
+      "Shunyi smog: severe on Monday morning. Red alert on Monday morning. Stay indoors, windows shut.",
+    ]
+  })
+}
+
+test "--help says that rows outside the period count toward alerts" with scenarios {
+  with_tool(
+    () => expect run_command("--help").stdout
+      .contains("rows outside the period count only toward alerts")
+  )
+}
+
 test "an alert stands where the lead would, if the last known hours are smog before the period"
     with scenarios {
   with_tool(() => {
