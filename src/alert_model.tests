@@ -34,8 +34,9 @@ fn highest(case: Case, district: u8) -> Int? {
 // Returns the hours of the period that are in a stretch which meets the alert.
 fn hours_met(case: Case, district: u8, alert: Alert) -> List<Int> {
   outside = case.outside else panic("a case with alerts says what's outside its period")
-  earlier = made_up.bands_of(outside.earlier[district - 'A'])
-  bands = earlier + case.bands(district) + made_up.bands_of(outside.later[district - 'A'])
+  earlier = near_side(made_up.bands_of(outside.earlier[district - 'A']).reversed()).reversed()
+  later = near_side(made_up.bands_of(outside.later[district - 'A']))
+  bands = earlier + case.bands(district) + later
   var stretches = List<List<Int>>(), is_open = false
   for at, band in bands {
     coming = bands[at..].first_items(case.lasting_hours)
@@ -52,4 +53,13 @@ fn hours_met(case: Case, district: u8, alert: Alert) -> List<Int> {
     .filter(stretch => stretch.count(at => bands[at] >= alert.band) >= alert.hours)
     .flat_map(stretch => stretch.map(at => at - earlier.size))
     .filter(hour => 0 <= hour < case.size)
+}
+
+// The bands go outward from the period. Returns those before the first 48 missing hours in a row.
+fn near_side(bands: [Int]) -> List<Int> {
+  for at in 0..bands.size {
+    if bands[at..].first_items(48).count(band => band == -1) == 48 { return bands[..at] }
+  }
+
+  bands
 }

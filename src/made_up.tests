@@ -73,12 +73,40 @@ pub fn case_with_alerts(seed: u64) -> Case {
   start = rng.below(2) * rng.below(30)
   end = start + plain.size
   all = made_up_values(edit rng, plain.districts.size, end + rng.below(2) * rng.below(30))
+  Case { ..plain.with_values(all, start), worst_clean, alerts }
+}
+
+// Returns a case with alerts, and with smog far out on each side of its period. On each side, each
+// district has a gap of about 48 hours, which may reach into the period.
+pub fn case_with_long_gaps(seed: u64) -> Case {
+  var rng = random.new(seed)
+  plain = case_with_alerts(u64(rng.below(1 << 40)))
+  margin = 80
+  end = margin + plain.size
+  var all = made_up_values(edit rng, plain.districts.size, end + margin)
+  for edit row in all {
+    for at in 0..margin / 2 {
+      row[at] = 35
+      row[row.size - 1 - at] = 35
+    }
+
+    (before, after) = (margin - rng.between(-2, 4), end + rng.between(-2, 4))
+    for at in before - rng.between(46, 50)..before { row[at] = none }
+    for at in after..after + rng.between(46, 50) { row[at] = none }
+  }
+
+  plain.with_values(all, start: margin)
+}
+
+// The period begins `start` hours into each district's values.
+fn Case.with_values(self, all: [List<Int?>], start: Int) -> Case {
+  end = start + @size
   outside = Outside {
     earlier: all.map(row => copy row[..start]),
     later: all.map(row => copy row[end..]),
   }
 
-  Case { ..plain, values: all.map(row => copy row[start..end]), worst_clean, alerts, outside }
+  Case { ..self, values: all.map(row => copy row[start..end]), outside }
 }
 
 // Returns up to four alerts, in any order.

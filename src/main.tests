@@ -898,6 +898,14 @@ test "at any length, a text has just its districts' alerts, and each one's advic
   )
 }
 
+test "alerts go by just the hours that no long gap parts from the period" (
+  seed: u64,
+  grid_seed: u64,
+) with scenarios {
+  case = made_up.case_with_long_gaps(seed)
+  with_tool(() => check_texts(case, texts_for(case, case.grid(grid_seed), roomy, 6), roomy))
+}
+
 test "a setup is accepted just if each of its alerts can be raised" (seed: u64) with scenarios {
   var rng = random.new(seed)
   alerts = made_up.any_alerts(edit rng, worst_clean: 0, most_hours: 4)
