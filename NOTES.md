@@ -29,6 +29,7 @@
 14. A text that has a detail on clean air also tells of every peak that's neither clean nor in the
     lead's band.
 15. Every alert in a setup that's accepted can be raised.
+16. Smog that 48 missing hours in a row part from the period, all outside it, raises no alert.
 
 ## Other rules
 - A text has its opening, the lead, the alerts from the highest down, each followed by its advice,

@@ -86,7 +86,13 @@ message has a clean lead and any missing hour, its opening uses only its own wor
 For each alert, a district's *stretch* starts at an hour in that alert's band or worse. It ends only
 where `lasting_hours` known, milder hours in a row begin, so a short dip, missing hours and the end
 of the file don't end it. It meets the alert if at least `hours` of its hours are in that band or
-worse. Stretches are found in all the file's rows, and those wholly outside the period are ignored.
+worse. Stretches are found in the rows outside the period too, and those wholly outside it are
+ignored.
+
+Nobody knows what the air did in a long gap. So where a district has 48 missing hours in a row, all
+outside the period, its hours on the far side of them don't count toward alerts. That holds before
+the period and after it, and for absent rows, empty cells and marks alike. Hours inside the period
+never count toward the 48, and missing ones there never end a stretch.
 
 A district has one alert: the highest that any of its stretches meets. A text has a sentence for
 each alert that its districts have, which names just those districts. Its times run from the
@@ -159,6 +165,8 @@ worse one next to it.
 - A value goes in the first band whose top it doesn't pass.
 - Once the forecast is read, each district has an entry, known or missing, for each hour of the
   period. That the entries match the file is only tested.
+- Of a district's known hours, just those beyond 48 missing ones outside the period are left out for
+  its alerts.
 - The check of the regions passes just those with known districts and a name of their own.
 - A district meets an alert only if the file has at least `hours` of its hours in that band or
   worse. Its last such stretch stops short of the period's end only at an hour that's known and
@@ -173,7 +181,7 @@ worse one next to it.
 These are only tested:
 - Reading the files and the options, including which cells are missing and which hour a row is for.
   So it's only tested that cutting a forecast short can't change an hour's band, and that alerts go
-  by all the file's known hours, in order of time.
+  by all the file's known hours that no long gap parts from the period, in order of time.
 - That a setup with faulty alerts or advice is refused, as is a `--from` after the latest row, and
   that each alert of a setup that's accepted can be raised.
 - That a message which is left out can't fail for lack of room.

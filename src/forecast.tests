@@ -56,7 +56,7 @@ test "a file with no rows is never stale, and nor is one whose rows all follow t
   expect levels(text, first: "2027-01-08T06:00")[0] == [none, none, none, none]
 }
 
-test "every known hour of the file is a reading, in order of time, even outside the period" {
+test "each known hour is a reading, in order of time, even outside the period" {
   text =
     "time,A\n2027-01-09T00:00,99\n2027-01-08T03:00,1\n2027-01-08T04:00,NA\n2027-01-08T00:00,99\n"
   readings = parsed(text, "2027-01-08T02:00")

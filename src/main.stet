@@ -12,7 +12,7 @@ import ./writer
 data Options {
   setup_file: cli.File,     // the districts, bands, phrases and lengths, as JSON
   forecast_file: cli.File,  // the predictions as CSV, with a row for each hour
-  from: Hour?,              // begin at this hour, and leave out rows that are outside the period
+  from: Hour?,              // begin at this hour; rows outside the period count only toward alerts
   only: Product?,           // print just this
   skip_clean: Bool,         // leave out the messages of districts whose air is known to be clean
 }

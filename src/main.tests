@@ -485,7 +485,7 @@ test "a short dip or missing hours neither end a stretch nor count toward it" wi
   })
 }
 
-test "rows that --from leaves out count toward a stretch that's in the period" with scenarios {
+test "rows outside the period count toward a stretch that's in it" with scenarios {
   with_tool(() => {
     write_districts(
       ["Fangshan", "Daxing", "Tongzhou", "Haidian", "Miyun"],
@@ -526,6 +526,24 @@ test "month-old smog raises no alert on a clean day" with scenarios {
   })
 }
 
+test "old smog raises no alert for a period that's all missing" with scenarios {
+  with_tool(() => {
+    write_districts(["Daxing"], [[("300", 48)]])
+    grid = scenarios.read_file("grid") else panic("there's a grid")
+    write_file("grid", "{grid}9997-01-03T06:00,\n")
+    expect first_message("--from 9997-01-03T06:00")
+      == "Daxing smog: No forecast from Friday morning through Saturday night."
+  })
+}
+
+test "missing hours in the period never count toward a long gap" with scenarios {
+  with_tool(() => {
+    write_districts(["Daxing"], [[("300", 12), ("", 47 + 60 + 47), ("300", 12)]])
+    change_setup(`"hours": 178`, `"hours": 60`)
+    expect first_message("--from 2027-01-10T17:00").starts_with("Daxing smog: Red alert from")
+  })
+}
+
 test "smog counts across 47 missing hours on each side of the period, but not across 48"
     with scenarios {
   with_tool(() => {
@@ -559,11 +577,10 @@ test "--help says that rows outside the period count toward alerts" with scenari
 test "an alert stands where the lead would, if the last known hours are smog before the period"
     with scenarios {
   with_tool(() => {
-    write_districts(["Daxing"], [[("300", 48)]])
-    grid = scenarios.read_file("grid") else panic("there's a grid")
-    write_file("grid", "{grid}9997-01-03T06:00,\n")
-    expect first_message("--from 9997-01-03T06:00")
-      == "Daxing smog: Red alert from Friday morning through Saturday night. Stay indoors, windows shut. No forecast from Friday morning through Saturday night."
+    write_districts(["Daxing"], [[("300", 25), ("", 48)]])
+    change_setup(`"hours": 73`, `"hours": 48`)
+    expect first_message("--from 2027-01-11T06:00")
+      == "Daxing smog: Red alert from Monday morning through Tuesday night. Stay indoors, windows shut. No forecast from Monday morning through Tuesday night."
   })
 }
 
