@@ -336,6 +336,31 @@ test "the worse peak is told first, even if a milder one reaches more districts"
   })
 }
 
+test "a merge leaves out no hour of heavy air" with scenarios {
+  with_tool(() => {
+    write_districts(
+      ["Daxing", "Miyun"],
+      [
+        [("300", 6), ("", 18), ("200", 12), ("20", 12)],
+        [("300", 6), ("", 24), ("200", 6), ("20", 12)],
+      ],
+    )
+    change_setup(`{"name": "all districts", "districts": ["Daxing", "Miyun"]}`, "")
+    expect run_command("setup grid --only bulletin").stdout.lines() == [
+      "Beijing smog bulletin, from Friday (8 January) morning through Saturday (9 January) night.",
+      "Where there is a forecast, pollution will peak at severe levels in Daxing and Miyun on Friday morning.",
+      "Yellow alert for Daxing and Miyun from Friday morning through Saturday afternoon.",
+      "Children, older people and anyone with heart or lung disease there should stay indoors.",
+      "The forecast has gaps for Daxing and Miyun from Friday afternoon through Saturday morning.",
+      "There is no forecast for Daxing from Friday afternoon through Friday night.",
+      "There is no forecast for Miyun from Friday afternoon through Saturday morning.",
+      "It will be heavy in Daxing from Saturday morning through Saturday afternoon.",
+      "It will be heavy in Miyun on Saturday afternoon.",
+      "It will have eased to minimal levels in Daxing and Miyun from Saturday evening through Saturday night.",
+    ]
+  })
+}
+
 // Fangshan and Daxing have 24 severe hours, and Tongzhou has 23. Haidian has 12 heavy ones, and
 // Miyun has 11.
 fn write_three_alerts() {
