@@ -158,6 +158,13 @@ fn Heard.tells_of(self, spell: Heard) -> Bool {
   @band == spell.band and @start < spell.end and spell.start < @end
 }
 
+// Returns the spells in a district's own message, which has room for all of them. The lead stands
+// for one if no detail has its band.
+pub fn spells_in(case: Case, message: Str) -> List<Heard> {
+  said = hear_all(case, message).filter(heard => heard.band >= 0)
+  said.filter(heard => heard.is_on_air() or said.count(other => other.band == heard.band) == 1)
+}
+
 fn is_peak(spell: Heard, story: [Heard]) -> Bool {
   neighbors = story.filter(other => other.end == spell.start or other.start == spell.end)
   neighbors.all(other => other.band <= spell.band)

@@ -1044,6 +1044,25 @@ test "with room for everything, each hour of a district's worst air is told, how
   })
 }
 
+test "with room for everything, each hour of a spell that isn't clean is told, however it's merged" (
+  seed: u64,
+  similar_hours: Tolerance,
+) with scenarios {
+  case = made_up.case(seed)
+  with_tool(() => {
+    texts = texts_for(case, case.grid(seed), roomy, similar_hours)
+    said = listener.hear_all(case, texts.bulletin)
+    for at, district in case.districts.bytes {
+      for spell in listener.spells_in(case, texts.messages[at]) {
+        if spell.band <= case.worst_clean { continue }
+        for hour in spell.start..spell.end {
+          expect said.any(heard => heard.band == spell.band and heard.covers(district, hour))
+        }
+      }
+    }
+  })
+}
+
 test "with room for everything, only a clean lead over a missing hour has no times" (seed: u64)
     with scenarios {
   case = made_up.case(seed)
