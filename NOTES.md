@@ -30,6 +30,7 @@
     lead's band.
 15. Every alert in a setup that's accepted can be raised.
 16. Smog that 48 missing hours in a row part from the period, all outside it, raises no alert.
+17. Merging never drops an hour of bad air.
 
 ## Other rules
 - A text has its opening, the lead, the alerts from the highest down, each followed by its advice,
@@ -67,10 +68,11 @@
 - Only details with the same band and trend, and an hour in common, are merged. A merged rise or
   spike runs from the first district's start to the last one's end. A merged fall or steady spell
   has just the hours that all its districts share, so there's no merge if that would cut short a
-  district's worst air.
+  spell that isn't clean, or a district's worst air, even if that's clean.
 - A merged sentence holds for a district that reaches the band within the sentence's times, and has
   no worse or missing hour in them. So one district may turn heavy up to `similar_hours` later than
-  the sentence's start, and that many hours at each end of a fall or a steady spell may go untold.
+  the sentence's start, and that many hours at each end of a clean fall or steady spell may go
+  untold.
 - Larger regions are named first, and a region is used only where it replaces two districts or more.
 - A time that starts or ends inside a part of the day, as at missing hours, is given by the clock.
 - Days go by their weekdays, but have dates in an opening or a closing, and wherever the period

@@ -172,7 +172,8 @@ worse one next to it.
   worse. Its last such stretch stops short of the period's end only at an hour that's known and
   milder.
 - A district's spell is a rise or steady only if its band lasts, or fills it.
-- Merging loses no spell, and cuts no hours from one that's the worst air of its district.
+- Merging loses no spell. It cuts no hours from one that isn't clean, or from one that's the worst
+  air of its district.
 - No fall, and no detail on clean air, ranks ahead of a detail with a peak that's neither clean nor
   in the lead's band. Ranking loses no detail.
 - Shortening fails only if the required sentences can't fit. It keeps a detail only if it keeps all

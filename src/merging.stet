@@ -26,13 +26,18 @@ pub fn Group.span(self) -> Span {
 }
 
 // Puts each episode in one group, whose statement holds for every one of its districts.
-pub fn merge(districts: [District], members: [Member], timing: Timing) -> List<Group> {
+pub fn merge(
+  districts: [District],
+  members: [Member],
+  timing: Timing,
+  worst_clean: Band,
+) -> List<Group> {
   proved require every member in members {
     fair_for(districts, member.district, member.episode.span, member.episode.band)
   }
 
   claim every group in result { is_fair_to_all(districts, group) }
-  claim every group in result { keeps_worst_air(districts, group) }
+  claim every group in result { keeps_hours(districts, group, worst_clean) }
   claim every group in result { is_alike(group) }
   claim every member in members {
     any group in result { group.members.has(member) }
@@ -45,7 +50,7 @@ pub fn merge(districts: [District], members: [Member], timing: Timing) -> List<G
       any group in groups { group.members.has(in_order[i]) }
     }
 
-    if find_group(districts, groups, member, timing) is some((at, joined)) {
+    if find_group(districts, groups, member, timing, worst_clean) is some((at, joined)) {
       groups[at] = joined
     } else {
       Episode { trend, band, span, .. } = member.episode
@@ -72,11 +77,12 @@ pub spec fn is_alike(group: Group) -> Bool {
   }
 }
 
-// If an episode is the worst air of its district, all of its hours are told.
-spec fn keeps_worst_air(districts: [District], group: Group) -> Bool {
+// All of an episode's hours are told, unless it's clean and isn't the worst air of its district.
+spec fn keeps_hours(districts: [District], group: Group, worst_clean: Band) -> Bool {
   every member in group.members {
     group.span().covers(member.episode.span)
-      or (districts.get(member.district) is some(district)
+      or (member.episode.band <= worst_clean
+        and districts.get(member.district) is some(district)
         and any level in district.levels { (level else 0) > member.episode.band })
   }
 }
@@ -87,9 +93,10 @@ fn find_group(
   groups: [Group],
   member: Member,
   timing: Timing,
+  worst_clean: Band,
 ) -> (Size, Group)? {
   claim if result is some((_, joined)) { is_fair_to_all(districts, joined) }
-  claim if result is some((_, joined)) { keeps_worst_air(districts, joined) }
+  claim if result is some((_, joined)) { keeps_hours(districts, joined, worst_clean) }
   claim if result is some((at, joined)) {
     at < groups.size
       and joined.members == groups[at].members + [member]
@@ -103,7 +110,9 @@ fn find_group(
     // Groups are in order of their starts, so the rest are further off still.
     if member.episode.span.start - group.hull.start > timing.similar_hours { break }
     joined = with_member(group, member, timing.similar_hours) else continue
-    if joined.members.all(each => suits(joined, each.episode, districts[each.district], timing)) {
+    if joined.members.all(
+      each => suits(joined, each.episode, districts[each.district], timing, worst_clean)
+    ) {
       return (at, joined)
     }
   }
@@ -122,13 +131,21 @@ fn with_member(group: Group, member: Member, similar_hours: Int) -> Group? {
   Group { ..group, members: group.members + [member], hull, core }
 }
 
-// The group's statement has to hold for the district, and may cut its episode short only if the
-// district has worse air to be warned of.
-fn suits(group: Group, episode: Episode, district: District, timing: Timing) -> Bool {
+// The group's statement has to hold for the district, and may cut its episode short only if
+// that's clean, and the district has worse air to be told of.
+fn suits(
+  group: Group,
+  episode: Episode,
+  district: District,
+  timing: Timing,
+  worst_clean: Band,
+) -> Bool {
   span = group.span()
   is_told_in_full = span.hull(episode.span) == span
   is_fair(district.levels, span, group.band)
-    and (is_told_in_full or district.levels.any(level => (level else 0) > episode.band))
+    and (is_told_in_full
+      or (episode.band <= worst_clean
+        and district.levels.any(level => (level else 0) > episode.band)))
     and (group.trend != :fall
       or story.stays_at_most(district.levels, span.start, group.band, timing.lasting_hours))
 }

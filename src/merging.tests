@@ -1,7 +1,7 @@
 import ./samples
 
 // Lists the groups that have this trend, each as its districts and the hours that are told.
-fn merged(trend: Trend, pictures: [Str], similar_hours: Int = 3) -> Text {
+fn merged(trend: Trend, pictures: [Str], similar_hours: Int = 3, worst_clean: Band = 0) -> Text {
   districts = samples.districts(pictures)
   var members = List<Member>()
   for at, district in districts {
@@ -11,7 +11,7 @@ fn merged(trend: Trend, pictures: [Str], similar_hours: Int = 3) -> Text {
     }
   }
 
-  groups = merge(districts, members, Timing { lasting_hours: 3, similar_hours })
+  groups = merge(districts, members, Timing { lasting_hours: 3, similar_hours }, worst_clean)
   groups
     .filter(group => group.trend == trend)
     .map(group => {
@@ -58,15 +58,25 @@ test "a merged fall has to last in every district" {
 
 test "a merge never names a band that a district doesn't reach in those hours" {
   expect merged(:steady, ["1111 00 1111", ".... 11 ...."], similar_hours: 9) == "A 0-10, B 4-6"
-  expect merged(:steady, ["1111 00 1111 222", ".... 11 2222 222"], similar_hours: 9)
-    == "A 0-10, B 4-6"
+  expect merged(
+    :steady,
+    ["1111 00 1111 222", ".... 11 2222 222"],
+    similar_hours: 9,
+    worst_clean: each(0, 1),
+  ) == "A 0-10, B 4-6"
 }
 
-test "a merge never cuts short a district's worst air" {
-  expect merged(:steady, ["444 444 000", "444 000 000"]) == "B 0-3, A 0-6"
-  expect merged(:steady, ["004 444 000", "444 000 000"]) == "B 0-3, A 0-6"
+test "a merge never cuts short a district's worst air, even if it's clean" {
+  worst_clean = each(0, 4)
+  expect merged(:steady, ["444 444 000", "444 000 000"], worst_clean: worst_clean) == "B 0-3, A 0-6"
+  expect merged(:steady, ["004 444 000", "444 000 000"], worst_clean: worst_clean) == "B 0-3, A 0-6"
 }
 
-test "milder air is told for just the hours that its districts share" {
-  expect merged(:steady, ["111 111 444", "111 444 444"]) == "AB 0-3"
+test "milder air is cut to the hours that its districts share, but only if it's clean" {
+  before = ["111 111 444", "111 444 444"]
+  expect merged(:steady, before, worst_clean: 1) == "AB 0-3"
+  expect merged(:steady, before) == "B 0-3, A 0-6"
+  after = ["444 111 111", "444 444 111"]
+  expect merged(:fall, after, worst_clean: 1) == "AB 6-9"
+  expect merged(:fall, after) == "A 3-9, B 6-9"
 }

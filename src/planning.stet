@@ -38,7 +38,8 @@ pub fn plan(districts: [District], starts_part: [Bool], timing: Timing, worst_cl
   lead =
     lead_for(districts, starts_part, worsts, members, timing.lasting_hours, not missing.is_empty())
   notice = notice_for(districts, missing)
-  details = rank(districts, merging.merge(districts, members, timing), missing, worsts, worst_clean)
+  groups = merging.merge(districts, members, timing, worst_clean)
+  details = rank(districts, groups, missing, worsts, worst_clean)
     .filter(detail => not repeats(detail, lead) and not repeats(detail, notice))
 
   Plan { lead, notice, details }
