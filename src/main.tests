@@ -361,6 +361,25 @@ test "a merge leaves out no hour of heavy air" with scenarios {
   })
 }
 
+test "a merged rise doesn't run on into a district's clean air" with scenarios {
+  with_tool(() => {
+    write_districts(
+      ["Pinggu", "Daxing", "Miyun"],
+      [[("300", 16)], [("20", 6), ("200", 6), ("20", 4)], [("20", 6), ("200", 10)]],
+    )
+    expect run_command("setup grid --only bulletin").stdout.lines() == [
+      "Beijing smog bulletin, from Friday (8 January) morning through Friday (8 January) evening.",
+      "Pollution will be severe in Pinggu from Friday morning through Friday evening.",
+      "Yellow alert for Pinggu from Friday morning through Friday evening.",
+      "Children, older people and anyone with heart or lung disease there should stay indoors.",
+      "It will be minimal in Daxing and Miyun on Friday morning.",
+      "It will build to heavy levels in Daxing on Friday afternoon.",
+      "It will build to heavy levels in Miyun from Friday afternoon through Friday evening.",
+      "It will have eased to minimal levels in Daxing on Friday evening.",
+    ]
+  })
+}
+
 // Fangshan and Daxing have 24 severe hours, and Tongzhou has 23. Haidian has 12 heavy ones, and
 // Miyun has 11.
 fn write_three_alerts() {
