@@ -165,6 +165,19 @@ pub fn spells_in(case: Case, message: Str) -> List<Heard> {
   said.filter(heard => heard.is_on_air() or said.count(other => other.band == heard.band) == 1)
 }
 
+// A detail on bad air tells of one of the district's spells, and stops short of each clean spell
+// that comes after that one.
+pub fn check_stops(case: Case, said: [Heard], district: u8, spells: [Heard]) {
+  clean = spells.filter(spell => spell.band <= case.worst_clean)
+  for heard in said.filter(heard => heard.is_on_air() and heard.districts.has(district)) {
+    if heard.band <= case.worst_clean { continue }
+    expect spells.any(
+      own => heard.tells_of(own)
+        and clean.all(spell => spell.start < own.end or spell.start >= heard.end)
+    )
+  }
+}
+
 fn is_peak(spell: Heard, story: [Heard]) -> Bool {
   neighbors = story.filter(other => other.end == spell.start or other.start == spell.end)
   neighbors.all(other => other.band <= spell.band)

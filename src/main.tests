@@ -1082,6 +1082,20 @@ test "with room for everything, each hour of a spell that isn't clean is told, h
   })
 }
 
+test "no detail carries bad air on into a district's later clean spell, however it's merged" (
+  seed: u64,
+  similar_hours: Tolerance,
+) with scenarios {
+  case = made_up.case(seed)
+  with_tool(() => {
+    texts = texts_for(case, case.grid(seed), roomy, similar_hours)
+    said = listener.hear_all(case, texts.bulletin)
+    for at, district in case.districts.bytes {
+      listener.check_stops(case, said, district, listener.spells_in(case, texts.messages[at]))
+    }
+  })
+}
+
 test "with room for everything, only a clean lead over a missing hour has no times" (seed: u64)
     with scenarios {
   case = made_up.case(seed)
