@@ -30,7 +30,8 @@
     lead's band.
 15. Every alert in a setup that's accepted can be raised.
 16. Smog that 48 missing hours in a row part from the period, all outside it, raises no alert.
-17. Merging never drops an hour of bad air.
+17. Merging never drops an hour of bad air, and never carries bad air on into a district's later
+    clean spell.
 
 ## Other rules
 - A text has its opening, the lead, the alerts from the highest down, each followed by its advice,
@@ -66,9 +67,12 @@
 - No rise or fall is claimed across missing hours, or unless it's known to last. Each is measured
   from the air that lasted, so a spike isn't followed by a fall, but smog with spikes on top is.
 - Only details with the same band and trend, and an hour in common, are merged. A merged rise or
-  spike runs from the first district's start to the last one's end. A merged fall or steady spell
-  has just the hours that all its districts share, so there's no merge if that would cut short a
-  spell that isn't clean, or a district's worst air, even if that's clean.
+  spike runs from the first district's start to the last one's end. Unless it's clean, there's no
+  merge if that would take in any hour of a later clean spell of one of its districts. It may start
+  early for a district, or run on into milder air that isn't clean. The lead and the alerts aren't
+  merged details, so their times may take in a district's clean spell.
+- A merged fall or steady spell has just the hours that all its districts share, so there's no merge
+  if that would cut short a spell that isn't clean, or a district's worst air, even if that's clean.
 - A merged sentence holds for a district that reaches the band within the sentence's times, and has
   no worse or missing hour in them. So one district may turn heavy up to `similar_hours` later than
   the sentence's start, and that many hours at each end of a clean fall or steady spell may go

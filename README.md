@@ -173,7 +173,8 @@ worse one next to it.
   milder.
 - A district's spell is a rise or steady only if its band lasts, or fills it.
 - Merging loses no spell. It cuts no hours from one that isn't clean, or from one that's the worst
-  air of its district.
+  air of its district. It never carries a band that isn't clean on into a later clean spell of one
+  of its districts.
 - No fall, and no detail on clean air, ranks ahead of a detail with a peak that's neither clean nor
   in the lead's band. Ranking loses no detail.
 - Shortening fails only if the required sentences can't fit. It keeps a detail only if it keeps all

@@ -38,9 +38,18 @@ pub fn merge(
 
   claim every group in result { is_fair_to_all(districts, group) }
   claim every group in result { keeps_hours(districts, group, worst_clean) }
+  claim every group in result {
+    every later in members { stops_short(group, later, worst_clean) }
+  }
+
   claim every group in result { is_alike(group) }
   claim every member in members {
     any group in result { group.members.has(member) }
+  }
+
+  clean = members.filter(each => each.episode.band <= worst_clean).group_by(each => each.district)
+  prove every each in members {
+    if each.episode.band <= worst_clean { clean.get(each.district) is some(own) and own.has(each) }
   }
 
   var groups = List<Group>()
@@ -50,7 +59,11 @@ pub fn merge(
       any group in groups { group.members.has(in_order[i]) }
     }
 
-    if find_group(districts, groups, member, timing, worst_clean) is some((at, joined)) {
+    invariant every group in groups {
+      every later in members { stops_short(group, later, worst_clean) }
+    }
+
+    if find_group(districts, groups, member, timing, worst_clean, clean) is some((at, joined)) {
       groups[at] = joined
     } else {
       Episode { trend, band, span, .. } = member.episode
@@ -87,16 +100,33 @@ spec fn keeps_hours(districts: [District], group: Group, worst_clean: Band) -> B
   }
 }
 
-// Returns the latest group that can take the member, and what it would become.
+// Bad air isn't carried on into a clean episode that follows it in one of its districts.
+spec fn stops_short(group: Group, later: Member, worst_clean: Band) -> Bool {
+  every member in group.members {
+    if later.district == member.district
+        and later.episode.band <= worst_clean < group.band
+        and later.episode.span.start >= member.episode.span.end {
+      group.span().end <= later.episode.span.start
+    }
+  }
+}
+
+// Returns the latest group that can take the member, and what it would become. `clean` has each
+// district's clean episodes.
 fn find_group(
   districts: [District],
   groups: [Group],
   member: Member,
   timing: Timing,
   worst_clean: Band,
+  clean: Map<Size, List<Member>>,
 ) -> (Size, Group)? {
   claim if result is some((_, joined)) { is_fair_to_all(districts, joined) }
   claim if result is some((_, joined)) { keeps_hours(districts, joined, worst_clean) }
+  claim if result is some((_, joined)) and joined.band > worst_clean {
+    every each in joined.members { not runs_into(joined, each, clean) }
+  }
+
   claim if result is some((at, joined)) {
     at < groups.size
       and joined.members == groups[at].members + [member]
@@ -110,6 +140,10 @@ fn find_group(
     // Groups are in order of their starts, so the rest are further off still.
     if member.episode.span.start - group.hull.start > timing.similar_hours { break }
     joined = with_member(group, member, timing.similar_hours) else continue
+    if joined.band > worst_clean and joined.members.any(each => runs_into(joined, each, clean)) {
+      continue
+    }
+
     if joined.members.all(
       each => suits(joined, each.episode, districts[each.district], timing, worst_clean)
     ) {
@@ -129,6 +163,12 @@ fn with_member(group: Group, member: Member, similar_hours: Int) -> Group? {
   hull = group.hull.hull(episode.span)
   if max(core.start - hull.start, hull.end - core.end) > similar_hours { return none }
   Group { ..group, members: group.members + [member], hull, core }
+}
+
+// Returns true if the group's times go on past the member's, into one of these episodes.
+fn runs_into(group: Group, member: Member, by_district: Map<Size, List<Member>>) -> Bool {
+  own = by_district.get(member.district) else return false
+  own.any(later => member.episode.span.end <= later.episode.span.start < group.span().end)
 }
 
 // The group's statement has to hold for the district, and may cut its episode short only if

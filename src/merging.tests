@@ -21,15 +21,31 @@ fn merged(trend: Trend, pictures: [Str], similar_hours: Int = 3, worst_clean: Ba
     .join(", ")
 }
 
-const staggered = ["000 222 222 000 000", "000 000 222 222 000"]
+const staggered = ["000 222 222 111 000", "000 000 222 222 000"]
 
 test "a rise is told from the first district's, and a fall from the last's" {
   expect merged(:rise, staggered) == "AB 3-12"
-  expect merged(:fall, staggered) == "AB 12-15"
+  expect merged(:fall, staggered) == "A 9-12, AB 12-15"
 }
 
 test "a spike is told from the first district's start to the last one's end" {
-  expect merged(:at_times, ["000 020 020 000", "000 000 020 020"]) == "AB 3-12"
+  expect merged(:at_times, ["000 020 020 111", "000 000 020 020"]) == "AB 3-12"
+}
+
+test "bad air may run on into milder air, but not into a later clean spell" {
+  rises = ["000 222 222 000 000", "000 000 222 222 000"]
+  expect merged(:rise, rises) == "A 3-9, B 6-12"
+  expect merged(:fall, rises) == "AB 12-15"
+  expect merged(:at_times, ["000 020 020 000", "000 000 020 020"]) == "A 3-9, B 6-12"
+  expect merged(:rise, staggered, worst_clean: 1) == "A 3-9, B 6-12"
+
+  // The clean spell needn't come next, and a clean hour in a milder spell doesn't count.
+  expect merged(:rise, ["000 222 111 000", "000 222 222 222"], 6) == "A 3-6, B 3-12"
+  expect merged(:rise, ["000 222 101 000", "000 222 222 000"]) == "AB 3-9"
+}
+
+test "a rise that's clean may run on into cleaner air" {
+  expect merged(:rise, ["000 111 000", "000 111 111"], worst_clean: 1) == "AB 3-9"
 }
 
 test "episodes that are further apart than similar_hours stay apart" {
