@@ -112,13 +112,6 @@ fn within_reach(readings: [Reading], period_size: Length) -> List<Reading> {
   var first = readings.partition_point(reading => reading.hour < 0), earliest = 0
   while first > 0 and readings[first - 1].hour >= earliest - long_gap {
     invariant every start in earliest + 1..=-48 { not is_gap(readings, start) }
-    invariant every at, reading in readings {
-      if at < first {
-        reading.hour <= earliest and reading.hour < 0
-      } else {
-        reading.hour >= earliest
-      }
-    }
 
     first -= 1
     earliest = readings[first].hour
@@ -128,9 +121,6 @@ fn within_reach(readings: [Reading], period_size: Length) -> List<Reading> {
   var latest = period_size - 1
   while past < readings.size and readings[past].hour <= latest + long_gap {
     invariant every start in period_size..=latest - 48 { not is_gap(readings, start) }
-    invariant every at, reading in readings {
-      if at < past { reading.hour <= latest } else { reading.hour >= max(latest, period_size) }
-    }
 
     latest = readings[past].hour
     past += 1

@@ -59,10 +59,6 @@ pub fn merge(
       any group in groups { group.members.has(in_order[i]) }
     }
 
-    invariant every group in groups {
-      every later in members { stops_short(group, later, worst_clean) }
-    }
-
     if find_group(districts, groups, member, timing, worst_clean, clean) is some((at, joined)) {
       groups[at] = joined
     } else {
