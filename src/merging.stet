@@ -163,8 +163,10 @@ fn with_member(group: Group, member: Member, similar_hours: Int) -> Group? {
 
 // Returns true if the group's times go on past the member's, into one of these episodes.
 fn runs_into(group: Group, member: Member, by_district: Map<Size, List<Member>>) -> Bool {
-  own = by_district.get(member.district) else return false
-  own.any(later => member.episode.span.end <= later.episode.span.start < group.span().end)
+  (own_end, told_end) = (member.episode.span.end, group.span().end)
+  own_end < told_end
+    and by_district.get(member.district) is some(own)
+    and own.any(later => own_end <= later.episode.span.start < told_end)
 }
 
 // The group's statement has to hold for the district, and may cut its episode short only if
