@@ -1,13 +1,9 @@
 # Notes
 
 ## Open questions
-- **Should `--skip-clean` leave out a district whose known hours are clean, if others are missing?**
-  It doesn't, though the ticket goes by the worst band alone. No message means clean air, and rule 4
-  and SPEC.md say that a missing hour is never described as clean. So one missing hour in the period
-  costs a message, which tells of the gap.
-- **Should it leave out a district that's clean throughout, but has an alert?** It doesn't, since its
-  subscribers would miss an alert and advice that the bulletin gives (rule 8). That can only happen
-  if `hours` is less than `lasting_hours`, so that the whole period fits in a short dip in the smog.
+- **Should an alert's `hours` have an upper limit?** It has none, since the owner gave none. Rule 15
+  takes for granted that a file can be that long, but no file has over about 87 million hours, from
+  the year 1 to 9997. So a slip such as 2400 for 24 is accepted, and so is a billion.
 
 ## Rules that must always hold
 1. However short a text is, it names the worst band that's forecast for its districts.
@@ -23,7 +19,7 @@
    that meets an alert is still going on in the period.
 10. A message that has a clean lead and a missing hour has no times in its opening.
 11. A district that's forecast to be worse than clean at any hour of the period always gets its
-    message.
+    message. So does one that has a missing hour or an alert.
 12. `--skip-clean` changes no word of any bulletin, script or message that's printed.
 13. A stale file raises no alert: a `--from` that's later than the file's latest row is refused.
 14. A text that has a detail on clean air also tells of every peak that's neither clean nor in the

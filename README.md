@@ -201,7 +201,8 @@ These are only tested:
 The main tests run the command on random setups and grids, read the words of all three kinds of text
 back, and check each sentence against the numbers. They vary the limits, the parts of the day, the
 regions, `clean_through`, `lasting_hours`, `similar_hours`, the alerts and `--from`, and shuffle or
-leave out rows and columns. They check alerts against a slow model that goes hour by hour, and
+leave out rows and columns. They check alerts against a slow model that goes hour by hour, with gaps
+of about 48 hours too. They check merged details against each district's own message, and
 `--skip-clean` against a run without it. Their periods have up to 200 hours and 6 districts. A
 script runs a year, 2,000 districts, and ten years of rows before the period.
 
