@@ -25,7 +25,7 @@
 14. A text that has a detail on clean air also tells of every peak that's neither clean nor in the
     lead's band.
 15. Every alert in a setup that's accepted can be raised.
-16. Smog that 48 missing hours in a row part from the period, all outside it, raises no alert.
+16. No hour counts toward an alert if 48 missing hours in a row lie between it and the period.
 17. Merging never drops an hour of bad air, and never carries bad air on into a district's later
     clean spell.
 

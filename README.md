@@ -183,7 +183,7 @@ worse one next to it.
 These are only tested:
 - Reading the files and the options, including which cells are missing and which hour a row is for.
   So it's only tested that cutting a forecast short can't change an hour's band, and that alerts go
-  by all the file's known hours that no long gap parts from the period, in order of time.
+  by all the file's known hours on the near side of any long gap, in order of time.
 - That a setup with faulty alerts or advice is refused, as is a `--from` after the latest row, and
   that each alert of a setup that's accepted can be raised.
 - That a message which is left out can't fail for lack of room.

@@ -959,10 +959,8 @@ test "at any length, a text has just its districts' alerts, and each one's advic
   )
 }
 
-test "alerts go by just the hours that no long gap parts from the period" (
-  seed: u64,
-  grid_seed: u64,
-) with scenarios {
+test "alerts go by just the hours on the near side of any long gap" (seed: u64, grid_seed: u64)
+    with scenarios {
   case = made_up.case_with_long_gaps(seed)
   with_tool(() => check_texts(case, texts_for(case, case.grid(grid_seed), roomy, 6), roomy))
 }
