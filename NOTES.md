@@ -1,32 +1,26 @@
 # Notes
 
-## Open questions
-- **Should an alert's `hours` have an upper limit?** It has none, since the owner gave none. Rule 15
-  takes for granted that a file can be that long, but no file has over about 87 million hours, from
-  the year 1 to 9997. So a slip such as 2400 for 24 is accepted, and so is a billion.
-
 ## Rules that must always hold
 1. However short a text is, it names the worst band that's forecast for its districts.
 2. No sentence understates: no hour that it describes is worse than the band that it names.
 3. A region is named only when the sentence holds for every district in it.
-4. An hour with no forecast is never described as clean, and a text with such hours says so.
+4. An hour with no forecast is never described as clean, and a text with such hours says so. No
+   sentence gives a clean band with times that take in a missing hour of one of its districts, and a
+   message that has a clean lead and a missing hour has no times in its opening.
 5. No bulletin, script or message is longer than its limit.
-6. No sentence gives a clean band with times that take in a missing hour of one of its districts.
-7. A text that tells of a fall in a district also tells of every later peak there that isn't clean.
-8. However short a text is, it names every alert that its districts have, and no other, and gives
-   each one's advice.
-9. An alert names only districts that have it, and its times never stop while one of their stretches
-   that meets an alert is still going on in the period.
-10. A message that has a clean lead and a missing hour has no times in its opening.
-11. A district that's forecast to be worse than clean at any hour of the period always gets its
-    message. So does one that has a missing hour or an alert.
-12. `--skip-clean` changes no word of any bulletin, script or message that's printed.
-13. A stale file raises no alert: a `--from` that's later than the file's latest row is refused.
-14. A text that has a detail on clean air also tells of every peak that's neither clean nor in the
-    lead's band.
-15. Every alert in a setup that's accepted can be raised.
-16. No hour counts toward an alert if 48 missing hours in a row lie between it and the period.
-17. Merging never drops an hour of bad air, and never carries bad air on into a district's later
+6. Good news never crowds out a peak of smog. A text that tells of a fall in a district also tells of
+   every later peak there that isn't clean. One that has a detail on clean air also tells of every
+   peak that's neither clean nor in the lead's band.
+7. However short a text is, it names every alert that its districts have, and no other, and gives
+   each one's advice. An alert names only districts that have it, and its times never stop while one
+   of their stretches that meets an alert is still going on in the period.
+8. A district always gets its message if it has an alert, or if any hour of the period is missing or
+   worse than clean. `--skip-clean` changes no word of any bulletin, script or message that's printed.
+9. Smog that's cut off from the period raises no alert in it. A `--from` that's later than the file's
+   latest row is refused, and no hour counts toward an alert if 48 missing hours in a row lie between
+   it and the period.
+10. In a setup that's accepted, no alert is always hidden by a later one.
+11. Merging never drops an hour of bad air, and never carries bad air on into a district's later
     clean spell.
 
 ## Other rules
@@ -46,15 +40,11 @@
   shortened.
 - Room for longer wordings goes to the lead, then the alerts from the highest down, the notice, the
   advice from the highest down, the opening and the closing.
-- An alert's `hours` may be more than the period has.
 - In a setup with no alerts, an `alert` phrase is checked but not used, and any advice is refused.
-- If a limit has no room for what must be said, the command prints no text, exits with 1, and says
-  how many characters it needs.
 - A character is a Unicode code point, so 霾 counts as one, though an SMS gateway may count an emoji
   as two. The radio script's length is in characters too.
-- A part of the day goes by its worst hour, so one bad hour can make a whole afternoon "heavy at
-  times". A rise or a fall also has to be one from the part before. So heavy air after a part with
-  one severe hour is never a rise, and may be an easing, even if clean hours came between.
+- A rise or a fall also has to be one from the worst hour of the part of the day before. So heavy air
+  after a part with one severe hour is never a rise.
 - The worst band "comes and goes" when a district leaves it for `lasting_hours` in a row and then
   comes back to it, even inside a part of the day. The lead is then `worst_at_times`. A detail only
   has to last once, so its band may come and go in a `rise`, `fall` or `steady`.

@@ -117,6 +117,19 @@ If any message is left out, the full output ends with one line, of any length, t
 If all are, there's no section of district messages, and `--only messages` prints nothing, not even a
 line break, and exits with 0.
 
+## Limits
+- A part of the day goes by its worst hour. So one bad hour can make a whole afternoon "heavy at
+  times". And after a morning that began severe, the air may be "down to heavy" just as smog returns
+  after some clean hours.
+- One message with no room stops them all. The command then prints no text, says how many characters
+  the message needs, and exits with 1. That isn't clean air, so check the exit code before you take
+  no message for good news.
+- Without `--from`, nothing notices an old file, or one that has lost its first hours, since the
+  period just begins at the earliest row that's there.
+- A short text may tell of the final fall, and leave out a long spell of bad air that isn't a peak.
+- An alert's `hours` has no upper limit, and may be more than the period has. So a slip such as 2400
+  for 24 is accepted, and that alert isn't raised when it should be.
+
 ## What's proved, and what's tested
 It's proved that nothing is printed if a file is refused, or if any text that's asked for has no
 room. Then no district gets its message, however bad its air. So check the exit code before you take
@@ -185,7 +198,7 @@ These are only tested:
   So it's only tested that cutting a forecast short can't change an hour's band, and that alerts go
   by all the file's known hours on the near side of any long gap, in order of time.
 - That a setup with faulty alerts or advice is refused, as is a `--from` after the latest row, and
-  that each alert of a setup that's accepted can be raised.
+  that no alert of a setup that's accepted is always hidden by a later one.
 - That a message which is left out can't fail for lack of room.
 - The rest of what makes a detail a rise, a fall, steady or at times, which spells are peaks, and
   which districts are merged.
