@@ -1,15 +1,16 @@
 // These tests run the real main on a simulated machine.
+import json { Json }
 import random
 import server/scenarios { CommandResult, run_command, write_file }
 import ./alert_model
 import ./listener
 import ./made_up { Case, Grid, Limits }
-import ./samples
+import ./alerts { Alert }
+import ./drafts { Draft, Region, beijing }
+import ./template { Name }
 
-const beijing: Str = embed "../examples/beijing.json"
 const episode: Str = embed "../examples/episode.csv"
 const episode_texts: Str = embed "../examples/episode.txt"
-const chinese_setup: Str = embed "../examples/beijing-zh.json"
 const chinese_episode: Str = embed "../examples/episode-zh.csv"
 
 fn with_tool(scene: fn()) {
@@ -36,7 +37,7 @@ test "--only prints one kind of text, with no title" with scenarios {
 
 test "every word comes from the setup, so the texts can be in Chinese" with scenarios {
   with_tool(() => {
-    write_file("setup", chinese_setup)
+    write_file("setup", drafts.beijing_in_chinese)
     write_file("grid", chinese_episode)
     expect run_command("setup grid --only bulletin").stdout.lines()[..7] == [
       "北京市空气质量预报（1月8日上午至1月9日夜间）",
@@ -63,7 +64,7 @@ test "hours past the last row are missing, and not clean" with scenarios {
 
 test "a year can be told from the earliest hour that's read, and from the latest" with scenarios {
   with_tool(() => {
-    write_file("setup", beijing.replace(`"hours": 48`, `"hours": 8760`))
+    set_in_setup("hours", 8760)
     expect first_message("--from 0001-01-01T00:00")
       == "Dongcheng smog: No forecast from 00:00 on Monday (1 January) until 00:00 on Tuesday (1 January)."
     write_file("grid", episode + "9997-12-31T23:00{",".repeat(16)}\n")
@@ -74,14 +75,15 @@ test "a year can be told from the earliest hour that's read, and from the latest
 
 test "the shortest message still has the worst band" with scenarios {
   with_tool(() => {
-    write_file("setup", samples.without_alerts(beijing).replace(`"limit": 160`, `"limit": 29`))
+    write_file("setup", drafts.without_alerts().text())
+    set_in_setup("message.limit", 29)
     expect first_message() == "Dongcheng: heavy at worst."
   })
 }
 
 test "a setup whose lead could never say where or when is refused" with scenarios {
   with_tool(() => {
-    write_file("setup", beijing.replace(`"Pollution will be {band} in {places} {when}.", `, ""))
+    remove_from_setup("bulletin.worst.0")
     expect run_command("setup grid --only bulletin") == CommandResult {
       exit_code: 2,
       stderr: "smog: in the setup, \"bulletin.worst\": needs a first wording that has \{when}\n",
@@ -91,13 +93,9 @@ test "a setup whose lead could never say where or when is refused" with scenario
 
 test "a setup whose worst_known can't leave out its times is refused, even with no gaps"
     with scenarios {
-  (product, ending) = each(
-    ("bulletin", `known pollution: {band}.`),
-    ("radio", `know of is {band} pollution.`),
-    ("message", `worst known is {band}.`),
-  )
+  product = each("bulletin", "radio", "message")
   with_tool(() => {
-    change_setup(ending, "{ending} \{when}")
+    set_in_setup("{product}.worst_known.1", `Worst known: {band}, {when}.`)
     expect run_command("setup grid") == CommandResult {
       exit_code: 2,
       stderr: "smog: in the setup, \"{product}.worst_known\": needs a wording that has no \{when}\n",
@@ -107,7 +105,8 @@ test "a setup whose worst_known can't leave out its times is refused, even with 
 
 test "a limit with no room for the worst band fails, and nothing is printed" with scenarios {
   with_tool(() => {
-    write_file("setup", samples.without_alerts(beijing).replace(`"limit": 160`, `"limit": 26`))
+    write_file("setup", drafts.without_alerts().text())
+    set_in_setup("message.limit", 26)
     expect run_command("setup grid") == CommandResult {
       exit_code: 1,
       stderr: "smog: the message for Shijingshan needs at least 28 characters for what must be said, but its limit is 26\n",
@@ -135,7 +134,7 @@ test "bad input exits with 2, and says where it is" with scenarios {
 type Runs = List<(Text, Int)>
 
 // Writes a grid from Friday morning on.
-fn write_grid(names: [Str], columns: [Runs]) {
+fn write_grid(names: [Name], columns: [Runs]) {
   cells = columns.map(runs => runs.flat_map(((cell, hours)) => List.filled(hours, cell)))
   friday = Hour.read("2027-01-08T06:00") else panic("that's an hour")
   var grid = "time,{names.join(",")}\n"
@@ -146,25 +145,29 @@ fn write_grid(names: [Str], columns: [Runs]) {
   write_file("grid", grid)
 }
 
-// Writes Beijing's setup for just these districts, and their grid.
-fn write_districts(names: [Str], columns: [Runs]) {
+// Writes Beijing's setup for just these districts, and their grid. The period is as long as the
+// grid, and the only region is "all districts".
+fn write_districts(names: List<Name>, columns: [Runs]) {
   write_grid(names, columns)
-  (head, some(rest)) = beijing.cut_text(`"districts"`) else panic("it has districts")
-  (_, some(tail)) = rest.cut_text(`"comma"`) else panic("a comma follows its regions")
-  districts = "\"districts\": [\"{names.join(`", "`)}\"]"
-  regions = "\"regions\": [\{\"name\": \"all districts\", {districts}}]"
-  write_file("setup", "{head}{districts}, {regions}, \"comma\"{tail}")
-  change_setup(`"hours": 48`, "\"hours\": {columns[0].sum(run => run.1)}")
+  var draft = Draft(beijing)
+  draft.set("hours", columns[0].sum(((_, hours)) => hours))
+  draft.set("places.districts", names)
+  draft.set("places.regions", [Region { name: "all districts", districts: names }])
+  write_file("setup", draft.text())
 }
 
 fn write_three_districts(columns: [Runs]) {
   write_districts(["Daxing", "Haidian", "Miyun"], columns)
 }
 
-fn change_setup(from: Str, to: Str) {
-  text = scenarios.read_file("setup") else panic("there's a setup")
-  expect text.contains(from)
-  write_file("setup", text.replace(from, to))
+fn set_in_setup<T: Json>(path: Str, value: T) { change_setup(draft => draft.set(path, value)) }
+fn add_to_setup<T: Json>(path: Str, item: T) { change_setup(draft => draft.push(path, item)) }
+fn remove_from_setup(path: Str) { change_setup(draft => draft.remove(path)) }
+
+fn change_setup(change: fn(edit Draft)) {
+  var draft = Draft(scenarios.read_file("setup") else panic("there's a setup"))
+  change(edit draft)
+  write_file("setup", draft.text())
 }
 
 test "a lead has no times just if it's clean and they'd take in a missing hour" with scenarios {
@@ -174,8 +177,8 @@ test "a lead has no times just if it's clean and they'd take in a missing hour" 
       [("60", 6), ("", 18), ("60", 24)],
       [("20", 6), ("", 42)],
     ])
-    change_setup(`"clean_through": "low",`, "")
-    change_setup(`"limit": 160`, `"limit": 110`)
+    remove_from_setup("clean_through")
+    set_in_setup("message.limit", 110)
     expect run_command("setup grid --only messages").stdout.lines() == [
       "Daxing smog: worst known is minimal. No forecast from 07:00 on Friday until 05:00 on Sunday.",
       "Haidian smog: worst known is low, from Friday morning through Saturday night. Forecast has gaps.",
@@ -226,9 +229,9 @@ test "a lead that has no times takes the first such wording that fits, or fails"
     write_three_districts([[("20", 1), ("", 4), ("20", 1)], [("20", 6)], [("20", 6)]])
 
     // The wording with times is now the shortest.
-    wordings = "\"{full}\", \"{short}\"".replace("minimal", `{band}`)
-    change_setup(`"worst known is {band}."`, wordings)
-    change_setup(`"limit": 160`, "\"limit\": {limit}")
+    set_in_setup("message.worst_known.1", full.replace("minimal", `{band}`))
+    add_to_setup("message.worst_known", short.replace("minimal", `{band}`))
+    set_in_setup("message.limit", limit)
     ran = run_command("setup grid --only messages")
     expect CommandResult { ..ran, stdout: ran.stdout.cut('\n').0 } == expected
   })
@@ -237,7 +240,7 @@ test "a lead that has no times takes the first such wording that fits, or fails"
 test "a message's opening doesn't put back the times that a clean lead left out" with scenarios {
   with_tool(() => {
     write_three_districts([[("20", 1), ("", 46), ("20", 1)], [("20", 48)], [("20", 48)]])
-    change_setup(`"{places} smog:"`, `"{places}, {when}:"`)
+    set_in_setup("message.opening.0", `{places}, {when}:`)
     expect run_command("setup grid --only messages").stdout.lines() == [
       "Daxing: worst known is minimal. No forecast from 07:00 on Friday until 05:00 on Sunday. Level minimal from Friday morning until 07:00 on Friday.",
       "Haidian, from Friday (8 January) morning through Saturday (9 January) night: minimal from Friday morning through Saturday night.",
@@ -253,20 +256,20 @@ test "a message's opening has no times just if its lead is clean and any hour is
     each(("20", "Miyun:", "minimal"), ("75", "Miyun:", "low"), ("76", timed, "light"))
   with_tool(() => {
     write_districts(["Miyun"], [[("", 6), (cell, 10), ("", 8)]])
-    change_setup(`"{places} smog:"`, `"{places}, {when}:"`)
-    change_setup(
-      `"worst known is {band}, {when}."`,
-      `"the worst air in the hours for which we have a forecast is {band}, {when}."`,
+    set_in_setup("message.opening.0", `{places}, {when}:`)
+    set_in_setup(
+      "message.worst_known.0",
+      `the worst air in the hours for which we have a forecast is {band}, {when}.`,
     )
-    change_setup(`"Forecast has gaps {when}.", `, "")
-    change_setup(`"limit": 160`, `"limit": 120`)
+    remove_from_setup("message.gaps.0")
+    set_in_setup("message.limit", 120)
     expect first_message() == "{opening} worst known is {band}. Forecast has gaps."
   })
 }
 
 // Returns the radio script at this limit, between its opening and its closing.
 fn script_within(limit: Size) -> Text {
-  change_setup(`"limit": 700`, "\"limit\": {limit}")
+  set_in_setup("radio.limit", limit)
   script = run_command("setup grid --only radio").stdout
   rest = script.strip_prefix("Here is the smog forecast for Beijing. ") else panic("it opens")
   rest.strip_suffix(" That's the smog forecast.\n") else panic("it closes")
@@ -276,7 +279,7 @@ test "with room for one detail, the smog's return is told, and not the all-clear
   with_tool(() => {
     clearing: List<(Text, Int)> = [("300", 6), ("20", 24)]
     write_three_districts([[("300", 6), ("20", 18), ("200", 6)], clearing, clearing])
-    change_setup(`"clean_through": "low",`, "")
+    remove_from_setup("clean_through")
     expect script_within(220)
       == "Expect severe pollution in all districts on Friday morning. In Daxing, it builds to heavy on Saturday morning."
   })
@@ -311,7 +314,7 @@ test "news of clean air doesn't crowd out heavy smog" with scenarios {
   columns[7] = [("300", 6), ("20", 18), ("200", 11), ("20", 13)]
   six = "In Xicheng, Chaoyang, Haidian, Fengtai, Shijingshan and Fangshan"
   with_tool(() => {
-    write_grid(names.map(name => name[..]), columns)
+    write_grid(names, columns)
     expect script_within(700)
       == [
         "Expect severe pollution in Daxing on Friday morning.",
@@ -345,7 +348,7 @@ test "a merge leaves out no hour of heavy air" with scenarios {
         [("300", 6), ("", 24), ("200", 6), ("20", 12)],
       ],
     )
-    change_setup(`{"name": "all districts", "districts": ["Daxing", "Miyun"]}`, "")
+    remove_from_setup("places.regions.0")
     expect run_command("setup grid --only bulletin").stdout.lines() == [
       "Beijing smog bulletin, from Friday (8 January) morning through Saturday (9 January) night.",
       "Where there is a forecast, pollution will peak at severe levels in Daxing and Miyun on Friday morning.",
@@ -393,8 +396,8 @@ fn write_three_alerts() {
       [("60", 16), ("200", 11), ("20", 21)],
     ],
   )
-  south = `{"name": "the south", "districts": ["Fangshan", "Daxing", "Tongzhou"]}`
-  change_setup(`"regions": [`, "\"regions\": [{south}, ")
+  south = Region { name: "the south", districts: ["Fangshan", "Daxing", "Tongzhou"] }
+  add_to_setup("places.regions", south)
 }
 
 test "alerts follow the lead, highest first, each with its advice" with scenarios {
@@ -442,9 +445,9 @@ test "room goes to the highest alert first, and no detail follows a short one" w
 test "a detail that would fit is left out if an alert isn't in its first wording" with scenarios {
   with_tool(() => {
     write_districts(["Daxing"], [[("200", 12), ("20", 4)]])
-    change_setup(
-      `"{alert} alert {when}."`,
-      `"The city's government has declared a {alert} alert, in force {when}."`,
+    set_in_setup(
+      "message.alert.0",
+      `The city's government has declared a {alert} alert, in force {when}.`,
     )
     expect first_message()
       == "Daxing smog: heavy from Friday morning through Friday afternoon. Yellow alert. Limit time outdoors."
@@ -495,8 +498,8 @@ test "room goes to the lead, the alerts, the notice, the advice, the opening and
         [("200", 23), ("", 1)],
         [("", 1), ("200", 11), ("20", 12)],
       ])
-      change_setup(`"That's the smog forecast."`, `"That's the smog forecast.", "That's all."`)
-      change_setup(`"limit": 700`, "\"limit\": {least + slack}")
+      add_to_setup("radio.closing", "That's all.")
+      set_in_setup("radio.limit", least + slack)
       expect run_command("setup grid --only radio").stdout == "{told.join(" ")}\n"
     }
   )
@@ -516,7 +519,7 @@ test "a short dip or missing hours neither end a stretch nor count toward it" wi
         [("200", 12), ("20", 6), ("200", 24), ("20", 6)],
       ],
     )
-    change_setup(`"limit": 160`, `"limit": 200`)
+    set_in_setup("message.limit", 200)
     expect run_command("setup grid --only messages").stdout.lines() == [
       "Daxing smog: heavy from Friday morning through Saturday morning. Orange alert from Friday morning through Saturday morning. Wear a mask outside.",
       "Fangshan smog: heavy from Friday morning through Friday night. Yellow alert from Friday morning through Friday night. Limit time outdoors. Down to minimal from Saturday morning through Saturday night.",
@@ -541,7 +544,7 @@ test "rows outside the period count toward a stretch that's in it" with scenario
         [("60", 48), ("200", 24)],
       ],
     )
-    change_setup(`"hours": 72`, `"hours": 24`)
+    set_in_setup("hours", 24)
     expect run_command("setup grid --only messages --from 2027-01-09T06:00").stdout.lines() == [
       "Fangshan smog: heavy on Saturday morning. Orange alert on Saturday morning. Wear a mask outside. Down to minimal from Saturday afternoon through Saturday night.",
       "Daxing smog: heavy on Saturday morning. Orange alert on Saturday morning. Wear a mask outside. Down to minimal from Saturday afternoon through Saturday night.",
@@ -564,7 +567,7 @@ test "month-old smog raises no alert on a clean day" with scenarios {
   with_tool(() => {
     write_districts(["Daxing"], [[("300", 24), (cell, 721), ("20", 23)]])
     if not has_empty_rows { drop_empty_rows() }
-    change_setup(`"hours": 768`, `"hours": 24`)
+    set_in_setup("hours", 24)
     expect first_message("--from 2027-02-08T06:00")
       == "Daxing smog: worst known is minimal, from 07:00 on Monday through Monday night. No forecast from Monday morning until 07:00 on Monday."
   })
@@ -583,7 +586,7 @@ test "old smog raises no alert for a period that's all missing" with scenarios {
 test "missing hours in the period never count toward a long gap" with scenarios {
   with_tool(() => {
     write_districts(["Daxing"], [[("300", 12), ("", 47 + 60 + 47), ("300", 12)]])
-    change_setup(`"hours": 178`, `"hours": 60`)
+    set_in_setup("hours", 60)
     expect first_message("--from 2027-01-10T17:00").starts_with("Daxing smog: Red alert from")
   })
 }
@@ -601,7 +604,7 @@ test "smog counts across 47 missing hours on each side of the period, but not ac
       ],
     )
     drop_empty_rows()
-    change_setup(`"hours": 150`, `"hours": 6`)
+    set_in_setup("hours", 6)
     expect run_command("setup grid --only messages --from 2027-01-11T06:00").stdout.lines() == [
       "Daxing smog: severe on Monday morning.",
       "Miyun smog: severe on Monday morning. Red alert on Monday morning. Stay indoors, windows shut.",
@@ -622,7 +625,7 @@ test "an alert stands where the lead would, if the last known hours are smog bef
     with scenarios {
   with_tool(() => {
     write_districts(["Daxing"], [[("300", 25), ("", 48)]])
-    change_setup(`"hours": 73`, `"hours": 48`)
+    set_in_setup("hours", 48)
     expect first_message("--from 2027-01-11T06:00")
       == "Daxing smog: Red alert from Monday morning through Tuesday night. Stay indoors, windows shut. No forecast from Monday morning through Tuesday night."
   })
@@ -633,7 +636,7 @@ test "a --from that's later than the latest row is refused, with alerts or witho
   arguments = each("", "--only bulletin", "--only messages", "--skip-clean")
   with_tool(() => {
     write_districts(["Daxing"], [[("300", 24)]])
-    if not has_alerts { write_file("setup", samples.without_alerts(beijing)) }
+    if not has_alerts { write_file("setup", drafts.without_alerts().text()) }
     expect run_command("setup grid --from 2027-01-09T05:00 {arguments}").exit_code == 0
     expect run_command("setup grid --from 2027-01-09T06:00 {arguments}") == CommandResult {
       exit_code: 2,
@@ -645,9 +648,9 @@ test "a --from that's later than the latest row is refused, with alerts or witho
 test "the shortest message still has its alert and advice, or else it fails" with scenarios {
   with_tool(() => {
     write_districts(["Daxing"], [[("60", 6), ("200", 6), ("300", 24), ("20", 12)]])
-    change_setup(`"limit": 160`, `"limit": 49`)
+    set_in_setup("message.limit", 49)
     expect first_message() == "Daxing: severe at worst. Red alert. Stay indoors."
-    change_setup(`"limit": 49`, `"limit": 48`)
+    set_in_setup("message.limit", 48)
     expect run_command("setup grid --only messages") == CommandResult {
       exit_code: 1,
       stderr: "smog: the message for Daxing needs at least 49 characters for what must be said, but its limit is 48\n",
@@ -668,8 +671,8 @@ test "the districts that get no message are named in a last section" with scenar
         [("20", 24)],
       ],
     )
-    north = `{"name": "the far north", "districts": ["Huairou", "Miyun", "Yanqing"]}`
-    change_setup(`"regions": [`, "\"regions\": [{north}, ")
+    north = Region { name: "the far north", districts: ["Huairou", "Miyun", "Yanqing"] }
+    add_to_setup("places.regions", north)
     expect run_command("setup grid --skip-clean").stdout.lines() == [
       "== Bulletin ==",
       "Beijing smog bulletin, from Friday (8 January) morning through Friday (8 January) night.",
@@ -727,7 +730,7 @@ test "one hour that's worse than clean keeps a message" with scenarios {
 test "worse air outside the period keeps no message, and then nothing is printed" with scenarios {
   with_tool(() => {
     write_districts(["Daxing", "Miyun"], [[("100", 24), ("50", 24)], [("20", 48)]])
-    change_setup(`"hours": 48`, `"hours": 24`)
+    set_in_setup("hours", 24)
     expect run_command("setup grid --only messages --from 2027-01-09T06:00 --skip-clean")
       == CommandResult {}
   })
@@ -736,7 +739,7 @@ test "worse air outside the period keeps no message, and then nothing is printed
 test "by default only the first band is clean, so low air keeps its messages" with scenarios {
   with_tool(() => {
     write_districts(["Daxing", "Miyun"], [[("50", 24)], [("36", 24)]])
-    change_setup(`"clean_through": "low",`, "")
+    remove_from_setup("clean_through")
     expect run_command("setup grid --skip-clean").stdout.lines() == [
       "== Bulletin ==",
       "Beijing smog bulletin, from Friday (8 January) morning through Friday (8 January) night.",
@@ -755,12 +758,12 @@ test "by default only the first band is clean, so low air keeps its messages" wi
 test "a message that's left out needs no room, and one that's kept still does" with scenarios {
   with_tool(() => {
     write_districts(["Shijingshan", "Miyun"], [[("20", 24)], [("100", 24)]])
-    change_setup(`"limit": 160`, `"limit": 22`)
+    set_in_setup("message.limit", 22)
     expect run_command("setup grid --only messages").exit_code == 1
     expect run_command("setup grid --only messages --skip-clean")
       == CommandResult { stdout: "Miyun: light at worst.\n" }
     expect run_command("setup grid --skip-clean").exit_code == 0
-    change_setup(`"limit": 22`, `"limit": 21`)
+    set_in_setup("message.limit", 21)
     expect run_command("setup grid --skip-clean") == CommandResult {
       exit_code: 1,
       stderr: "smog: the message for Miyun needs at least 22 characters for what must be said, but its limit is 21\n",
@@ -786,7 +789,7 @@ test "an alert keeps a message, even if the whole period is a clean dip in the s
       ["Daxing", "Miyun"],
       [[("300", 24), ("20", 2), ("300", 4)], [("300", 24), ("20", 3), ("300", 3)]],
     )
-    change_setup(`"hours": 30`, `"hours": 2`)
+    set_in_setup("hours", 2)
     expect run_command("setup grid --only messages --from 2027-01-09T06:00 --skip-clean").stdout
       == "Daxing smog: minimal from Saturday morning until 08:00 on Saturday. Red alert from Saturday morning until 08:00 on Saturday. Stay indoors, windows shut.\n"
   })
@@ -794,36 +797,32 @@ test "an alert keeps a message, even if the whole period is a clean dip in the s
 
 test "a faulty alert is refused, even if the air is clean and its text isn't asked for"
     with scenarios {
-  (from, to, reason) = each(
-    (
-      `"Orange": ["If you're there, wear a mask outside.", "Wear a mask."],`,
-      "",
-      `"radio.advice": needs a wording for "Orange"`,
-    ),
-    (`"heavy", "hours": 12`, `"low", "hours": 12`, `"alerts[0].band": "low" is clean`),
-  )
-  arguments = each("", "--skip-clean")
+  command = "setup grid --only messages {each("", "--skip-clean")}"
   with_tool(() => {
     write_districts(["Daxing"], [[("20", 48)]])
-    change_setup(from, to)
-    expect run_command("setup grid --only messages {arguments}")
-      == CommandResult { exit_code: 2, stderr: "smog: in the setup, {reason}\n" }
-  })
-}
+    remove_from_setup("radio.advice.Orange")
+    expect run_command(command) == CommandResult {
+      exit_code: 2,
+      stderr: "smog: in the setup, \"radio.advice\": needs a wording for \"Orange\"\n",
+    }
 
-// Gives the setup these alerts, each as its name, its band and its hours.
-fn change_alerts(alerts: [(Str, Str, Int)]) {
-  (_, some(rest)) = beijing.cut_text(`"alerts": [`) else panic("it has alerts")
-  listed = alerts.map(
-    ((name, band, hours)) => "\{\"name\": \"{name}\", \"band\": \"{band}\", \"hours\": {hours}}"
-  )
-  change_setup(rest.cut(']').0, listed.join(", "))
+    write_districts(["Daxing"], [[("20", 48)]])
+    set_in_setup("alerts.0.band", "low")
+    expect run_command(command) == CommandResult {
+      exit_code: 2,
+      stderr: "smog: in the setup, \"alerts[0].band\": \"low\" is clean\n",
+    }
+  })
 }
 
 test "alerts that are listed highest first are refused" with scenarios {
   with_tool(() => {
     write_districts(["Daxing"], [[("300", 48)]])
-    change_alerts([("Red", "severe", 24), ("Orange", "heavy", 24), ("Yellow", "heavy", 12)])
+    set_in_setup("alerts", [
+      Alert { name: "Red", band: "severe", hours: 24 },
+      Alert { name: "Orange", band: "heavy", hours: 24 },
+      Alert { name: "Yellow", band: "heavy", hours: 12 },
+    ])
     expect run_command("setup grid --only messages") == CommandResult {
       exit_code: 2,
       stderr: "smog: in the setup, \"alerts[0]\": \"Red\" could never be raised, since a later alert has the same or a milder band, and the same or fewer hours; alerts go lowest first\n",
@@ -838,7 +837,11 @@ test "a later alert may have a milder band with more hours, or a worse one with 
       ["Daxing", "Miyun", "Pinggu"],
       [[("300", 48)], [("300", 6), ("20", 42)], [("200", 12), ("20", 36)]],
     )
-    change_alerts([("Yellow", "heavy", 12), ("Orange", "severe", 6), ("Red", "heavy", 48)])
+    set_in_setup("alerts", [
+      Alert { name: "Yellow", band: "heavy", hours: 12 },
+      Alert { name: "Orange", band: "severe", hours: 6 },
+      Alert { name: "Red", band: "heavy", hours: 48 },
+    ])
     expect run_command("setup grid --only messages").stdout.lines() == [
       "Daxing smog: severe from Friday morning through Saturday night. Red alert from Friday morning through Saturday night. Stay indoors, windows shut.",
       "Miyun smog: severe on Friday morning. Orange alert on Friday morning. Wear a mask outside. Down to minimal from Friday afternoon through Saturday night.",

@@ -31,15 +31,3 @@ pub fn districts(pictures: [Str]) -> List<District> {
     readings: readings(pictures[at]),
   })
 }
-
-// Returns an example setup with no alerts, and none of their phrases.
-pub fn without_alerts(setup: Str) -> Text {
-  var text: Text = setup
-  for (start, end) in [(`"alerts":`, "],"), (`"alert":`, "],"), (`"advice":`, "},")] {
-    while text.cut_text(start) is (head, some(field)) {
-      text = "{head}{field.cut_text(end).1 else panic("another field follows")}"
-    }
-  }
-
-  text
-}

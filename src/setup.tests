@@ -1,12 +1,21 @@
-import ./samples
+import ./drafts { Draft, beijing }
 
-const beijing: Str = embed "../examples/beijing.json"
+fn complaint_about(text: Str) -> Text {
+  _ = parse(text) catch e { return "{e}" }
+  "nothing"
+}
 
-// Returns what's wrong with Beijing's setup once `from` is replaced by `to`.
+// Returns what's wrong with Beijing's setup once the words `from` are replaced by `to`.
 fn complaint(from: Str, to: Str) -> Text {
   expect beijing.contains(from)
-  _ = parse(beijing.replace(from, to)) catch e { return "{e}" }
-  "nothing"
+  complaint_about(beijing.replace(from, to))
+}
+
+// Returns what's wrong with Beijing's setup after a change to its fields.
+fn complaint_after(change: fn(edit Draft)) -> Text {
+  var draft = Draft(beijing)
+  change(edit draft)
+  complaint_about(draft.text())
 }
 
 test "Beijing's setup is read" {
@@ -18,9 +27,9 @@ test "the bands are clean through the one that's named, or else just the first i
   expect parse(beijing).worst_clean() == 1
   expect parse(beijing.replace(`"clean_through": "low",`, "")).worst_clean() == 0
   for band, step in parse(beijing).bands {
-    named = samples.without_alerts(beijing)
-      .replace(`"clean_through": "low"`, "\"clean_through\": \"{step.name}\"")
-    expect parse(named).worst_clean() == band
+    var draft = drafts.without_alerts()
+    draft.set("clean_through", step.name)
+    expect parse(draft.text()).worst_clean() == band
   }
 }
 
@@ -166,34 +175,20 @@ test "advice is one or more wordings with no slots" {
     == "\"message.advice.*, line {line}\": needs a wording"
 }
 
-// Returns what's wrong with Beijing's setup once the value at `path` has been changed.
-fn complaint_after(path: [Str], change: fn(edit json.Tree)) -> Text {
-  var tree = json.parse(beijing).tree()
-  change_at(edit tree, path, change)
-  complaint(beijing, tree.json())
-}
-
-fn change_at(edit tree: json.Tree, path: [Str], change: fn(edit json.Tree)) {
-  name = path.first() else return change(edit tree)
-  var inner = tree.remove(name) else panic("the setup has that field")
-  change_at(edit inner, path[1..], change)
-  expect tree.put(name, inner)
-}
-
 test "each kind of text needs an alert phrase, and advice for just the alerts" {
   style = each("bulletin", "radio", "message")
-  expect complaint_after([style], fields => _ = fields.remove("alert"))
+  expect complaint_after(draft => draft.remove("{style}.alert"))
     == "\"{style}.alert\": is needed, since there are alerts"
-  expect complaint_after([style], fields => _ = fields.remove("advice"))
+  expect complaint_after(draft => draft.remove("{style}.advice"))
     == "\"{style}.advice\": needs a wording for \"Yellow\""
-  expect complaint_after([style, "advice"], advice => _ = advice.remove("Orange"))
+  expect complaint_after(draft => draft.remove("{style}.advice.Orange"))
     == "\"{style}.advice\": needs a wording for \"Orange\""
-  expect complaint_after([style, "advice"], advice => _ = advice.put("Blue", :list([:text("Go.")])))
+  expect complaint_after(draft => draft.push("{style}.advice.Blue", "Go."))
     == "\"{style}.advice\": \"Blue\" isn't one of the alerts"
 }
 
 test "a setup needs no alerts, but then it can't have advice" {
-  expect parse(samples.without_alerts(beijing)).alerts.is_empty()
-  expect complaint_after(["alerts"], all => all = :list([]))
+  expect parse(drafts.without_alerts().text()).alerts.is_empty()
+  expect complaint_after(draft => draft.set("alerts", List<alerts.Alert>()))
     == `"bulletin.advice": "Yellow" isn't one of the alerts`
 }
