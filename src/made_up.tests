@@ -22,6 +22,7 @@ pub data Case {
   size: Int,
   lasting_hours: Int,
   values: List<List<Int?>>,  // Each district has one for each hour, or none if that's missing.
+  similar_hours: Int = 6,
   worst_clean: Int = 0,
   alerts: List<Alert> = [],
   outside: Outside? = none,
@@ -167,7 +168,7 @@ fn made_up_values(edit rng: random.Rng, districts: Int, hours: Int) -> List<List
   values
 }
 
-pub fn Case.setup(self, limits: Limits, similar_hours: Int) -> Text {
+pub fn Case.setup(self, limits: Limits) -> Text {
   regions = @regions.map(
     letters => "\{\"name\": \"{letters.lower_ascii()}\", \"districts\": {json_names(letters)}}"
   )
@@ -192,7 +193,7 @@ pub fn Case.setup(self, limits: Limits, similar_hours: Int) -> Text {
     ("districts", json_names(@districts)),
     ("regions", "[{regions.join(",")}]"),
     ("parts", "[{parts.join(",")}]"),
-    ("similar_hours", "{similar_hours}"),
+    ("similar_hours", "{@similar_hours}"),
     ("bulletin_limit", "{limits.bulletin}"),
     ("radio_limit", "{limits.radio}"),
     ("message_limit", "{limits.message}"),

@@ -3,7 +3,7 @@ import json { Json }
 import random
 import server/scenarios { CommandResult, run_command, write_file }
 import ./alert_model
-import ./listener
+import ./listener { Heard }
 import ./made_up { Case, Grid, Limits }
 import ./alerts { Alert }
 import ./drafts { Draft, Region, beijing }
@@ -891,8 +891,8 @@ test "damaged input is written or refused, and never crashes" (
 
 data Texts { bulletin: Text, radio: Text, messages: List<Text> }
 
-fn texts_for(case: Case, grid: Grid, limits: Limits, similar_hours: Int) -> Texts {
-  write_file("setup", case.setup(limits, similar_hours))
+fn texts_for(case: Case, grid: Grid, limits: Limits) -> Texts {
+  write_file("setup", case.setup(limits))
   write_file("grid", grid.csv)
   ran = run_command("setup grid {grid.arguments}")
   expect ran.exit_code == 0 and ran.stderr == ""
@@ -907,6 +907,26 @@ fn check_texts(case: Case, texts: Texts, limits: Limits) {
   expect texts.messages.size == case.districts.size
   for at, text in texts.messages {
     listener.check_text(case, "message", case.districts[at..at + 1], text, limits.message)
+  }
+}
+
+// At each of these lengths, checks each text that tells of a district against its story, which is
+// its own message with room for everything.
+fn check_against_stories(
+  case: Case,
+  grid: Grid,
+  lengths: [Limits],
+  check: fn(Case, [Heard], u8, [Heard]),
+) {
+  exact = Case { ..case, similar_hours: 0 }
+  stories = texts_for(exact, grid, roomy).messages.map(text => listener.hear_all(case, text))
+  for limits in lengths {
+    texts = texts_for(case, grid, limits)
+    for at, district in case.districts.bytes {
+      for text in [texts.bulletin, texts.radio, texts.messages[at]] {
+        check(case, listener.hear_all(case, text), district, stories[at])
+      }
+    }
   }
 }
 
@@ -931,10 +951,10 @@ test "every sentence is true of the numbers, at any length" (
   message: Limit,
   similar_hours: Tolerance,
 ) with scenarios {
-  case = made_up.case(seed)
+  case = Case { ..made_up.case(seed), similar_hours }
   with_tool(() => {
     limits = Limits { bulletin, radio, message }
-    check_texts(case, texts_for(case, case.grid(grid_seed), limits, similar_hours), limits)
+    check_texts(case, texts_for(case, case.grid(grid_seed), limits), limits)
   })
 }
 
@@ -957,7 +977,7 @@ test "at any length, a text has just its districts' alerts, and each one's advic
   case = made_up.case_with_alerts(seed)
   with_tool(
     () => for limits in [tight_limits(case, slack), roomy] {
-      check_texts(case, texts_for(case, case.grid(grid_seed), limits, 6), limits)
+      check_texts(case, texts_for(case, case.grid(grid_seed), limits), limits)
     }
   )
 }
@@ -965,7 +985,7 @@ test "at any length, a text has just its districts' alerts, and each one's advic
 test "alerts go by just the hours on the near side of any long gap" (seed: u64, grid_seed: u64)
     with scenarios {
   case = made_up.case_with_long_gaps(seed)
-  with_tool(() => check_texts(case, texts_for(case, case.grid(grid_seed), roomy, 6), roomy))
+  with_tool(() => check_texts(case, texts_for(case, case.grid(grid_seed), roomy), roomy))
 }
 
 test "a setup is accepted just if each of its alerts can be raised" (seed: u64) with scenarios {
@@ -978,7 +998,7 @@ test "a setup is accepted just if each of its alerts can be raised" (seed: u64) 
   with_tool(
     () => for name, case in cases {
       grid = case.grid(seed)
-      write_file("setup", case.setup(roomy, 6))
+      write_file("setup", case.setup(roomy))
       write_file("grid", grid.csv)
       ran = run_command("setup grid --only messages {grid.arguments}")
       if first_lost is some(lost) {
@@ -994,7 +1014,7 @@ test "with room for everything, alerts change no other sentence" (seed: u64) wit
   case = made_up.case_with_alerts(seed)
   with_tool(() => {
     [alerted, plain] = [case, Case { ..case, alerts: [] }].map(version => {
-      texts = texts_for(version, case.grid(seed), roomy, 6)
+      texts = texts_for(version, case.grid(seed), roomy)
       ([texts.bulletin, texts.radio] + texts.messages).flat_map(
         text => listener.hear_all(case, text)
       )
@@ -1011,14 +1031,14 @@ test "a limit is refused only if it has no room for what must be said" (seed: u6
   radio = listener.barest_text(case, "radio", case.districts)
   least = least_limits(case)
   with_tool(() => {
-    texts = texts_for(case, grid, least, 6)
+    texts = texts_for(case, grid, least)
     expect texts.bulletin == bulletin and texts.radio == radio
     for (needed, limits) in [
       (least.bulletin, Limits { ..least, bulletin: least.bulletin - 1 }),
       (least.radio, Limits { ..least, radio: least.radio - 1 }),
       (least.message, Limits { ..least, message: least.message - 1 }),
     ] {
-      write_file("setup", case.setup(limits, 6))
+      write_file("setup", case.setup(limits))
       ran = run_command("setup grid {grid.arguments}")
       expect ran.exit_code == 1 and ran.stdout == ""
       expect ran.stderr.contains("needs at least {needed} characters")
@@ -1030,9 +1050,9 @@ const roomy = Limits { bulletin: 100_000, radio: 100_000, message: 100_000 }
 
 test "with room for everything and only exact merges, every hour is told" (seed: u64)
     with scenarios {
-  case = made_up.case(seed)
+  case = Case { ..made_up.case(seed), similar_hours: 0 }
   with_tool(() => {
-    said = listener.hear_all(case, texts_for(case, case.grid(seed), roomy, 0).bulletin)[1..]
+    said = listener.hear_all(case, texts_for(case, case.grid(seed), roomy).bulletin)[1..]
     for district in case.districts.bytes {
       for at, band in case.bands(district) {
         expect said.any(
@@ -1050,9 +1070,9 @@ test "with room for everything, each hour of a district's worst air is told, how
   seed: u64,
   similar_hours: Tolerance,
 ) with scenarios {
-  case = made_up.case(seed)
+  case = Case { ..made_up.case(seed), similar_hours }
   with_tool(() => {
-    said = listener.hear_all(case, texts_for(case, case.grid(seed), roomy, similar_hours).bulletin)
+    said = listener.hear_all(case, texts_for(case, case.grid(seed), roomy).bulletin)
     for district in case.districts.bytes {
       bands = case.bands(district)
       for at, band in bands {
@@ -1068,9 +1088,9 @@ test "with room for everything, each hour of a spell that isn't clean is told, h
   seed: u64,
   similar_hours: Tolerance,
 ) with scenarios {
-  case = made_up.case(seed)
+  case = Case { ..made_up.case(seed), similar_hours }
   with_tool(() => {
-    texts = texts_for(case, case.grid(seed), roomy, similar_hours)
+    texts = texts_for(case, case.grid(seed), roomy)
     said = listener.hear_all(case, texts.bulletin)
     for at, district in case.districts.bytes {
       for spell in listener.spells_in(case, texts.messages[at]) {
@@ -1087,9 +1107,9 @@ test "no detail carries bad air on into a district's later clean spell, however 
   seed: u64,
   similar_hours: Tolerance,
 ) with scenarios {
-  case = made_up.case(seed)
+  case = Case { ..made_up.case(seed), similar_hours }
   with_tool(() => {
-    texts = texts_for(case, case.grid(seed), roomy, similar_hours)
+    texts = texts_for(case, case.grid(seed), roomy)
     said = listener.hear_all(case, texts.bulletin)
     for at, district in case.districts.bytes {
       listener.check_stops(case, said, district, listener.spells_in(case, texts.messages[at]))
@@ -1101,7 +1121,7 @@ test "with room for everything, only a clean lead over a missing hour has no tim
     with scenarios {
   case = made_up.case(seed)
   with_tool(() => {
-    texts = texts_for(case, case.grid(seed), roomy, 6)
+    texts = texts_for(case, case.grid(seed), roomy)
     for text in [texts.bulletin, texts.radio] + texts.messages {
       [opening, lead, ..] = listener.hear_all(case, text) else panic("a text has two sentences")
       expect lead.is_short() == listener.is_untimed(case, opening.districts)
@@ -1115,20 +1135,10 @@ test "at any length, a text with a fall has each later peak there that isn't cle
   seed: u64,
   similar_hours: Tolerance,
 ) with scenarios {
-  case = made_up.case(seed)
-  grid = case.grid(seed)
-  with_tool(() => {
-    stories = texts_for(case, grid, roomy, 0).messages.map(text => listener.hear_all(case, text))
-    for limit in [200, 300, 450] {
-      limits = Limits { bulletin: limit, radio: 2 * limit, message: limit }
-      texts = texts_for(case, grid, limits, similar_hours)
-      for at, district in case.districts.bytes {
-        for text in [texts.bulletin, texts.radio, texts.messages[at]] {
-          listener.check_returns(case, listener.hear_all(case, text), district, stories[at])
-        }
-      }
-    }
-  })
+  case = Case { ..made_up.case(seed), similar_hours }
+  lengths =
+    [200, 300, 450].map(limit => Limits { bulletin: limit, radio: 2 * limit, message: limit })
+  with_tool(() => check_against_stories(case, case.grid(seed), lengths, listener.check_returns))
 }
 
 test "at any length, a text with a detail on clean air has each peak that isn't clean" (
@@ -1136,26 +1146,20 @@ test "at any length, a text with a detail on clean air has each peak that isn't 
   similar_hours: Tolerance,
 ) with scenarios {
   // Of the four bands, these leave one or two that are neither clean nor the worst.
-  case = Case { ..made_up.case(seed), worst_clean: each(0, 1) }
-  grid = case.grid(seed)
-  with_tool(() => {
-    stories = texts_for(case, grid, roomy, 0).messages.map(text => listener.hear_all(case, text))
-    for limit in 150..=550 by 100 {
-      limits = Limits { bulletin: limit, radio: limit + 100, message: limit }
-      texts = texts_for(case, grid, limits, similar_hours)
-      for at, district in case.districts.bytes {
-        for text in [texts.bulletin, texts.radio, texts.messages[at]] {
-          listener.check_peaks(case, listener.hear_all(case, text), district, stories[at])
-        }
-      }
-    }
+  case = Case { ..made_up.case(seed), similar_hours, worst_clean: each(0, 1) }
+  lengths = [150, 250, 350, 450, 550].map(limit => Limits {
+    bulletin: limit,
+    radio: limit + 100,
+    message: limit,
   })
+
+  with_tool(() => check_against_stories(case, case.grid(seed), lengths, listener.check_peaks))
 }
 
 test "each trend goes by the air that lasts" (seed: u64) with scenarios {
   case = made_up.case(seed)
   with_tool(
-    () => for at, text in texts_for(case, case.grid(seed), roomy, 6).messages {
+    () => for at, text in texts_for(case, case.grid(seed), roomy).messages {
       for heard in listener.hear_all(case, text) {
         if heard.is_on_air() { listener.check_trend(case, heard, case.districts[at]) }
       }
@@ -1166,7 +1170,7 @@ test "each trend goes by the air that lasts" (seed: u64) with scenarios {
 test "a dip that doesn't last isn't mentioned" (seed: u64) with scenarios {
   case = made_up.case(seed)
   with_tool(
-    () => for at, text in texts_for(case, case.grid(seed), roomy, 6).messages {
+    () => for at, text in texts_for(case, case.grid(seed), roomy).messages {
       bands = case.bands(case.districts[at])
       details = listener.hear_all(case, text).filter(heard => heard.is_on_air())
       for early in details {
@@ -1194,7 +1198,8 @@ test "the setup's similar_hours says how far apart merged districts may be" with
 
   with_tool(() => {
     rises = [7, 8].map(similar_hours => {
-      said = listener.hear_all(case, texts_for(case, case.grid(0), roomy, similar_hours).bulletin)
+      texts = texts_for(Case { ..case, similar_hours }, case.grid(0), roomy)
+      said = listener.hear_all(case, texts.bulletin)
       said.filter(heard => heard.kind == "rise").map(heard => heard.districts).join(" ")
     })
 
@@ -1206,7 +1211,7 @@ test "the texts don't depend on how the grid is written" (seed: u64, one: u64, o
     with scenarios {
   case = each(made_up.case(seed), made_up.case_with_alerts(seed))
   with_tool(() => {
-    expect texts_for(case, case.grid(one), roomy, 6) == texts_for(case, case.grid(other), roomy, 6)
+    expect texts_for(case, case.grid(one), roomy) == texts_for(case, case.grid(other), roomy)
   })
 }
 
@@ -1217,7 +1222,7 @@ test "--skip-clean leaves out and names just the all-clear districts, and change
   case = each(made_up.case(seed), made_up.case_with_alerts(seed))
   grid = case.grid(seed)
   with_tool(() => {
-    usual = texts_for(case, grid, tight_limits(case, slack), 6)
+    usual = texts_for(case, grid, tight_limits(case, slack))
     var messages = "", left_out = ""
     for at, district in case.districts.bytes {
       if listener.is_all_clear(case, district) {
