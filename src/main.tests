@@ -1,27 +1,36 @@
 // These tests run the real main on a simulated machine.
-import json { Json }
 import server/scenarios { CommandResult, run_command, write_file }
 import ./alerts { Alert }
-import ./drafts { Draft, Region, beijing }
-import ./template { Name }
+import ./drafts { Region, beijing }
+import ./scenes/machine {
+  Runs, add_to_setup, drop_empty_rows, first_message, read_grid, remove_from_setup, script_within,
+  set_in_setup, write_districts, write_grid, write_three_districts,
+}
+
+with scenarios
 
 const episode: Str = embed "../examples/episode.csv"
 const episode_texts: Str = embed "../examples/episode.txt"
 const chinese_episode: Str = embed "../examples/episode-zh.csv"
 
+// The machine starts with Beijing's example, in the files "setup" and "grid".
 pub fn with_tool(scene: fn()) {
   scenarios.run(main, autostart: false, files: [("setup", beijing), ("grid", episode)], scene)
 }
 
-fn first_message(arguments: Str = "") -> Text {
-  run_command("setup grid --only messages {arguments}").stdout.lines()[0]
+// Changes one byte of a valid input, or cuts the input off there.
+fn damaged(text: Str, position: u16, new_byte: u8?) -> List<u8> {
+  var bytes = copy text.bytes
+  at = Int(position) % bytes.size
+  if new_byte is some(byte) { bytes[at] = byte } else { bytes.truncate(at) }
+  bytes
 }
 
-test "the example is written as examples/episode.txt shows" with scenarios {
+test "the example is written as examples/episode.txt shows" {
   with_tool(() => expect run_command("setup grid") == CommandResult { stdout: episode_texts })
 }
 
-test "--only prints one kind of text, with no title" with scenarios {
+test "--only prints one kind of text, with no title" {
   with_tool(() => {
     [bulletin, radio, messages] = ["bulletin", "radio", "messages"].map(
       name => run_command("setup grid --only {name}").stdout
@@ -31,7 +40,7 @@ test "--only prints one kind of text, with no title" with scenarios {
   })
 }
 
-test "every word comes from the setup, so the texts can be in Chinese" with scenarios {
+test "every word comes from the setup, so the texts can be in Chinese" {
   with_tool(() => {
     write_file("setup", drafts.beijing_in_chinese)
     write_file("grid", chinese_episode)
@@ -48,7 +57,7 @@ test "every word comes from the setup, so the texts can be in Chinese" with scen
   })
 }
 
-test "hours past the last row are missing, and not clean" with scenarios {
+test "hours past the last row are missing, and not clean" {
   with_tool(() => {
     expect first_message("--from 2027-01-09T22:00")
       == "Dongcheng smog: worst known is minimal, on Saturday night. No forecast from Sunday morning through Monday evening."
@@ -58,7 +67,7 @@ test "hours past the last row are missing, and not clean" with scenarios {
   })
 }
 
-test "a year can be told from the earliest hour that's read, and from the latest" with scenarios {
+test "a year can be told from the earliest hour that's read, and from the latest" {
   with_tool(() => {
     set_in_setup("hours", 8760)
     expect first_message("--from 0001-01-01T00:00")
@@ -69,7 +78,7 @@ test "a year can be told from the earliest hour that's read, and from the latest
   })
 }
 
-test "the shortest message still has the worst band" with scenarios {
+test "the shortest message still has the worst band" {
   with_tool(() => {
     write_file("setup", drafts.without_alerts().text())
     set_in_setup("message.limit", 29)
@@ -77,7 +86,7 @@ test "the shortest message still has the worst band" with scenarios {
   })
 }
 
-test "a setup whose lead could never say where or when is refused" with scenarios {
+test "a setup whose lead could never say where or when is refused" {
   with_tool(() => {
     remove_from_setup("bulletin.worst.0")
     expect run_command("setup grid --only bulletin") == CommandResult {
@@ -87,8 +96,7 @@ test "a setup whose lead could never say where or when is refused" with scenario
   })
 }
 
-test "a setup whose worst_known can't leave out its times is refused, even with no gaps"
-    with scenarios {
+test "a setup whose worst_known can't leave out its times is refused, even with no gaps" {
   product = each("bulletin", "radio", "message")
   with_tool(() => {
     set_in_setup("{product}.worst_known.1", `Worst known: {band}, {when}.`)
@@ -99,7 +107,7 @@ test "a setup whose worst_known can't leave out its times is refused, even with 
   })
 }
 
-test "a limit with no room for the worst band fails, and nothing is printed" with scenarios {
+test "a limit with no room for the worst band fails, and nothing is printed" {
   with_tool(() => {
     write_file("setup", drafts.without_alerts().text())
     set_in_setup("message.limit", 26)
@@ -110,7 +118,7 @@ test "a limit with no room for the worst band fails, and nothing is printed" wit
   })
 }
 
-test "bad input exits with 2, and says where it is" with scenarios {
+test "bad input exits with 2, and says where it is" {
   with_tool(() => {
     write_file("bad", "time,Haidian\n2027-01-08T06:00,-1\n")
     expect run_command("setup bad") == CommandResult {
@@ -126,47 +134,7 @@ test "bad input exits with 2, and says where it is" with scenarios {
   })
 }
 
-// A column of the grid, as runs of a cell, with the hours for which it's repeated.
-type Runs = List<(Text, Int)>
-
-// Writes a grid from Friday morning on.
-fn write_grid(names: [Name], columns: [Runs]) {
-  cells = columns.map(runs => runs.flat_map(((cell, hours)) => List.filled(hours, cell)))
-  friday = Hour.read("2027-01-08T06:00") else panic("that's an hour")
-  var grid = "time,{names.join(",")}\n"
-  for at in 0..cells[0].size {
-    grid.add("{friday.plus(at)},{cells.map(column => column[at]).join(",")}\n")
-  }
-
-  write_file("grid", grid)
-}
-
-// Writes Beijing's setup for just these districts, and their grid. The period is as long as the
-// grid, and the only region is "all districts".
-fn write_districts(names: List<Name>, columns: [Runs]) {
-  write_grid(names, columns)
-  var draft = Draft(beijing)
-  draft.set("hours", columns[0].sum(((_, hours)) => hours))
-  draft.set("places.districts", names)
-  draft.set("places.regions", [Region { name: "all districts", districts: names }])
-  write_file("setup", draft.text())
-}
-
-fn write_three_districts(columns: [Runs]) {
-  write_districts(["Daxing", "Haidian", "Miyun"], columns)
-}
-
-fn set_in_setup<T: Json>(path: Str, value: T) { change_setup(draft => draft.set(path, value)) }
-fn add_to_setup<T: Json>(path: Str, item: T) { change_setup(draft => draft.push(path, item)) }
-fn remove_from_setup(path: Str) { change_setup(draft => draft.remove(path)) }
-
-fn change_setup(change: fn(edit Draft)) {
-  var draft = Draft(scenarios.read_file("setup") else panic("there's a setup"))
-  change(edit draft)
-  write_file("setup", draft.text())
-}
-
-test "a lead has no times just if it's clean and they'd take in a missing hour" with scenarios {
+test "a lead has no times just if it's clean and they'd take in a missing hour" {
   with_tool(() => {
     write_three_districts([
       [("20", 1), ("", 46), ("20", 1)],
@@ -183,7 +151,7 @@ test "a lead has no times just if it's clean and they'd take in a missing hour" 
   })
 }
 
-test "details follow a lead that has no times, even if it has no places" with scenarios {
+test "details follow a lead that has no times, even if it has no places" {
   with_tool(() => {
     write_three_districts([[("60", 6), ("", 6), ("60", 12)], [("60", 24)], [("20", 24)]])
     expect run_command("setup grid").stdout.lines() == [
@@ -207,7 +175,7 @@ test "details follow a lead that has no times, even if it has no places" with sc
   })
 }
 
-test "a lead that has no times takes the first such wording that fits, or fails" with scenarios {
+test "a lead that has no times takes the first such wording that fits, or fails" {
   full = "where there is a forecast, and much of it is missing, the worst known is minimal."
   short = "where there is a forecast, the worst known is minimal."
   (limit, expected) = each(
@@ -233,7 +201,7 @@ test "a lead that has no times takes the first such wording that fits, or fails"
   })
 }
 
-test "a message's opening doesn't put back the times that a clean lead left out" with scenarios {
+test "a message's opening doesn't put back the times that a clean lead left out" {
   with_tool(() => {
     write_three_districts([[("20", 1), ("", 46), ("20", 1)], [("20", 48)], [("20", 48)]])
     set_in_setup("message.opening.0", `{places}, {when}:`)
@@ -245,8 +213,7 @@ test "a message's opening doesn't put back the times that a clean lead left out"
   })
 }
 
-test "a message's opening has no times just if its lead is clean and any hour is missing"
-    with scenarios {
+test "a message's opening has no times just if its lead is clean and any hour is missing" {
   timed = "Miyun, from Friday (8 January) morning through Friday (8 January) night:"
   (cell, opening, band) =
     each(("20", "Miyun:", "minimal"), ("75", "Miyun:", "low"), ("76", timed, "light"))
@@ -263,17 +230,9 @@ test "a message's opening has no times just if its lead is clean and any hour is
   })
 }
 
-// Returns the radio script at this limit, between its opening and its closing.
-fn script_within(limit: Size) -> Text {
-  set_in_setup("radio.limit", limit)
-  script = run_command("setup grid --only radio").stdout
-  rest = script.strip_prefix("Here is the smog forecast for Beijing. ") else panic("it opens")
-  rest.strip_suffix(" That's the smog forecast.\n") else panic("it closes")
-}
-
-test "with room for one detail, the smog's return is told, and not the all-clear" with scenarios {
+test "with room for one detail, the smog's return is told, and not the all-clear" {
   with_tool(() => {
-    clearing: List<(Text, Int)> = [("300", 6), ("20", 24)]
+    clearing: Runs = [("300", 6), ("20", 24)]
     write_three_districts([[("300", 6), ("20", 18), ("200", 6)], clearing, clearing])
     remove_from_setup("clean_through")
     expect script_within(220)
@@ -281,16 +240,16 @@ test "with room for one detail, the smog's return is told, and not the all-clear
   })
 }
 
-test "a later peak that's clean doesn't take the place of an all-clear" with scenarios {
+test "a later peak that's clean doesn't take the place of an all-clear" {
   with_tool(() => {
-    clearing: List<(Text, Int)> = [("300", 6), ("20", 24)]
+    clearing: Runs = [("300", 6), ("20", 24)]
     write_three_districts([[("300", 6), ("20", 18), ("60", 6)], clearing, clearing])
     expect script_within(220)
       == "Expect severe pollution in all districts on Friday morning. In all districts, it's down to minimal from Friday afternoon through Friday night."
   })
 }
 
-test "an earlier peak, or one elsewhere, takes the place of an all-clear" with scenarios {
+test "an earlier peak, or one elsewhere, takes the place of an all-clear" {
   with_tool(() => {
     write_three_districts([
       [("200", 6), ("100", 6), ("300", 4), ("20", 20)],
@@ -302,7 +261,7 @@ test "an earlier peak, or one elsewhere, takes the place of an all-clear" with s
   })
 }
 
-test "news of clean air doesn't crowd out heavy smog" with scenarios {
+test "news of clean air doesn't crowd out heavy smog" {
   names = setup.parse(beijing).places.districts
   day: Runs = [("50", 6), ("20", 6), ("50", 4), ("20", 8)]
   var columns: List<Runs> = List.filled(names.size, [("20", 48)])
@@ -323,7 +282,7 @@ test "news of clean air doesn't crowd out heavy smog" with scenarios {
   })
 }
 
-test "the worse peak is told first, even if a milder one reaches more districts" with scenarios {
+test "the worse peak is told first, even if a milder one reaches more districts" {
   with_tool(() => {
     milder: Runs = [("140", 6), ("20", 6), ("100", 4), ("20", 8)]
     write_districts(
@@ -335,7 +294,7 @@ test "the worse peak is told first, even if a milder one reaches more districts"
   })
 }
 
-test "a merge leaves out no hour of heavy air" with scenarios {
+test "a merge leaves out no hour of heavy air" {
   with_tool(() => {
     write_districts(
       ["Daxing", "Miyun"],
@@ -360,7 +319,7 @@ test "a merge leaves out no hour of heavy air" with scenarios {
   })
 }
 
-test "a merged rise doesn't run on into a district's clean air" with scenarios {
+test "a merged rise doesn't run on into a district's clean air" {
   with_tool(() => {
     write_districts(
       ["Pinggu", "Daxing", "Miyun"],
@@ -396,7 +355,7 @@ fn write_three_alerts() {
   add_to_setup("places.regions", south)
 }
 
-test "alerts follow the lead, highest first, each with its advice" with scenarios {
+test "alerts follow the lead, highest first, each with its advice" {
   with_tool(() => {
     write_three_alerts()
     expect run_command("setup grid").stdout.lines() == [
@@ -430,7 +389,7 @@ test "alerts follow the lead, highest first, each with its advice" with scenario
   })
 }
 
-test "room goes to the highest alert first, and no detail follows a short one" with scenarios {
+test "room goes to the highest alert first, and no detail follows a short one" {
   with_tool(() => {
     write_three_alerts()
     expect script_within(345)
@@ -438,7 +397,7 @@ test "room goes to the highest alert first, and no detail follows a short one" w
   })
 }
 
-test "a detail that would fit is left out if an alert isn't in its first wording" with scenarios {
+test "a detail that would fit is left out if an alert isn't in its first wording" {
   with_tool(() => {
     write_districts(["Daxing"], [[("200", 12), ("20", 4)]])
     set_in_setup(
@@ -450,8 +409,7 @@ test "a detail that would fit is left out if an alert isn't in its first wording
   })
 }
 
-test "room goes to the lead, the alerts, the notice, the advice, the opening and the closing"
-    with scenarios {
+test "room goes to the lead, the alerts, the notice, the advice, the opening and the closing" {
   // Each sentence is here in the order that it's told, with its turn for room and its two wordings.
   sentences: List<(Int, Text, Text)> = [
     (6, "Here is the smog forecast for Beijing.", "Now the smog forecast."),
@@ -501,7 +459,7 @@ test "room goes to the lead, the alerts, the notice, the advice, the opening and
   )
 }
 
-test "a short dip or missing hours neither end a stretch nor count toward it" with scenarios {
+test "a short dip or missing hours neither end a stretch nor count toward it" {
   with_tool(() => {
     write_districts(
       ["Daxing", "Fangshan", "Tongzhou", "Haidian", "Shunyi", "Pinggu", "Miyun"],
@@ -528,7 +486,7 @@ test "a short dip or missing hours neither end a stretch nor count toward it" wi
   })
 }
 
-test "rows outside the period count toward a stretch that's in it" with scenarios {
+test "rows outside the period count toward a stretch that's in it" {
   with_tool(() => {
     write_districts(
       ["Fangshan", "Daxing", "Tongzhou", "Haidian", "Miyun"],
@@ -551,14 +509,7 @@ test "rows outside the period count toward a stretch that's in it" with scenario
   })
 }
 
-// Leaves out the grid's rows that have only empty cells.
-fn drop_empty_rows() {
-  grid = scenarios.read_file("grid") else panic("there's a grid")
-  rows = grid.lines().filter(row => row.trim_chars(",").has(','))
-  write_file("grid", "{rows.join("\n")}\n")
-}
-
-test "month-old smog raises no alert on a clean day" with scenarios {
+test "month-old smog raises no alert on a clean day" {
   (cell, has_empty_rows) = each(("", false), ("", true), ("NA", true))
   with_tool(() => {
     write_districts(["Daxing"], [[("300", 24), (cell, 721), ("20", 23)]])
@@ -569,17 +520,17 @@ test "month-old smog raises no alert on a clean day" with scenarios {
   })
 }
 
-test "old smog raises no alert for a period that's all missing" with scenarios {
+test "old smog raises no alert for a period that's all missing" {
   with_tool(() => {
     write_districts(["Daxing"], [[("300", 48)]])
-    grid = scenarios.read_file("grid") else panic("there's a grid")
+    grid = read_grid()
     write_file("grid", "{grid}9997-01-03T06:00,\n")
     expect first_message("--from 9997-01-03T06:00")
       == "Daxing smog: No forecast from Friday morning through Saturday night."
   })
 }
 
-test "missing hours in the period never count toward a long gap" with scenarios {
+test "missing hours in the period never count toward a long gap" {
   with_tool(() => {
     write_districts(["Daxing"], [[("300", 12), ("", 47 + 60 + 47), ("300", 12)]])
     set_in_setup("hours", 60)
@@ -587,8 +538,7 @@ test "missing hours in the period never count toward a long gap" with scenarios 
   })
 }
 
-test "smog counts across 47 missing hours on each side of the period, but not across 48"
-    with scenarios {
+test "smog counts across 47 missing hours on each side of the period, but not across 48" {
   with_tool(() => {
     write_districts(
       ["Daxing", "Miyun", "Pinggu", "Shunyi"],
@@ -610,15 +560,14 @@ test "smog counts across 47 missing hours on each side of the period, but not ac
   })
 }
 
-test "--help says that rows outside the period count toward alerts" with scenarios {
+test "--help says that rows outside the period count toward alerts" {
   with_tool(
     () => expect run_command("--help").stdout
       .contains("rows outside the period count only toward alerts")
   )
 }
 
-test "an alert stands where the lead would, if the last known hours are smog before the period"
-    with scenarios {
+test "an alert stands where the lead would, if the last known hours are smog before the period" {
   with_tool(() => {
     write_districts(["Daxing"], [[("300", 25), ("", 48)]])
     set_in_setup("hours", 48)
@@ -627,7 +576,7 @@ test "an alert stands where the lead would, if the last known hours are smog bef
   })
 }
 
-test "a --from that's later than the latest row is refused, with alerts or without" with scenarios {
+test "a --from that's later than the latest row is refused, with alerts or without" {
   has_alerts = each(true, false)
   arguments = each("", "--only bulletin", "--only messages", "--skip-clean")
   with_tool(() => {
@@ -641,7 +590,7 @@ test "a --from that's later than the latest row is refused, with alerts or witho
   })
 }
 
-test "the shortest message still has its alert and advice, or else it fails" with scenarios {
+test "the shortest message still has its alert and advice, or else it fails" {
   with_tool(() => {
     write_districts(["Daxing"], [[("60", 6), ("200", 6), ("300", 24), ("20", 12)]])
     set_in_setup("message.limit", 49)
@@ -654,7 +603,7 @@ test "the shortest message still has its alert and advice, or else it fails" wit
   })
 }
 
-test "the districts that get no message are named in a last section" with scenarios {
+test "the districts that get no message are named in a last section" {
   with_tool(() => {
     write_districts(
       ["Daxing", "Haidian", "Shunyi", "Huairou", "Miyun", "Yanqing"],
@@ -696,7 +645,7 @@ test "the districts that get no message are named in a last section" with scenar
   })
 }
 
-test "if no district gets a message, their section has no title either" with scenarios {
+test "if no district gets a message, their section has no title either" {
   with_tool(() => {
     write_three_districts([[("50", 24)], [("20", 24)], [("20", 24)]])
     expect run_command("setup grid --skip-clean").stdout.lines() == [
@@ -714,7 +663,7 @@ test "if no district gets a message, their section has no title either" with sce
   })
 }
 
-test "one hour that's worse than clean keeps a message" with scenarios {
+test "one hour that's worse than clean keeps a message" {
   with_tool(() => {
     write_three_districts([[("75", 24)], [("75", 8), ("75.1", 1), ("75", 15)], [("20", 24)]])
     expect run_command("setup grid --only messages --skip-clean") == CommandResult {
@@ -723,7 +672,7 @@ test "one hour that's worse than clean keeps a message" with scenarios {
   })
 }
 
-test "worse air outside the period keeps no message, and then nothing is printed" with scenarios {
+test "worse air outside the period keeps no message, and then nothing is printed" {
   with_tool(() => {
     write_districts(["Daxing", "Miyun"], [[("100", 24), ("50", 24)], [("20", 48)]])
     set_in_setup("hours", 24)
@@ -732,7 +681,7 @@ test "worse air outside the period keeps no message, and then nothing is printed
   })
 }
 
-test "by default only the first band is clean, so low air keeps its messages" with scenarios {
+test "by default only the first band is clean, so low air keeps its messages" {
   with_tool(() => {
     write_districts(["Daxing", "Miyun"], [[("50", 24)], [("36", 24)]])
     remove_from_setup("clean_through")
@@ -751,7 +700,7 @@ test "by default only the first band is clean, so low air keeps its messages" wi
   })
 }
 
-test "a message that's left out needs no room, and one that's kept still does" with scenarios {
+test "a message that's left out needs no room, and one that's kept still does" {
   with_tool(() => {
     write_districts(["Shijingshan", "Miyun"], [[("20", 24)], [("100", 24)]])
     set_in_setup("message.limit", 22)
@@ -767,7 +716,7 @@ test "a message that's left out needs no room, and one that's kept still does" w
   })
 }
 
-test "a missing hour isn't clean, so it keeps a message" with scenarios {
+test "a missing hour isn't clean, so it keeps a message" {
   with_tool(() => {
     write_three_districts([[("20", 23), ("NA", 1)], [("", 24)], [("20", 24)]])
     expect run_command("setup grid --only messages --skip-clean").stdout.lines() == [
@@ -778,8 +727,7 @@ test "a missing hour isn't clean, so it keeps a message" with scenarios {
   })
 }
 
-test "an alert keeps a message, even if the whole period is a clean dip in the smog"
-    with scenarios {
+test "an alert keeps a message, even if the whole period is a clean dip in the smog" {
   with_tool(() => {
     write_districts(
       ["Daxing", "Miyun"],
@@ -791,8 +739,7 @@ test "an alert keeps a message, even if the whole period is a clean dip in the s
   })
 }
 
-test "a faulty alert is refused, even if the air is clean and its text isn't asked for"
-    with scenarios {
+test "a faulty alert is refused, even if the air is clean and its text isn't asked for" {
   command = "setup grid --only messages {each("", "--skip-clean")}"
   with_tool(() => {
     write_districts(["Daxing"], [[("20", 48)]])
@@ -811,7 +758,7 @@ test "a faulty alert is refused, even if the air is clean and its text isn't ask
   })
 }
 
-test "alerts that are listed highest first are refused" with scenarios {
+test "alerts that are listed highest first are refused" {
   with_tool(() => {
     write_districts(["Daxing"], [[("300", 48)]])
     set_in_setup("alerts", [
@@ -826,8 +773,7 @@ test "alerts that are listed highest first are refused" with scenarios {
   })
 }
 
-test "a later alert may have a milder band with more hours, or a worse one with fewer"
-    with scenarios {
+test "a later alert may have a milder band with more hours, or a worse one with fewer" {
   with_tool(() => {
     write_districts(
       ["Daxing", "Miyun", "Pinggu"],
@@ -846,11 +792,11 @@ test "a later alert may have a milder band with more hours, or a worse one with 
   })
 }
 
-test "a forecast that's cut off inside its last cell is refused" with scenarios {
+test "a forecast that's cut off inside its last cell is refused" {
   arguments = each("", "--from 2027-01-08T06:00", "--from 2027-01-08T00:00")
   with_tool(() => {
     write_three_districts([[("20", 6)], [("20", 6)], [("20", 5), ("300", 1)]])
-    grid = scenarios.read_file("grid") else panic("there's a grid")
+    grid = read_grid()
     write_file("grid", grid.trim_suffix("0\n"))
     expect run_command("setup grid --only radio {arguments}") == CommandResult {
       exit_code: 2,
@@ -859,19 +805,11 @@ test "a forecast that's cut off inside its last cell is refused" with scenarios 
   })
 }
 
-// Changes one byte of a valid input, or cuts the input off there.
-fn damaged(text: Str, position: u16, new_byte: u8?) -> List<u8> {
-  var bytes = copy text.bytes
-  at = Int(position) % bytes.size
-  if new_byte is some(byte) { bytes[at] = byte } else { bytes.truncate(at) }
-  bytes
-}
-
 test "damaged input is written or refused, and never crashes" (
   in_setup: Bool,
   position: u16,
   new_byte: u8?,
-) with scenarios {
+) {
   with_tool(() => {
     if in_setup {
       write_file("setup", damaged(beijing, position, new_byte))
