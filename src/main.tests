@@ -1,9 +1,11 @@
 // These tests run the real main on a simulated machine, and cover its files and options. Those in
 // scenes/ do the same for what the texts say.
 import server/scenarios { CommandResult, run_command, write_file }
-import ./drafts { beijing }
+import ./drafts { Region, beijing }
+import ./template { Name }
 import ./scenes/machine {
-  first_message, read_grid, set_in_setup, write_districts, write_three_districts,
+  Runs, first_message, read_grid, set_in_setup, write_districts, write_grid, write_setup,
+  write_three_districts,
 }
 
 with scenarios
@@ -53,6 +55,94 @@ test "every word comes from the setup, so the texts can be in Chinese" {
       "周六10时至周六13时，延庆暂无预报。",
     ]
     expect not run_command("setup grid --only messages").stdout.bytes.any(byte => byte.is_letter())
+  })
+}
+
+test "a limit counts Chinese characters, so a longer name can cost a detail" {
+  names: List<Name> = ["大兴", "石景山"]
+  with_tool(() => {
+    write_grid(names, List.filled(2, [("300", 6), ("20", 10)]))
+    write_file("setup", drafts.beijing_in_chinese)
+    set_in_setup("hours", 16)
+    set_in_setup("places.districts", names)
+    set_in_setup("places.regions", List<Region>())
+    set_in_setup("message.limit", 38)
+    expect run_command("setup grid --only messages").stdout.lines() == [
+      "【大兴空气】预计周五上午，空气质量为严重污染。周五下午至周五傍晚，好转至优。",
+      "【石景山空气】预计周五上午，空气质量为严重污染。",
+    ]
+  })
+}
+
+test "days have their dates in a period of eight, which may take in a new year" {
+  with_tool(() => {
+    column: Runs = [("20", 7 * 24), ("200", 6), ("20", 18)]
+    write_setup(["Daxing"], hours: 8 * 24)
+    write_grid(["Daxing"], [column], from: "2027-12-29T06:00")
+    expect run_command("setup grid --only bulletin").stdout.lines() == [
+      "Beijing smog bulletin, from Wednesday (29 December) morning through Wednesday (5 January) night.",
+      "Pollution will be heavy in Daxing on Wednesday (5 January) morning.",
+      "It will be minimal in Daxing from Wednesday (29 December) morning through Tuesday (4 January) night.",
+      "It will have eased to minimal levels in Daxing from Wednesday (5 January) afternoon through Wednesday (5 January) night.",
+    ]
+  })
+}
+
+test "a region is named only if it's whole, and replaces two districts or more" {
+  names = setup.parse(beijing).places.districts
+  columns: List<Runs> = names.map(name => [
+    (if name is "Tongzhou" | "Changping" | "Mentougou" { "20" } else { "200" }, 6),
+  ])
+  with_tool(() => {
+    write_grid(names, columns)
+    set_in_setup("hours", 6)
+    expect run_command("setup grid --only bulletin").stdout.lines() == [
+      "Beijing smog bulletin, on Friday (8 January) morning.",
+      "Pollution will be heavy in the urban districts, the northeast, Fangshan, Daxing and Yanqing on Friday morning.",
+      "It will be minimal in Tongzhou, Changping and Mentougou on Friday morning.",
+    ]
+  })
+}
+
+test "an untidy grid is read, and its marks, absent row and absent column are told as missing" {
+  rows = [
+    "time, Miyun ,Daxing",
+    "2027-01-08T11:00,115.0,200",
+    "2027-01-08 06:00,100,200",
+    "2027-01-08T07:00,100,200",
+    "2027-01-08T10:00,100,-999.0",
+    "2027-01-08T08:00, NA ,200",
+  ]
+
+  with_tool(() => {
+    write_setup(["Daxing", "Miyun", "Pinggu"], hours: 6)
+    write_file("grid", "{rows.join("\r\n")}\r\n")
+    expect run_command("setup grid --only messages").stdout.lines() == [
+      "Daxing smog: worst known is heavy, on Friday morning. No forecast from 09:00 on Friday until 11:00 on Friday.",
+      "Miyun smog: worst known is light, on Friday morning. No forecast from 08:00 on Friday until 10:00 on Friday.",
+      "Pinggu smog: No forecast on Friday morning.",
+    ]
+  })
+}
+
+test "a negative number that isn't one of the marks is refused" {
+  with_tool(() => {
+    write_districts(["Daxing"], [[("200", 2), ("-99", 1), ("200", 3)]])
+    expect run_command("setup grid") == CommandResult {
+      exit_code: 2,
+      stderr: "smog: in the forecast, line 4: Daxing has \"-99\", which isn't a number from 0 up, or a mark for missing\n",
+    }
+  })
+}
+
+test "without --from, a row past the period's end is refused" {
+  with_tool(() => {
+    write_districts(["Daxing"], [[("20", 6), ("300", 1)]])
+    set_in_setup("hours", 6)
+    expect run_command("setup grid") == CommandResult {
+      exit_code: 2,
+      stderr: "smog: in the forecast, line 8: 2027-01-08T12:00 is past the 6 hours from 2027-01-08T06:00; to cover only some rows, use --from\n",
+    }
   })
 }
 

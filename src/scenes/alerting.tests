@@ -306,3 +306,13 @@ test "a later alert may have a milder band with more hours, or a worse one with 
     ]
   })
 }
+
+test "an alert's hours have no upper limit" {
+  with_tool(() => {
+    write_districts(["Daxing"], [[("300", 24)]])
+    set_in_setup("alerts.2.hours", each(2400, 1_000_000_000))
+    expect run_command("setup grid --only messages") == CommandResult {
+      stdout: "Daxing smog: severe from Friday morning through Friday night. Orange alert from Friday morning through Friday night. Wear a mask outside.\n",
+    }
+  })
+}

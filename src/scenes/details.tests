@@ -4,7 +4,8 @@ import ../drafts { beijing }
 import ../main { with_tool }
 import ../setup
 import ./machine {
-  Runs, remove_from_setup, script_within, write_districts, write_grid, write_three_districts,
+  Runs, remove_from_setup, script_within, set_in_setup, write_districts, write_grid,
+  write_three_districts,
 }
 
 with scenarios
@@ -113,6 +114,27 @@ test "a merged rise doesn't run on into a district's clean air" {
       "It will build to heavy levels in Daxing on Friday afternoon.",
       "It will build to heavy levels in Miyun from Friday afternoon through Friday evening.",
       "It will have eased to minimal levels in Daxing on Friday evening.",
+    ]
+  })
+}
+
+test "a merged rise may start early for one district, and run on into another's milder smog" {
+  with_tool(() => {
+    write_districts(
+      ["Pinggu", "Daxing", "Miyun"],
+      [[("300", 24)], [("20", 6), ("200", 10), ("100", 8)], [("20", 12), ("200", 12)]],
+    )
+    set_in_setup("similar_hours", 8)
+    expect run_command("setup grid --only bulletin").stdout.lines() == [
+      "Beijing smog bulletin, from Friday (8 January) morning through Friday (8 January) night.",
+      "Pollution will be severe in Pinggu from Friday morning through Friday night.",
+      "Red alert for Pinggu from Friday morning through Friday night.",
+      "Everyone there should stay indoors and keep the windows shut.",
+      "Yellow alert for Miyun from Friday evening through Friday night.",
+      "Children, older people and anyone with heart or lung disease there should stay indoors.",
+      "It will be minimal in Daxing and Miyun on Friday morning.",
+      "It will build to heavy levels in Daxing and Miyun from Friday afternoon through Friday night.",
+      "It will have eased to light levels in Daxing on Friday night.",
     ]
   })
 }

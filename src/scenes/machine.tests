@@ -8,27 +8,31 @@ import ../template { Name }
 // A column of the grid, as runs of a cell, with the hours for which it's repeated.
 pub type Runs = List<(Text, Int)>
 
-// Writes a grid from Friday morning on.
-pub fn write_grid(names: [Name], columns: [Runs]) {
+// Unless `from` says otherwise, the grid begins on a Friday morning.
+pub fn write_grid(names: [Name], columns: [Runs], from: Str = "2027-01-08T06:00") {
   cells = columns.map(runs => runs.flat_map(((cell, hours)) => List.filled(hours, cell)))
-  friday = Hour.read("2027-01-08T06:00") else panic("that's an hour")
+  first = Hour.read(from) else panic("that's an hour")
   var grid = "time,{names.join(",")}\n"
   for at in 0..cells[0].size {
-    grid.add("{friday.plus(at)},{cells.map(column => column[at]).join(",")}\n")
+    grid.add("{first.plus(at)},{cells.map(column => column[at]).join(",")}\n")
   }
 
   write_file("grid", grid)
 }
 
-// Writes Beijing's setup for just these districts, and their grid. The period is as long as the
-// grid, and the only region is "all districts".
-pub fn write_districts(names: List<Name>, columns: [Runs]) {
-  write_grid(names, columns)
+// Writes Beijing's setup for just these districts. Its only region is "all districts".
+pub fn write_setup(names: List<Name>, hours: Int) {
   var draft = Draft(beijing)
-  draft.set("hours", columns[0].sum(((_, hours)) => hours))
+  draft.set("hours", hours)
   draft.set("places.districts", names)
   draft.set("places.regions", [Region { name: "all districts", districts: names }])
   write_file("setup", draft.text())
+}
+
+// Writes both files, with a period that's as long as the grid.
+pub fn write_districts(names: List<Name>, columns: [Runs]) {
+  write_setup(names, hours: columns[0].sum(((_, hours)) => hours))
+  write_grid(names, columns)
 }
 
 pub fn write_three_districts(columns: [Runs]) {
