@@ -10,7 +10,7 @@ import ./writer
 // A missing hour mustn't pass for clean air. Nor must a dip in the smog that's too short to end an
 // alert, even if it fills the period.
 pub fn is_all_clear(given: Setup, hours: Period, district: District) -> Bool {
-  claim result == all_clear(given, hours, district)
+  claim result == is_all_clear_spec(given, hours, district)
 
   worst_clean = given.worst_clean()
   district.levels.all(level => level is some(band) and band <= worst_clean)
@@ -25,7 +25,7 @@ pub fn name_districts(given: Setup, predicted: Forecast) -> Text? {
   for at, district in predicted.districts {
     invariant names
       == predicted.districts[..at]
-        .filter(each => all_clear(given, predicted.period, each))
+        .filter(each => is_all_clear_spec(given, predicted.period, each))
         .map(each => each.name)
 
     if is_all_clear(given, predicted.period, district) { names.push(district.name) }
@@ -35,7 +35,7 @@ pub fn name_districts(given: Setup, predicted: Forecast) -> Text? {
 }
 
 // No hour of the period is missing or worse than clean, and a message would have no alert to give.
-pub spec fn all_clear(given: Setup, hours: Period, district: District) -> Bool {
+pub spec fn is_all_clear_spec(given: Setup, hours: Period, district: District) -> Bool {
   opaque
   not district.levels.has(none)
     and every level in district.levels { (level else 0) <= given.worst_clean() }
@@ -45,7 +45,8 @@ pub spec fn all_clear(given: Setup, hours: Period, district: District) -> Bool {
 // The words name just the districts that are all clear, and there are none if no district is.
 pub spec fn names_all_clear(words: Text?, given: Setup, predicted: Forecast) -> Bool {
   opaque
-  clear = predicted.districts.filter(district => all_clear(given, predicted.period, district))
+  clear =
+    predicted.districts.filter(district => is_all_clear_spec(given, predicted.period, district))
   places = words else return clear.is_empty()
   clear.size > 0 and given.places.stands_for(places, clear.map(district => district.name))
 }

@@ -223,7 +223,9 @@ spec fn addressed(
   districts: [District],
   skip_clean: Bool,
 ) -> [District] {
-  districts.filter(district => not (skip_clean and clean_air.all_clear(given, hours, district)))
+  districts.filter(
+    district => not (skip_clean and clean_air.is_all_clear_spec(given, hours, district))
+  )
 }
 
 spec fn are_messages(messages: [Text], given: Setup, hours: Period, districts: [District]) -> Bool {

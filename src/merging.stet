@@ -33,7 +33,7 @@ pub fn merge(
   worst_clean: Band,
 ) -> List<Group> {
   proved require every member in members {
-    fair_for(districts, member.district, member.episode.span, member.episode.band)
+    is_fair_to(districts, member.district, member.episode.span, member.episode.band)
   }
 
   claim every group in result { is_fair_to_all(districts, group) }
@@ -70,13 +70,13 @@ pub fn merge(
   groups
 }
 
-pub spec fn fair_for(districts: [District], at: Int, span: Span, band: Band?) -> Bool {
-  0 <= at < districts.size and spells.fair(districts[at].levels, span, band)
+pub spec fn is_fair_to(districts: [District], at: Int, span: Span, band: Band?) -> Bool {
+  0 <= at < districts.size and spells.is_fair_spec(districts[at].levels, span, band)
 }
 
 pub spec fn is_fair_to_all(districts: [District], group: Group) -> Bool {
   every member in group.members {
-    fair_for(districts, member.district, group.span(), group.band)
+    is_fair_to(districts, member.district, group.span(), group.band)
   }
 }
 

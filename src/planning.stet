@@ -83,7 +83,7 @@ fn missing_in(districts: [District], timelines: [List<Spell>]) -> List<Statement
   var gaps = Map<Span, List<Size>>()
   for at, timeline in timelines {
     invariant every span, within in gaps {
-      within.size > 0 and every each in within { merging.fair_for(districts, each, span, none) }
+      within.size > 0 and every each in within { merging.is_fair_to(districts, each, span, none) }
     }
 
     invariant every done in 0..at {
@@ -99,7 +99,7 @@ fn missing_in(districts: [District], timelines: [List<Spell>]) -> List<Statement
       invariant gaps.is_empty()
         == (had_none and every i in 0..seen { timeline[i].band is not none })
       invariant every span, within in gaps {
-        within.size > 0 and every each in within { merging.fair_for(districts, each, span, none) }
+        within.size > 0 and every each in within { merging.is_fair_to(districts, each, span, none) }
       }
 
       invariant every done in 0..at {
@@ -153,7 +153,7 @@ spec fn are_timelines(districts: [District], timelines: [List<Spell>]) -> Bool {
 
 spec fn are_fair(districts: [District], members: [Member]) -> Bool {
   every member in members {
-    merging.fair_for(districts, member.district, member.episode.span, member.episode.band)
+    merging.is_fair_to(districts, member.district, member.episode.span, member.episode.band)
   }
 }
 
@@ -243,17 +243,17 @@ spec fn earns_worst(
   :worst(band) = lead.finding else return true
   every at in lead.districts {
     districts.get(at) is some(district)
-      and spells.fair(district.levels, lead.span, band)
+      and spells.is_fair_spec(district.levels, lead.span, band)
       and spells.snug(district.levels, starts_part, lead.span, band)
       and story.lasts_in(district.levels, lead.span, band, lasting)
-      and not story.comes_and_goes(district.levels, band, lasting)
+      and not story.comes_and_goes_spec(district.levels, band, lasting)
   }
 }
 
 // The statement is fair to each of its districts.
 spec fn holds(districts: [District], statement: Statement) -> Bool {
   every at in statement.districts {
-    merging.fair_for(districts, at, statement.span, statement.finding.band())
+    merging.is_fair_to(districts, at, statement.span, statement.finding.band())
   }
 }
 
@@ -287,14 +287,18 @@ spec fn takes_in(districts: [District], statement: Statement, band: Band?) -> Bo
 // Returns true if the statement's band is clean, and its times take in a missing hour of one of its
 // districts.
 pub fn is_clean_over_gap(districts: [District], statement: Statement, worst_clean: Band) -> Bool {
-  claim result == clean_over_gap(districts, statement, worst_clean)
+  claim result == is_clean_over_gap_spec(districts, statement, worst_clean)
 
   band = statement.finding.band() else return false
   Span { start, end } = statement.span
   band <= worst_clean and statement.districts.any(at => districts[at].levels[start..end].has(none))
 }
 
-pub spec fn clean_over_gap(districts: [District], statement: Statement, worst_clean: Band) -> Bool {
+pub spec fn is_clean_over_gap_spec(
+  districts: [District],
+  statement: Statement,
+  worst_clean: Band,
+) -> Bool {
   statement.finding.band() is some(band) and band <= worst_clean and any at in statement.districts {
     districts.get(at) is some(district)
       and any hour, level in district.levels { level is none and statement.span.has(hour) }
@@ -349,7 +353,7 @@ fn lead_for(
 
   // A part of the day goes by its worst hour, so even one spell may have long breaks in it.
   is_one_spell = peaks.all(peak => peak.span == span and peak.trend != :at_times)
-    and not districts.any(district => story.comes_back(district.levels, band, lasting))
+    and not districts.any(district => story.comes_and_goes(district.levels, band, lasting))
   finding: Finding = if is_partial {
     :worst_known(band)
   } else if is_one_spell {

@@ -43,7 +43,7 @@ spec fn says_when_and_where(style: Style, districts: [District]) -> Bool {
 
 spec fn full_wordings_have(style: Style, slot: Slot) -> Bool {
   all_have(style.missing, slot)
-    and every trend: Trend { all_have(promised_phrase(style, :air(trend, 0)), slot) }
+    and every trend: Trend { all_have(phrase_for_spec(style, :air(trend, 0)), slot) }
     and style.worst[0].has(slot)
     and style.worst_at_times[0].has(slot)
     and style.worst_known[0].has(slot)
@@ -114,7 +114,7 @@ spec fn Context.is_full_lead(self, sentence: [u8]) -> Bool {
 }
 
 spec fn Context.tells_in_full(self, sentence: [u8], statement: Statement) -> Bool {
-  first = promised_phrase(@style, statement.finding)
+  first = phrase_for_spec(@style, statement.finding)
     .first_where(wording => not @clears_missing_hour(wording, statement))
   first is some(wording) and @fills_in(sentence, wording, statement)
 }
@@ -154,7 +154,7 @@ spec fn Context.is_advice(self, sentence: [u8], rank: Int) -> Bool {
   opaque
   @given.alerts.get(rank) is some(alert)
     and @style.advice.get(alert.name) is some(phrase)
-    and any wording in phrase { sentence == wording.said("", "", "") }
+    and any wording in phrase { sentence == wording.say_spec("", "", "") }
 }
 
 spec fn Context.is_notice(self, sentence: [u8]) -> Bool {
@@ -179,14 +179,15 @@ spec fn Context.part_starts(self) -> [Bool] {
 // The sentence is a wording of the right phrase for the statement, and gives no false all-clear.
 spec fn Context.tells(self, sentence: [u8], statement: Statement) -> Bool {
   opaque
-  any wording in promised_phrase(@style, statement.finding) {
+  any wording in phrase_for_spec(@style, statement.finding) {
     @fills_in(sentence, wording, statement) and not @clears_missing_hour(wording, statement)
   }
 }
 
 // In this wording, the statement would give a clean band with times that take in a missing hour.
 spec fn Context.clears_missing_hour(self, wording: Template, statement: Statement) -> Bool {
-  wording.has(:when) and planning.clean_over_gap(@districts, statement, @given.worst_clean())
+  wording.has(:when)
+    and planning.is_clean_over_gap_spec(@districts, statement, @given.worst_clean())
 }
 
 // The sentence is this wording, with the statement's band, districts and times.
@@ -211,7 +212,7 @@ spec fn Context.says(
     any when: Text {
       @names(places, positions)
         and @times(when, span, days)
-        and sentence == wording.said(name, places, when)
+        and sentence == wording.say_spec(name, places, when)
     }
   }
 }
@@ -261,12 +262,12 @@ spec fn Context.frames(self, sentence: [u8], wording: Template) -> Bool {
     any when: Text {
       @given.places.stands_for(places, @districts.map(district => district.name))
         and @times(when, Span { start: 0, end: @hours.size }, :dates)
-        and sentence == wording.said("", places, when)
+        and sentence == wording.say_spec("", places, when)
     }
   }
 }
 
-spec fn promised_phrase(style: Style, finding: Finding) -> [Template] {
+spec fn phrase_for_spec(style: Style, finding: Finding) -> [Template] {
   match finding {
     :missing => style.missing
     :gaps => style.gaps

@@ -8,7 +8,7 @@ pub data Spell { span: Span, band: Band? }
 // Returns true if it's fair to describe the span by this band: none of its hours is missing or
 // worse, and one is in the band. With no band, all of its hours have to be missing.
 pub fn is_fair(levels: [Band?], span: Span, band: Band?) -> Bool {
-  claim result == fair(levels, span, band)
+  claim result == is_fair_spec(levels, span, band)
 
   if span.end > levels.size { return false }
   hours = levels[span.start..span.end]
@@ -16,7 +16,7 @@ pub fn is_fair(levels: [Band?], span: Span, band: Band?) -> Bool {
   hours.has(top) and hours.all(level => level is some(each) and each <= top)
 }
 
-pub spec fn fair(levels: [Band?], span: Span, band: Band?) -> Bool {
+pub spec fn is_fair_spec(levels: [Band?], span: Span, band: Band?) -> Bool {
   span.end <= levels.size
     and every at in span.start..span.end { is_within(levels[at], band) }
     and any at in span.start..span.end { levels[at] == band }
@@ -28,7 +28,7 @@ spec fn is_within(level: Band?, band: Band?) -> Bool {
 
 // The spells follow one another from the first hour up to `end`, and each is fair.
 pub spec fn tile(levels: [Band?], spells: [Spell], end: Int) -> Bool {
-  every spell in spells { fair(levels, spell.span, spell.band) }
+  every spell in spells { is_fair_spec(levels, spell.span, spell.band) }
     and every at in 1..spells.size { spells[at - 1].span.end == spells[at].span.start }
     and if spells.size == 0 {
       end == 0

@@ -19,7 +19,7 @@ pub data Episode { span: Span, band: Band, trend: Trend, shape: Shape }
 // A change is lasting if it holds for `lasting` hours in a row. Nothing is known of how the air
 // changes across missing hours, so the story starts afresh after them.
 pub fn episodes(levels: [Band?], all: [Spell], lasting: Int) -> List<Episode> {
-  proved require every spell in all { spells.fair(levels, spell.span, spell.band) }
+  proved require every spell in all { spells.is_fair_spec(levels, spell.span, spell.band) }
   claim every episode in result {
     any spell in all { retells(episode, spell) }
   }
@@ -83,8 +83,8 @@ pub spec fn lasts_in(levels: [Band?], span: Span, band: Band, lasting: Int) -> B
 }
 
 // Returns true if the air leaves this band for `lasting` hours in a row, and then comes back to it.
-pub fn comes_back(levels: [Band?], band: Band, lasting: Int) -> Bool {
-  claim result == comes_and_goes(levels, band, lasting)
+pub fn comes_and_goes(levels: [Band?], band: Band, lasting: Int) -> Bool {
+  claim result == comes_and_goes_spec(levels, band, lasting)
 
   var latest: Size? = none
   for at, level in levels {
@@ -104,7 +104,7 @@ pub fn comes_back(levels: [Band?], band: Band, lasting: Int) -> Bool {
   false
 }
 
-pub spec fn comes_and_goes(levels: [Band?], band: Band, lasting: Int) -> Bool {
+pub spec fn comes_and_goes_spec(levels: [Band?], band: Band, lasting: Int) -> Bool {
   any left in 0..levels.size {
     any back in 0..levels.size { is_break(levels, band, left, back, lasting) }
   }

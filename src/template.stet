@@ -56,7 +56,7 @@ pub fn Template.fill(self, words_for: fn(Slot) -> Text) -> Text {
 
 // Fills in the template of a sentence. `name` is that of its band or its alert.
 pub fn Template.say(self, name: Str, places: Str, when: Str) -> Text {
-  claim result == @said(name, places, when)
+  claim result == @say_spec(name, places, when)
   claim if @has(:band) or @has(:alert) { result.contains(name) }
 
   @fill(slot => match slot {
@@ -67,15 +67,15 @@ pub fn Template.say(self, name: Str, places: Str, when: Str) -> Text {
 }
 
 // What the template reads as, once each slot has its words.
-pub spec fn Template.filled(self, words_for: fn(Slot) -> [u8]) -> [u8] {
+pub spec fn Template.fill_spec(self, words_for: fn(Slot) -> [u8]) -> [u8] {
   @pieces.flat_map(piece => match piece {
     :words(words) => words.bytes
     :slot(slot) => words_for(slot)
   })
 }
 
-pub spec fn Template.said(self, name: [u8], places: [u8], when: [u8]) -> [u8] {
-  @filled(slot => if slot is :band | :alert {
+pub spec fn Template.say_spec(self, name: [u8], places: [u8], when: [u8]) -> [u8] {
+  @fill_spec(slot => if slot is :band | :alert {
     name
   } else if slot is :places {
     places

@@ -56,7 +56,7 @@ spec fn Calendar.ends_at(self, named: DatedPart, hour: Int) -> Bool {
 }
 
 spec fn Calendar.part_words(self, phrase: Template, part: DatedPart, days: DayNames) -> [u8] {
-  phrase.filled(slot => if slot is :day { @day_words(part.date, days) } else { part.name.bytes })
+  phrase.fill_spec(slot => if slot is :day { @day_words(part.date, days) } else { part.name.bytes })
 }
 
 spec fn Calendar.clock_words(
@@ -66,13 +66,17 @@ spec fn Calendar.clock_words(
   of_day: Int,
   days: DayNames,
 ) -> [u8] {
-  phrase.filled(slot => if slot is :day { @day_words(date, days) } else { zero_padded(of_day, 2) })
+  phrase.fill_spec(slot => if slot is :day {
+    @day_words(date, days)
+  } else {
+    zero_padded(of_day, 2)
+  })
 }
 
 spec fn Calendar.day_words(self, date: time.Date, days: DayNames) -> [u8] {
   weekday = @weekdays[date.weekday() - 1].bytes
   if days is :weekdays { return weekday }
-  @dated_day.filled(slot => match slot {
+  @dated_day.fill_spec(slot => match slot {
     :date => signed_decimal(date.day)
     :month => @months[date.month - 1].bytes
     else => weekday

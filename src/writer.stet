@@ -245,7 +245,7 @@ fn usable(phrase: [Template], is_untimed: Bool) -> List<Template> {
 }
 
 fn phrase_for(style: Style, finding: Finding) -> List<Template> {
-  claim result == promised_phrase(style, finding)
+  claim result == phrase_for_spec(style, finding)
   claim result.size > 0
   claim every wording in result { wording.has(:band) == (finding.band() is not none) }
 
