@@ -120,11 +120,11 @@ pub spec fn is_due(
   period_size: Int,
   rank: Int,
 ) -> Bool {
-  any district in districts { has_alert(district, thresholds, period_size, rank) }
+  any district in districts { is_highest_met(district, thresholds, period_size, rank) }
 }
 
 // This is the highest alert that one of the district's stretches in the period meets.
-spec fn has_alert(
+spec fn is_highest_met(
   district: District,
   thresholds: [Threshold],
   period_size: Int,
@@ -158,7 +158,7 @@ pub spec fn is_raised(
   size = starts_part.size
   every at in alert.districts { at < districts.size }
     and every at, district in districts {
-      alert.districts.has(at) == has_alert(district, thresholds, size, alert.rank)
+      alert.districts.has(at) == is_highest_met(district, thresholds, size, alert.rank)
     }
     and every at in alert.districts {
       every hour in 0..size {
@@ -190,7 +190,7 @@ spec fn is_own(district: District, thresholds: [Threshold], period_size: Int, ow
   some(Own { rank, span }) = own
     else return every threshold in thresholds { not meets(district, threshold, period_size) }
 
-  has_alert(district, thresholds, period_size, rank)
+  is_highest_met(district, thresholds, period_size, rank)
     and span.end <= period_size
     and is_in_smog(district, thresholds, span.start)
     and is_in_smog(district, thresholds, span.end - 1)

@@ -39,7 +39,7 @@ pub spec fn is_all_clear_spec(given: Setup, hours: Period, district: District) -
   opaque
   not district.levels.has(none)
     and every level in district.levels { (level else 0) <= given.worst_clean() }
-    and not writer.has_alert(given, hours, district)
+    and not writer.has_any_alert(given, hours, district)
 }
 
 // The words name just the districts that are all clear, and there are none if no district is.

@@ -39,14 +39,16 @@ pub fn fit(
 
   claim fails == (least_width(required, separator.char_count()) - separator.char_count() > limit)
 
-  gap = separator.char_count()
-  needed = required.sum(sentence => shortest(sentence.wordings).char_count() + gap) - gap
+  separator_width = separator.char_count()
+  needed = required.sum(sentence => shortest(sentence.wordings).char_count() + separator_width)
+    - separator_width
   if needed > limit { fail TooLong { needed } }
 
   var room = limit - needed, chosen = List<Chosen>()
   for at, sentence in required {
     invariant chosen.size == at and room >= 0
-    invariant room + width(chosen, gap) + least_width(required[at..], gap) == limit + gap
+    invariant room + width(chosen, separator_width) + least_width(required[at..], separator_width)
+      == limit + separator_width
     invariant every i in 0..at { required[i].wordings.has(chosen[i].text) }
 
     room += shortest(sentence.wordings).char_count()
@@ -62,7 +64,7 @@ pub fn fit(
     invariant added == at and chosen.size == required.size + added
     invariant every i in 0..added { optional[i].wordings.has(chosen[required.size + i].text) }
     invariant chosen.size >= required.size and room >= 0
-    invariant room + width(chosen, gap) == limit + gap
+    invariant room + width(chosen, separator_width) == limit + separator_width
     invariant every i in 0..required.size { required[i].wordings.has(chosen[i].text) }
     invariant every each in chosen { offers(required, each.text) or offers(optional, each.text) }
     invariant if is_top_shortened {
@@ -74,8 +76,8 @@ pub fn fit(
     if is_top_shortened { break }
 
     // Going on to a shorter sentence would keep a lesser point in place of this one.
-    text = first_within(sentence.wordings, room - gap) else break
-    room -= text.char_count() + gap
+    text = first_within(sentence.wordings, room - separator_width) else break
+    room -= text.char_count() + separator_width
     chosen.push(Chosen { text, position: sentence.position })
     spec added += 1
   }
@@ -172,11 +174,11 @@ fn join(chosen: [Chosen], separator: Str) -> Text {
   joined
 }
 
-// The characters that these take up, with a gap after each.
-spec fn width(chosen: [Chosen], gap: Int) -> Int {
-  chosen.sum(each => each.text.char_count() + gap)
+// The characters that these take up, with a separator after each.
+spec fn width(chosen: [Chosen], separator_width: Int) -> Int {
+  chosen.sum(each => each.text.char_count() + separator_width)
 }
 
-spec fn least_width(sentences: [Sentence], gap: Int) -> Int {
-  sentences.sum(sentence => shortest(sentence.wordings).char_count() + gap)
+spec fn least_width(sentences: [Sentence], separator_width: Int) -> Int {
+  sentences.sum(sentence => shortest(sentence.wordings).char_count() + separator_width)
 }

@@ -44,8 +44,6 @@ pub fn Period.whole(self) -> Span { Span { start: 0, end: @size } }
 // Positions in the period, from `start` up to but not including `end`.
 pub data Span { start: Size, end: Size } where start < end
 
-pub fn Span.size(self) -> Int { @end - @start }
-
 pub fn Span.hull(self, other: Span) -> Span {
   Span { start: min(@start, other.start), end: max(@end, other.end) }
 }

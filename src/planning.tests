@@ -96,7 +96,7 @@ test "relief outranks closer times for the lead, then for the notice, and then t
   ]
 }
 
-test "a merged detail ranks as a warning if it's the worst air of any of its districts" {
+test "a merged detail ranks as a district's worst air if it's that for any of its districts" {
   expect planned(["444 444 444", "000 222 000", "000 222 333"]) == [
     "worst(4) A 0-9",
     "air(rise, 3) C 6-9",
@@ -129,11 +129,11 @@ test "a district's worst air outranks all of its milder air" (seed: u64) {
     Timing { lasting_hours: 1, similar_hours: rng.below(3) },
     rng.below(6),
   )
-  var warned = Set.of(made.lead?.districts else [])
+  var mentioned = Set.of(made.lead?.districts else [])
   for detail in made.details {
     for at in detail.districts {
       worst = districts[at].levels.filter_map(level => level).max()
-      if warned.add(at) { expect detail.finding.band() == worst }
+      if mentioned.add(at) { expect detail.finding.band() == worst }
     }
   }
 }

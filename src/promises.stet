@@ -27,7 +27,7 @@ pub spec fn keeps_promises(
 }
 
 // The district's message has to name an alert.
-pub spec fn has_alert(given: Setup, hours: Period, district: District) -> Bool {
+pub spec fn has_any_alert(given: Setup, hours: Period, district: District) -> Bool {
   context = Context { form: :message, given, style: given.message, hours, districts: [district] }
   any rank in 0..given.alerts.size { context.is_due(rank) }
 }
@@ -72,10 +72,10 @@ spec fn Context.is_whole_truth(self, told: [Text]) -> Bool {
 // No text goes into details without its lead in full, which says where and when the air is worst,
 // unless that would give a false all-clear. Nor does it without each of its alerts in full.
 spec fn Context.puts_worst_first(self, told: [Text]) -> Bool {
-  every sentence in told { @is_essential(sentence) } or @has_warnings_in_full(told)
+  every sentence in told { @is_essential(sentence) } or @has_headlines_in_full(told)
 }
 
-spec fn Context.has_warnings_in_full(self, told: [Text]) -> Bool {
+spec fn Context.has_headlines_in_full(self, told: [Text]) -> Bool {
   (planning.leads(@districts, none) or any sentence in told { @is_full_lead(sentence) })
     and every rank in 0..@given.alerts.size {
       if @is_due(rank) {

@@ -122,7 +122,7 @@ pub data Style {
   at_times: Details,
   missing: Absences,
   gaps: Notices,
-  alert: Warnings?,
+  alert: Announcements?,
   advice: Map<Text, Tips> = Map(),  // This goes by the names of the alerts.
 }
 
@@ -143,7 +143,7 @@ type Detail = Template
 type Absence = Template where it.takes([:when], [:places]), "needs \{when}, and may have \{places}"
 
 // No wording may leave out the alert's name.
-type Warning = Template
+type Announcement = Template
   where it.takes([:alert], [:places, :when]), "needs \{alert}, and may have \{places} and \{when}"
 
 type Tip = Template where it.takes([]), "can't have slots"
@@ -156,7 +156,7 @@ type Leads = List<Lead>
 type PartialLeads = Leads
   where it.any(wording => not wording.has(:when)), "needs a wording that has no \{when}"
 
-type Warnings = List<Warning>
+type Announcements = List<Announcement>
   where it.size > 0 and it[0].has(:when), "needs a first wording that has \{when}"
 
 type Tips = List<Tip> where it.size > 0, "needs a wording"

@@ -78,15 +78,15 @@ fn write(
   prove starts_part == context.part_starts()
   prove given.thresholds() == context.thresholds()
 
-  warnings = context.warnings(plan.lead, raised)
-  required = warnings + context.other_essentials(plan, raised)
+  headlines = context.headlines(plan.lead, raised)
+  required = headlines + context.other_essentials(plan, raised)
   details = plan.details.map(detail => context.sentence(detail, detail.span.start))
 
   // Every wording is true, so the promises are kept whichever of them there's room for.
-  prove context.names_warnings(required)
-  proof keeps_truth(context, required, warnings, details)
+  prove context.names_headlines(required)
+  proof keeps_truth(context, required, headlines, details)
 
-  fitting.fit(required, warnings.size, details, style.separator, style.limit) catch e {
+  fitting.fit(required, headlines.size, details, style.separator, style.limit) catch e {
     fail NoRoom { what, limit: style.limit, needed: e.needed }
   }
 }
@@ -99,15 +99,15 @@ data Context {
   districts: [District],
 }
 
-// Returns the lead and the alerts, which have the first call on room.
-fn Context.warnings(self, lead: Statement?, raised: [Raised]) -> List<Sentence> {
+// The headlines are the lead and the alerts, which have the first call on room.
+fn Context.headlines(self, lead: Statement?, raised: [Raised]) -> List<Sentence> {
   proved require planning.leads(@districts, lead), @are_raised(raised)
   proved require if lead is some(first) {
     planning.is_lead(@districts, @part_starts(), first, @given.lasting_hours)
   }
 
-  claim @are_essential(result), @has_warnings(result), @names_warnings(result)
-  claim @has_warnings_in_full(result.map(sentence => sentence.wordings[0]))
+  claim @are_essential(result), @has_headlines(result), @names_headlines(result)
+  claim @has_headlines_in_full(result.map(sentence => sentence.wordings[0]))
 
   var sentences = List<Sentence>()
   if lead is some(first) { sentences.push(@sentence(first, lead_position)) }
@@ -287,7 +287,7 @@ spec fn Context.are_raised(self, raised: [Raised]) -> Bool {
 }
 
 // The lead and each alert have a sentence, and are said by each of its wordings.
-spec fn Context.has_warnings(self, sentences: [Sentence]) -> Bool {
+spec fn Context.has_headlines(self, sentences: [Sentence]) -> Bool {
   (planning.leads(@districts, none) or any sentence in sentences {
     every wording in sentence.wordings { @is_lead(wording) }
   })
@@ -300,7 +300,7 @@ spec fn Context.has_warnings(self, sentences: [Sentence]) -> Bool {
     }
 }
 
-spec fn Context.names_warnings(self, sentences: [Sentence]) -> Bool {
+spec fn Context.names_headlines(self, sentences: [Sentence]) -> Bool {
   every band, step in @given.bands {
     if planning.is_worst(@districts, band) { always_names(sentences, step.name) }
   }
@@ -337,15 +337,15 @@ spec fn Context.has_other_essentials(self, sentences: [Sentence]) -> Bool {
 proof fn keeps_truth(
   context: Context,
   required: [Sentence],
-  warnings: [Sentence],
+  headlines: [Sentence],
   details: [Sentence],
 ) {
   require context.are_essential(required), context.are_true(details)
-  require context.has_warnings(required), context.has_other_essentials(required)
-  require warnings.size <= required.size, required[..warnings.size] == warnings
-  require context.has_warnings_in_full(warnings.map(sentence => sentence.wordings[0]))
+  require context.has_headlines(required), context.has_other_essentials(required)
+  require headlines.size <= required.size, required[..headlines.size] == headlines
+  require context.has_headlines_in_full(headlines.map(sentence => sentence.wordings[0]))
   claim every told: List<Text> {
-    if fitting.is_selection(told, required, warnings.size, details) {
+    if fitting.is_selection(told, required, headlines.size, details) {
       context.is_whole_truth(told) and context.puts_worst_first(told)
     }
   }
