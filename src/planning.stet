@@ -25,7 +25,7 @@ pub data Plan {
 
 pub fn plan(districts: [District], starts_part: [Bool], timing: Timing, worst_clean: Band) -> Plan {
   claim every detail in result.details { is_detail(districts, detail) }
-  claim leads(districts, result.lead)
+  claim gives_worst_band(districts, result.lead)
   claim if result.lead is some(lead) { is_lead(districts, starts_part, lead, timing.lasting_hours) }
   claim (result.notice is not none) == has_gaps(districts)
   claim if result.notice is some(notice) { is_notice(districts, notice) }
@@ -80,38 +80,7 @@ fn missing_in(districts: [District], timelines: [List<Spell>]) -> List<Statement
   claim are_gaps(districts, result)
   claim result.is_empty() == not has_gaps(districts)
 
-  var gaps = Map<Span, List<Size>>()
-  for at, timeline in timelines {
-    invariant every span, within in gaps {
-      within.size > 0 and every each in within { merging.is_fair_to(districts, each, span, none) }
-    }
-
-    invariant every done in 0..at {
-      every spell in timelines[done] { lists(gaps, done, spell) }
-    }
-
-    invariant gaps.is_empty() == every done in 0..at { not districts[done].levels.has(none) }
-
-    proof spells.has_every_hour(districts[at].levels, timeline, districts[at].levels.size)
-    prove districts[at].levels.has(none) == any spell in timeline { spell.band is none }
-    spec had_none = gaps.is_empty()
-    for seen, spell in timeline {
-      invariant gaps.is_empty()
-        == (had_none and every i in 0..seen { timeline[i].band is not none })
-      invariant every span, within in gaps {
-        within.size > 0 and every each in within { merging.is_fair_to(districts, each, span, none) }
-      }
-
-      invariant every done in 0..at {
-        every each in timelines[done] { lists(gaps, done, each) }
-      }
-
-      invariant every i in 0..seen { lists(gaps, at, timeline[i]) }
-
-      if spell.band is none { gaps.get_or_insert(spell.span, []).push(at) }
-    }
-  }
-
+  gaps = districts_by_gap(timelines)
   found = gaps.map((span, within) => Statement { finding: :missing, districts: within, span })
   prove every span, within in gaps {
     any gap in found { gap.span == span and gap.districts == within }
@@ -128,8 +97,28 @@ fn missing_in(districts: [District], timelines: [List<Spell>]) -> List<Statement
   found
 }
 
-spec fn lists(gaps: Map<Span, List<Size>>, district: Int, spell: Spell) -> Bool {
-  spell.band is not none or (gaps.get(spell.span) is some(within) and within.has(district))
+// For each spell of missing hours, returns the positions of the districts that have it.
+fn districts_by_gap(timelines: [List<Spell>]) -> Map<Span, List<Size>> {
+  claim every span, within in result {
+    within.size > 0 and every at in within {
+      timelines.get(at) is some(timeline) and timeline.has(Spell { span, band: none })
+    }
+  }
+
+  claim every at, timeline in timelines {
+    every spell in timeline {
+      if spell.band is none { result.get(spell.span) is some(within) and within.has(at) }
+    }
+  }
+
+  var gaps = Map<Span, List<Size>>()
+  for at, timeline in timelines {
+    for spell in timeline {
+      if spell.band is none { gaps.get_or_insert(spell.span, []).push(at) }
+    }
+  }
+
+  gaps
 }
 
 // The statements are about missing hours alone, and between them they have every one.
@@ -201,7 +190,7 @@ pub spec fn is_lead(
 ) -> Bool {
   lead.finding is :worst(_) | :worst_at_times(_) | :worst_known(_)
     and (lead.finding is :worst_known(_)) == has_gaps(districts)
-    and leads(districts, lead)
+    and gives_worst_band(districts, lead)
     and is_tight(districts, starts_part, lead)
     and earns_worst(districts, starts_part, lead, lasting)
 }
@@ -211,15 +200,13 @@ pub spec fn is_detail(districts: [District], detail: Statement) -> Bool {
 }
 
 // The lead names the worst band, and is none only if no hour has one.
-pub spec fn leads(districts: [District], lead: Statement?) -> Bool {
+pub spec fn gives_worst_band(districts: [District], lead: Statement?) -> Bool {
   if lead is some(first) {
     first.finding.band() is some(band)
       and is_worst(districts, band)
       and takes_in(districts, first, band)
   } else {
-    every district in districts {
-      every level in district.levels { level is none }
-    }
+    is_all_missing(districts)
   }
 }
 
@@ -309,6 +296,12 @@ pub spec fn has_gaps(districts: [District]) -> Bool {
   any district in districts { district.levels.has(none) }
 }
 
+pub spec fn is_all_missing(districts: [District]) -> Bool {
+  every district in districts {
+    every level in district.levels { level is none }
+  }
+}
+
 fn worst_of(levels: [Band?]) -> Band? {
   claim is_worst_of(levels, result)
 
@@ -332,7 +325,7 @@ fn lead_for(
   proved require every district in districts { district.levels.size == starts_part.size }
   proved require are_snug(districts, starts_part, members), earn_trends(districts, members, lasting)
   proved require is_partial == has_gaps(districts)
-  claim leads(districts, result)
+  claim gives_worst_band(districts, result)
   claim if result is some(first) { is_lead(districts, starts_part, first, lasting) }
 
   band = try worst_of(worsts)
@@ -372,7 +365,7 @@ fn lead_for(
   }
 
   lead = Statement { finding, districts: reached, span }
-  prove leads(districts, lead)
+  prove gives_worst_band(districts, lead)
   prove is_tight(districts, starts_part, lead)
   prove every at in lead.districts {
     any member in members { member.district == at and member.episode.band == band }
@@ -411,6 +404,8 @@ fn hull(spans: [Span]) -> Span {
   whole
 }
 
+// `said` is the lead or the notice, which has every district that has an hour in its band. A detail
+// in that band can have no other district, and has none twice, so it's enough to count them.
 fn repeats(detail: Statement, said: Statement?) -> Bool {
   first = said else return false
   detail.span == first.span

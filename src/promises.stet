@@ -56,7 +56,7 @@ spec fn all_have(phrase: [Template], slot: Slot) -> Bool {
 
 // The sentences have all that must be said, and each of them is true.
 spec fn Context.is_whole_truth(self, told: [Text]) -> Bool {
-  (planning.leads(@districts, none) or any sentence in told { @is_lead(sentence) })
+  (planning.is_all_missing(@districts) or any sentence in told { @is_lead(sentence) })
     and (not planning.has_gaps(@districts) or any sentence in told { @is_notice(sentence) })
     and every rank in 0..@given.alerts.size {
       if @is_due(rank) {
@@ -76,7 +76,7 @@ spec fn Context.puts_worst_first(self, told: [Text]) -> Bool {
 }
 
 spec fn Context.has_headlines_in_full(self, told: [Text]) -> Bool {
-  (planning.leads(@districts, none) or any sentence in told { @is_full_lead(sentence) })
+  (planning.is_all_missing(@districts) or any sentence in told { @is_full_lead(sentence) })
     and every rank in 0..@given.alerts.size {
       if @is_due(rank) {
         any sentence in told { @is_full_alert(sentence, rank) }

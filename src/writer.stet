@@ -101,7 +101,7 @@ data Context {
 
 // The headlines are the lead and the alerts, which have the first call on room.
 fn Context.headlines(self, lead: Statement?, raised: [Raised]) -> List<Sentence> {
-  proved require planning.leads(@districts, lead), @are_raised(raised)
+  proved require planning.gives_worst_band(@districts, lead), @are_raised(raised)
   proved require if lead is some(first) {
     planning.is_lead(@districts, @part_starts(), first, @given.lasting_hours)
   }
@@ -133,7 +133,7 @@ fn Context.headlines(self, lead: Statement?, raised: [Raised]) -> List<Sentence>
 
 // Returns the rest of what must be said, in the order that it's given room.
 fn Context.other_essentials(self, plan: Plan, raised: [Raised]) -> List<Sentence> {
-  proved require planning.leads(@districts, plan.lead), @are_raised(raised)
+  proved require planning.gives_worst_band(@districts, plan.lead), @are_raised(raised)
   proved require (plan.notice is not none) == planning.has_gaps(@districts)
   proved require if plan.notice is some(notice) { planning.is_notice(@districts, notice) }
   proved require @form is :city or any wording in @style.opening { not wording.has(:when) }
@@ -186,7 +186,7 @@ fn Context.advice(self, alert: Raised) -> Sentence {
 
 // An opening that runs on into a clean lead mustn't give it times that take in a missing hour.
 fn Context.opening(self, lead: Statement?) -> Sentence? {
-  proved require planning.leads(@districts, lead)
+  proved require planning.gives_worst_band(@districts, lead)
   proved require @form is :city or any wording in @style.opening { not wording.has(:when) }
   claim (result is none) == @style.opening.is_empty()
   claim if result is some(sentence) {
@@ -288,7 +288,7 @@ spec fn Context.are_raised(self, raised: [Raised]) -> Bool {
 
 // The lead and each alert have a sentence, and are said by each of its wordings.
 spec fn Context.has_headlines(self, sentences: [Sentence]) -> Bool {
-  (planning.leads(@districts, none) or any sentence in sentences {
+  (planning.is_all_missing(@districts) or any sentence in sentences {
     every wording in sentence.wordings { @is_lead(wording) }
   })
     and every rank in 0..@given.alerts.size {
