@@ -56,5 +56,16 @@ pub fn Span.overlap(self, other: Span) -> Span? {
   if start < end { Span { start, end } } else { none }
 }
 
+pub fn hull(spans: [Span]) -> Span {
+  require spans.size > 0
+  claim every span in spans { result.covers(span) }
+  claim any span in spans { span.start == result.start }
+  claim any span in spans { span.end == result.end }
+
+  var whole = spans[0]
+  for span in spans { whole = whole.hull(span) }
+  whole
+}
+
 pub spec fn Span.has(self, at: Int) -> Bool { @start <= at < @end }
 pub spec fn Span.covers(self, other: Span) -> Bool { @start <= other.start and other.end <= @end }

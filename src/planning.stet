@@ -4,18 +4,8 @@ import ./forecast { District }
 import ./merging { Group, Member, Timing }
 import ./period { Span }
 import ./spells { Spell }
-import ./story { Trend }
-
-pub type Finding =
-  | worst(Band)           // The worst air, where it's one spell that its districts share.
-  | worst_at_times(Band)  // The worst air, where it comes and goes, or differs by district.
-  | worst_known(Band)     // The worst air of a forecast that has missing hours.
-  | air(Trend, Band)
-  | missing  // Every hour of the span is missing.
-  | gaps     // Some hours of the span are.
-
-// `districts` are positions in the list that was planned for.
-pub data Statement { finding: Finding, districts: List<Size>, span: Span }
+import ./statements { Finding, Statement }
+import ./story
 
 pub data Plan {
   lead: Statement?,          // This gives the worst band, unless every hour is missing.
@@ -24,7 +14,7 @@ pub data Plan {
 }
 
 pub fn plan(districts: [District], starts_part: [Bool], timing: Timing, worst_clean: Band) -> Plan {
-  claim every detail in result.details { is_detail(districts, detail) }
+  claim every detail in result.details { statements.is_detail(districts, detail) }
   claim gives_worst_band(districts, result.lead)
   claim if result.lead is some(lead) { is_lead(districts, starts_part, lead, timing.lasting_hours) }
   claim (result.notice is not none) == has_gaps(districts)
@@ -51,7 +41,7 @@ fn members_of(
   timelines: [List<Spell>],
   timing: Timing,
 ) -> List<Member> {
-  proved require are_timelines(districts, timelines)
+  proved require spells.are_timelines(districts, timelines)
   proved require every at, district in districts {
     every spell in timelines[at] {
       spells.snug(district.levels, starts_part, spell.span, spell.band)
@@ -76,7 +66,7 @@ fn members_of(
 
 // Districts that are missing just the same hours share a statement.
 fn missing_in(districts: [District], timelines: [List<Spell>]) -> List<Statement> {
-  proved require are_timelines(districts, timelines)
+  proved require spells.are_timelines(districts, timelines)
   claim are_gaps(districts, result)
   claim result.is_empty() == not has_gaps(districts)
 
@@ -124,19 +114,13 @@ fn districts_by_gap(timelines: [List<Spell>]) -> Map<Span, List<Size>> {
 // The statements are about missing hours alone, and between them they have every one.
 spec fn are_gaps(districts: [District], gaps: [Statement]) -> Bool {
   every gap in gaps {
-    gap.finding is :missing and gap.districts.size > 0 and holds(districts, gap)
+    gap.finding is :missing and gap.districts.size > 0 and statements.holds(districts, gap)
   } and every at, district in districts { has_all_gaps(gaps, at, district.levels) }
 }
 
 spec fn has_all_gaps(gaps: [Statement], district: Int, levels: [Band?]) -> Bool {
   every hour, level in levels {
     level is not none or any gap in gaps { gap.districts.has(district) and gap.span.has(hour) }
-  }
-}
-
-spec fn are_timelines(districts: [District], timelines: [List<Spell>]) -> Bool {
-  timelines.size == districts.size and every at, district in districts {
-    spells.tile(district.levels, timelines[at], district.levels.size)
   }
 }
 
@@ -195,16 +179,12 @@ pub spec fn is_lead(
     and earns_worst(districts, starts_part, lead, lasting)
 }
 
-pub spec fn is_detail(districts: [District], detail: Statement) -> Bool {
-  detail.finding is :air(_, _) | :missing and holds(districts, detail)
-}
-
 // The lead names the worst band, and is none only if no hour has one.
 pub spec fn gives_worst_band(districts: [District], lead: Statement?) -> Bool {
   if lead is some(first) {
     first.finding.band() is some(band)
       and is_worst(districts, band)
-      and takes_in(districts, first, band)
+      and statements.takes_in(districts, first, band)
   } else {
     is_all_missing(districts)
   }
@@ -237,13 +217,6 @@ spec fn earns_worst(
   }
 }
 
-// The statement is fair to each of its districts.
-spec fn holds(districts: [District], statement: Statement) -> Bool {
-  every at in statement.districts {
-    merging.is_fair_to(districts, at, statement.span, statement.finding.band())
-  }
-}
-
 pub spec fn is_worst(districts: [District], band: Band) -> Bool {
   any district in districts { district.levels.has(band) } and every district in districts {
     every level in district.levels { (level else 0) <= band }
@@ -254,42 +227,11 @@ pub spec fn is_worst(districts: [District], band: Band) -> Bool {
 // any. It says that all of its hours are missing only if they are.
 pub spec fn is_notice(districts: [District], notice: Statement) -> Bool {
   Span { start, end } = notice.span
-  takes_in(districts, notice, none)
+  statements.takes_in(districts, notice, none)
     and any district in districts { district.levels.get(start) is some(none) }
     and any district in districts { district.levels.get(end - 1) is some(none) }
-    and (notice.finding is :gaps or (notice.finding is :missing and holds(districts, notice)))
-}
-
-// The statement has just the districts that reach the band, and all the hours in which they do.
-// With no band, those are the missing hours.
-spec fn takes_in(districts: [District], statement: Statement, band: Band?) -> Bool {
-  every at in statement.districts { at < districts.size } and every at, district in districts {
-    statement.districts.has(at) == district.levels.has(band)
-      and every hour, level in district.levels {
-        if level == band { statement.span.has(hour) }
-      }
-  }
-}
-
-// Returns true if the statement's band is clean, and its times take in a missing hour of one of its
-// districts.
-pub fn is_clean_over_gap(districts: [District], statement: Statement, worst_clean: Band) -> Bool {
-  claim result == is_clean_over_gap_spec(districts, statement, worst_clean)
-
-  band = statement.finding.band() else return false
-  Span { start, end } = statement.span
-  band <= worst_clean and statement.districts.any(at => districts[at].levels[start..end].has(none))
-}
-
-pub spec fn is_clean_over_gap_spec(
-  districts: [District],
-  statement: Statement,
-  worst_clean: Band,
-) -> Bool {
-  statement.finding.band() is some(band) and band <= worst_clean and any at in statement.districts {
-    districts.get(at) is some(district)
-      and any hour, level in district.levels { level is none and statement.span.has(hour) }
-  }
+    and (notice.finding is :gaps
+      or (notice.finding is :missing and statements.holds(districts, notice)))
 }
 
 pub spec fn has_gaps(districts: [District]) -> Bool {
@@ -330,7 +272,7 @@ fn lead_for(
 
   band = try worst_of(worsts)
   peaks = members.filter(member => member.episode.band == band).map(member => member.episode)
-  span = hull(peaks.map(peak => peak.span))
+  span = period.hull(peaks.map(peak => peak.span))
   prove is_worst(districts, band)
   prove every member in members { member.episode.band <= band }
   prove every member in members {
@@ -390,18 +332,7 @@ fn notice_for(districts: [District], missing: [Statement]) -> Statement? {
 
   if missing.size <= 1 { return missing.first() }
   within = Set.of(missing.flat_map(gap => gap.districts)).keys()
-  Statement { finding: :gaps, districts: within, span: hull(missing.map(gap => gap.span)) }
-}
-
-fn hull(spans: [Span]) -> Span {
-  require spans.size > 0
-  claim every span in spans { result.covers(span) }
-  claim any span in spans { span.start == result.start }
-  claim any span in spans { span.end == result.end }
-
-  var whole = spans[0]
-  for span in spans { whole = whole.hull(span) }
-  whole
+  Statement { finding: :gaps, districts: within, span: period.hull(missing.map(gap => gap.span)) }
 }
 
 // `said` is the lead or the notice, which has every district that has an hour in its band. A detail
@@ -411,13 +342,6 @@ fn repeats(detail: Statement, said: Statement?) -> Bool {
   detail.span == first.span
     and detail.finding.band() == first.finding.band()
     and detail.districts.size == first.districts.size
-}
-
-pub fn Finding.band(self) -> Band? {
-  match self {
-    :worst(band) | :worst_at_times(band) | :worst_known(band) | :air(_, band) => band
-    :missing | :gaps => none
-  }
 }
 
 // Why a detail is worth saying, from the best reason down.
@@ -459,9 +383,9 @@ fn rank(
 ) -> List<Statement> {
   proved require every group in groups { merging.is_fair_to_all(districts, group) }
   proved require every group in groups { merging.is_alike(group) }
-  proved require every gap in missing { is_detail(districts, gap) }
+  proved require every gap in missing { statements.is_detail(districts, gap) }
   proved require are_worsts(districts, worsts)
-  claim every statement in result { is_detail(districts, statement) }
+  claim every statement in result { statements.is_detail(districts, statement) }
   claim every gap in missing { result.has(gap) }
   claim every group in groups {
     any statement in result { states(statement, group) }

@@ -1,6 +1,8 @@
 // What's promised of every finished text. Only claims use these.
 part of writer
 
+import ./statements
+
 pub spec fn keeps_promises(
   text: Str,
   form: Form,
@@ -165,7 +167,7 @@ spec fn Context.is_notice(self, sentence: [u8]) -> Bool {
 
 spec fn Context.is_detail(self, sentence: [u8]) -> Bool {
   any detail: Statement {
-    planning.is_detail(@districts, detail) and @tells(sentence, detail)
+    statements.is_detail(@districts, detail) and @tells(sentence, detail)
   }
 }
 
@@ -187,7 +189,7 @@ spec fn Context.tells(self, sentence: [u8], statement: Statement) -> Bool {
 // In this wording, the statement would give a clean band with times that take in a missing hour.
 spec fn Context.clears_missing_hour(self, wording: Template, statement: Statement) -> Bool {
   wording.has(:when)
-    and planning.is_clean_over_gap_spec(@districts, statement, @given.worst_clean())
+    and statements.is_clean_over_gap_spec(@districts, statement, @given.worst_clean())
 }
 
 // The sentence is this wording, with the statement's band, districts and times.

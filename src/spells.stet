@@ -1,5 +1,6 @@
 // Cuts a district's hours into spells, each of which can be described by one band.
 import ./bands { Band }
+import ./forecast { District }
 import ./period { Span }
 
 // `band` is the worst in the span, or none if all its hours are missing.
@@ -141,4 +142,10 @@ proof fn joins(levels: [Band?], spells: [Spell], first: Int, end: Int, band: Ban
   }
 
   if first < spells.size { joins(levels, spells, first + 1, end, band) }
+}
+
+pub spec fn are_timelines(districts: [District], timelines: [List<Spell>]) -> Bool {
+  timelines.size == districts.size and every at, district in districts {
+    tile(district.levels, timelines[at], district.levels.size)
+  }
 }

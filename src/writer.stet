@@ -5,8 +5,9 @@ import ./fitting { Sentence, Wordings }
 import ./forecast { District, Forecast }
 import ./merging { Timing }
 import ./period { Period, Span }
-import ./planning { Finding, Plan, Statement }
+import ./planning { Plan }
 import ./setup { Setup, Style }
+import ./statements { Finding, Statement }
 import ./story { Trend }
 import ./stretches { Threshold }
 import ./template { Name, Slot, Template }
@@ -229,7 +230,7 @@ fn Context.wordings(self, statement: Statement) -> Wordings {
   band = statement.finding.band().map(each => @given.bands[each].name)
 
   // Only `worst_known` can span missing hours, and it always has a wording with no times.
-  is_untimed = planning.is_clean_over_gap(@districts, statement, @given.worst_clean())
+  is_untimed = statements.is_clean_over_gap(@districts, statement, @given.worst_clean())
   usable(phrase_for(@style, statement.finding), is_untimed)
     .map(wording => wording.say(band else "", places, when))
 }
