@@ -2,6 +2,7 @@
 import ./bands { Band }
 import ./forecast { District }
 import ./merging { Group, Member, Timing }
+import ./missing_hours
 import ./period { Span }
 import ./spells { Spell }
 import ./statements { Finding, Statement }
@@ -17,17 +18,17 @@ pub fn plan(districts: [District], starts_part: [Bool], timing: Timing, worst_cl
   claim every detail in result.details { statements.is_detail(districts, detail) }
   claim gives_worst_band(districts, result.lead)
   claim if result.lead is some(lead) { is_lead(districts, starts_part, lead, timing.lasting_hours) }
-  claim (result.notice is not none) == has_gaps(districts)
-  claim if result.notice is some(notice) { is_notice(districts, notice) }
+  claim (result.notice is not none) == missing_hours.has_gaps(districts)
+  claim if result.notice is some(notice) { missing_hours.is_notice(districts, notice) }
 
   timelines =
     districts.map(district => spells.find(district.levels, starts_part, timing.lasting_hours))
   members = members_of(districts, starts_part, timelines, timing)
-  missing = missing_in(districts, timelines)
+  missing = missing_hours.missing_in(districts, timelines)
   worsts = districts.map(district => worst_of(district.levels))
   lead =
     lead_for(districts, starts_part, worsts, members, timing.lasting_hours, not missing.is_empty())
-  notice = notice_for(districts, missing)
+  notice = missing_hours.notice_for(districts, missing)
   groups = merging.merge(districts, members, timing, worst_clean)
   details = rank(districts, groups, missing, worsts, worst_clean)
     .filter(detail => not repeats(detail, lead) and not repeats(detail, notice))
@@ -62,66 +63,6 @@ fn members_of(
   }
 
   members
-}
-
-// Districts that are missing just the same hours share a statement.
-fn missing_in(districts: [District], timelines: [List<Spell>]) -> List<Statement> {
-  proved require spells.are_timelines(districts, timelines)
-  claim are_gaps(districts, result)
-  claim result.is_empty() == not has_gaps(districts)
-
-  gaps = districts_by_gap(timelines)
-  found = gaps.map((span, within) => Statement { finding: :missing, districts: within, span })
-  prove every span, within in gaps {
-    any gap in found { gap.span == span and gap.districts == within }
-  }
-
-  prove every at, district in districts { has_all_gaps(found, at, district.levels) } by {
-    spells.has_every_hour(district.levels, timelines[at], district.levels.size)
-    prove every spell in timelines[at] {
-      spell.band is not none
-        or any gap in found { gap.span == spell.span and gap.districts.has(at) }
-    }
-  }
-
-  found
-}
-
-// For each spell of missing hours, returns the positions of the districts that have it.
-fn districts_by_gap(timelines: [List<Spell>]) -> Map<Span, List<Size>> {
-  claim every span, within in result {
-    within.size > 0 and every at in within {
-      timelines.get(at) is some(timeline) and timeline.has(Spell { span, band: none })
-    }
-  }
-
-  claim every at, timeline in timelines {
-    every spell in timeline {
-      if spell.band is none { result.get(spell.span) is some(within) and within.has(at) }
-    }
-  }
-
-  var gaps = Map<Span, List<Size>>()
-  for at, timeline in timelines {
-    for spell in timeline {
-      if spell.band is none { gaps.get_or_insert(spell.span, []).push(at) }
-    }
-  }
-
-  gaps
-}
-
-// The statements are about missing hours alone, and between them they have every one.
-spec fn are_gaps(districts: [District], gaps: [Statement]) -> Bool {
-  every gap in gaps {
-    gap.finding is :missing and gap.districts.size > 0 and statements.holds(districts, gap)
-  } and every at, district in districts { has_all_gaps(gaps, at, district.levels) }
-}
-
-spec fn has_all_gaps(gaps: [Statement], district: Int, levels: [Band?]) -> Bool {
-  every hour, level in levels {
-    level is not none or any gap in gaps { gap.districts.has(district) and gap.span.has(hour) }
-  }
 }
 
 spec fn are_fair(districts: [District], members: [Member]) -> Bool {
@@ -173,7 +114,7 @@ pub spec fn is_lead(
   lasting: Int,
 ) -> Bool {
   lead.finding is :worst(_) | :worst_at_times(_) | :worst_known(_)
-    and (lead.finding is :worst_known(_)) == has_gaps(districts)
+    and (lead.finding is :worst_known(_)) == missing_hours.has_gaps(districts)
     and gives_worst_band(districts, lead)
     and is_tight(districts, starts_part, lead)
     and earns_worst(districts, starts_part, lead, lasting)
@@ -186,7 +127,7 @@ pub spec fn gives_worst_band(districts: [District], lead: Statement?) -> Bool {
       and is_worst(districts, band)
       and statements.takes_in(districts, first, band)
   } else {
-    is_all_missing(districts)
+    missing_hours.is_all_missing(districts)
   }
 }
 
@@ -223,27 +164,6 @@ pub spec fn is_worst(districts: [District], band: Band) -> Bool {
   }
 }
 
-// The notice runs from the first missing hour to the last, and has just the districts that have
-// any. It says that all of its hours are missing only if they are.
-pub spec fn is_notice(districts: [District], notice: Statement) -> Bool {
-  Span { start, end } = notice.span
-  statements.takes_in(districts, notice, none)
-    and any district in districts { district.levels.get(start) is some(none) }
-    and any district in districts { district.levels.get(end - 1) is some(none) }
-    and (notice.finding is :gaps
-      or (notice.finding is :missing and statements.holds(districts, notice)))
-}
-
-pub spec fn has_gaps(districts: [District]) -> Bool {
-  any district in districts { district.levels.has(none) }
-}
-
-pub spec fn is_all_missing(districts: [District]) -> Bool {
-  every district in districts {
-    every level in district.levels { level is none }
-  }
-}
-
 fn worst_of(levels: [Band?]) -> Band? {
   claim is_worst_of(levels, result)
 
@@ -266,7 +186,7 @@ fn lead_for(
   proved require every at, district in districts { tells_all(members, at, district.levels) }
   proved require every district in districts { district.levels.size == starts_part.size }
   proved require are_snug(districts, starts_part, members), earn_trends(districts, members, lasting)
-  proved require is_partial == has_gaps(districts)
+  proved require is_partial == missing_hours.has_gaps(districts)
   claim gives_worst_band(districts, result)
   claim if result is some(first) { is_lead(districts, starts_part, first, lasting) }
 
@@ -323,16 +243,6 @@ fn lead_for(
   // so they suit every one of its districts.
   prove earns_worst(districts, starts_part, lead, lasting)
   lead
-}
-
-fn notice_for(districts: [District], missing: [Statement]) -> Statement? {
-  proved require are_gaps(districts, missing)
-  claim (result is none) == missing.is_empty()
-  claim if result is some(notice) { is_notice(districts, notice) }
-
-  if missing.size <= 1 { return missing.first() }
-  within = Set.of(missing.flat_map(gap => gap.districts)).keys()
-  Statement { finding: :gaps, districts: within, span: period.hull(missing.map(gap => gap.span)) }
 }
 
 // `said` is the lead or the notice, which has every district that has an hour in its band. A detail

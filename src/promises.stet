@@ -2,6 +2,7 @@
 part of writer
 
 import ./statements
+import ./missing_hours
 
 pub spec fn keeps_promises(
   text: Str,
@@ -58,8 +59,8 @@ spec fn all_have(phrase: [Template], slot: Slot) -> Bool {
 
 // The sentences have all that must be said, and each of them is true.
 spec fn Context.is_whole_truth(self, told: [Text]) -> Bool {
-  (planning.is_all_missing(@districts) or any sentence in told { @is_lead(sentence) })
-    and (not planning.has_gaps(@districts) or any sentence in told { @is_notice(sentence) })
+  (missing_hours.is_all_missing(@districts) or any sentence in told { @is_lead(sentence) })
+    and (not missing_hours.has_gaps(@districts) or any sentence in told { @is_notice(sentence) })
     and every rank in 0..@given.alerts.size {
       if @is_due(rank) {
         any sentence in told { @is_alert(sentence, rank) }
@@ -78,7 +79,7 @@ spec fn Context.puts_worst_first(self, told: [Text]) -> Bool {
 }
 
 spec fn Context.has_headlines_in_full(self, told: [Text]) -> Bool {
-  (planning.is_all_missing(@districts) or any sentence in told { @is_full_lead(sentence) })
+  (missing_hours.is_all_missing(@districts) or any sentence in told { @is_full_lead(sentence) })
     and every rank in 0..@given.alerts.size {
       if @is_due(rank) {
         any sentence in told { @is_full_alert(sentence, rank) }
@@ -161,7 +162,7 @@ spec fn Context.is_advice(self, sentence: [u8], rank: Int) -> Bool {
 
 spec fn Context.is_notice(self, sentence: [u8]) -> Bool {
   any notice: Statement {
-    planning.is_notice(@districts, notice) and @tells(sentence, notice)
+    missing_hours.is_notice(@districts, notice) and @tells(sentence, notice)
   }
 }
 
@@ -253,7 +254,7 @@ spec fn Context.is_closing(self, sentence: [u8]) -> Bool {
 }
 
 spec fn Context.is_clean_with_gaps(self) -> Bool {
-  planning.has_gaps(@districts)
+  missing_hours.has_gaps(@districts)
     and any band in 0..=@given.worst_clean() { planning.is_worst(@districts, band) }
 }
 

@@ -4,6 +4,7 @@ import ./calendar { DayNames }
 import ./fitting { Sentence, Wordings }
 import ./forecast { District, Forecast }
 import ./merging { Timing }
+import ./missing_hours
 import ./period { Period, Span }
 import ./planning { Plan }
 import ./setup { Setup, Style }
@@ -135,8 +136,8 @@ fn Context.headlines(self, lead: Statement?, raised: [Raised]) -> List<Sentence>
 // Returns the rest of what must be said, in the order that it's given room.
 fn Context.other_essentials(self, plan: Plan, raised: [Raised]) -> List<Sentence> {
   proved require planning.gives_worst_band(@districts, plan.lead), @are_raised(raised)
-  proved require (plan.notice is not none) == planning.has_gaps(@districts)
-  proved require if plan.notice is some(notice) { planning.is_notice(@districts, notice) }
+  proved require (plan.notice is not none) == missing_hours.has_gaps(@districts)
+  proved require if plan.notice is some(notice) { missing_hours.is_notice(@districts, notice) }
   proved require @form is :city or any wording in @style.opening { not wording.has(:when) }
   claim @are_essential(result), @has_other_essentials(result)
 
@@ -154,7 +155,7 @@ fn Context.sentence(self, statement: Statement, position: Int) -> Sentence {
 
 // What's missing throughout also has gaps, and those wordings may leave out the place and time.
 fn Context.notice(self, statement: Statement) -> Sentence {
-  proved require planning.is_notice(@districts, statement)
+  proved require missing_hours.is_notice(@districts, statement)
   claim every wording in result.wordings { @is_notice(wording) }
 
   vague = @wordings(Statement { ..statement, finding: :gaps })
@@ -289,7 +290,7 @@ spec fn Context.are_raised(self, raised: [Raised]) -> Bool {
 
 // The lead and each alert have a sentence, and are said by each of its wordings.
 spec fn Context.has_headlines(self, sentences: [Sentence]) -> Bool {
-  (planning.is_all_missing(@districts) or any sentence in sentences {
+  (missing_hours.is_all_missing(@districts) or any sentence in sentences {
     every wording in sentence.wordings { @is_lead(wording) }
   })
     and every rank in 0..@given.alerts.size {
@@ -317,7 +318,7 @@ spec fn always_names(sentences: [Sentence], name: Str) -> Bool {
 }
 
 spec fn Context.has_other_essentials(self, sentences: [Sentence]) -> Bool {
-  (not planning.has_gaps(@districts) or any sentence in sentences {
+  (not missing_hours.has_gaps(@districts) or any sentence in sentences {
     every wording in sentence.wordings { @is_notice(wording) }
   })
     and every rank in 0..@given.alerts.size {
