@@ -3,6 +3,7 @@ part of writer
 
 import ./statements
 import ./missing_hours
+import ./worst_air
 
 pub spec fn keeps_promises(
   text: Str,
@@ -16,7 +17,7 @@ pub spec fn keeps_promises(
   context = Context { form, given, style, hours, districts }
   text.char_count() <= style.limit
     and every band, step in given.bands {
-      if planning.is_worst(districts, band) { text.contains(step.name) }
+      if worst_air.is_worst(districts, band) { text.contains(step.name) }
     }
     and every rank, alert in given.alerts {
       if context.is_due(rank) { text.contains(alert.name) }
@@ -103,7 +104,7 @@ spec fn Context.is_essential(self, sentence: [u8]) -> Bool {
 
 spec fn Context.is_lead(self, sentence: [u8]) -> Bool {
   any lead: Statement {
-    planning.is_lead(@districts, @part_starts(), lead, @given.lasting_hours)
+    worst_air.is_lead(@districts, @part_starts(), lead, @given.lasting_hours)
       and @tells(sentence, lead)
   }
 }
@@ -111,7 +112,7 @@ spec fn Context.is_lead(self, sentence: [u8]) -> Bool {
 // The sentence is the lead in the first of its wordings that gives no false all-clear.
 spec fn Context.is_full_lead(self, sentence: [u8]) -> Bool {
   any lead: Statement {
-    planning.is_lead(@districts, @part_starts(), lead, @given.lasting_hours)
+    worst_air.is_lead(@districts, @part_starts(), lead, @given.lasting_hours)
       and @tells_in_full(sentence, lead)
   }
 }
@@ -255,7 +256,7 @@ spec fn Context.is_closing(self, sentence: [u8]) -> Bool {
 
 spec fn Context.is_clean_with_gaps(self) -> Bool {
   missing_hours.has_gaps(@districts)
-    and any band in 0..=@given.worst_clean() { planning.is_worst(@districts, band) }
+    and any band in 0..=@given.worst_clean() { worst_air.is_worst(@districts, band) }
 }
 
 // The sentence is this wording of an opening or a closing, about every district and all hours.

@@ -12,6 +12,7 @@ import ./statements { Finding, Statement }
 import ./story { Trend }
 import ./stretches { Threshold }
 import ./template { Name, Slot, Template }
+import ./worst_air
 
 part promises
 
@@ -103,9 +104,9 @@ data Context {
 
 // The headlines are the lead and the alerts, which have the first call on room.
 fn Context.headlines(self, lead: Statement?, raised: [Raised]) -> List<Sentence> {
-  proved require planning.gives_worst_band(@districts, lead), @are_raised(raised)
+  proved require worst_air.gives_worst_band(@districts, lead), @are_raised(raised)
   proved require if lead is some(first) {
-    planning.is_lead(@districts, @part_starts(), first, @given.lasting_hours)
+    worst_air.is_lead(@districts, @part_starts(), first, @given.lasting_hours)
   }
 
   claim @are_essential(result), @has_headlines(result), @names_headlines(result)
@@ -118,7 +119,7 @@ fn Context.headlines(self, lead: Statement?, raised: [Raised]) -> List<Sentence>
   spec firsts = sentences.map(sentence => sentence.wordings[0])
   prove if lead is not none { @is_full_lead(firsts[0]) }
   prove every band, step in @given.bands {
-    if planning.is_worst(@districts, band) {
+    if worst_air.is_worst(@districts, band) {
       every wording in sentences[0].wordings { wording.contains(step.name) }
     }
   }
@@ -135,7 +136,7 @@ fn Context.headlines(self, lead: Statement?, raised: [Raised]) -> List<Sentence>
 
 // Returns the rest of what must be said, in the order that it's given room.
 fn Context.other_essentials(self, plan: Plan, raised: [Raised]) -> List<Sentence> {
-  proved require planning.gives_worst_band(@districts, plan.lead), @are_raised(raised)
+  proved require worst_air.gives_worst_band(@districts, plan.lead), @are_raised(raised)
   proved require (plan.notice is not none) == missing_hours.has_gaps(@districts)
   proved require if plan.notice is some(notice) { missing_hours.is_notice(@districts, notice) }
   proved require @form is :city or any wording in @style.opening { not wording.has(:when) }
@@ -188,7 +189,7 @@ fn Context.advice(self, alert: Raised) -> Sentence {
 
 // An opening that runs on into a clean lead mustn't give it times that take in a missing hour.
 fn Context.opening(self, lead: Statement?) -> Sentence? {
-  proved require planning.gives_worst_band(@districts, lead)
+  proved require worst_air.gives_worst_band(@districts, lead)
   proved require @form is :city or any wording in @style.opening { not wording.has(:when) }
   claim (result is none) == @style.opening.is_empty()
   claim if result is some(sentence) {
@@ -304,7 +305,7 @@ spec fn Context.has_headlines(self, sentences: [Sentence]) -> Bool {
 
 spec fn Context.names_headlines(self, sentences: [Sentence]) -> Bool {
   every band, step in @given.bands {
-    if planning.is_worst(@districts, band) { always_names(sentences, step.name) }
+    if worst_air.is_worst(@districts, band) { always_names(sentences, step.name) }
   }
     and every rank, alert in @given.alerts {
       if @is_due(rank) { always_names(sentences, alert.name) }
