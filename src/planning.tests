@@ -1,6 +1,6 @@
 import random
+import ./period { Span }
 import ./samples
-import ./period
 
 // Lists the lead, the notice and then the details in order of rank.
 fn planned(pictures: [Str], worst_clean: Band = 0) -> List<Text> {
@@ -150,7 +150,7 @@ test "smog comes first: districts' worst air, and then other peaks, each by band
   made = plan(districts, [true; 4], Timing { lasting_hours: 1, similar_hours: 0 }, worst_clean)
   keys = made.details.map(detail => {
     band = detail.finding.band() else panic("no hour is missing")
-    period.Span { start, end } = detail.span
+    Span { start, end } = detail.span
     own = detail.districts.map(at => districts[at].levels.filter_map(level => level))
     is_peak = own.any(bands => bands[max(start - 1, 0)..min(end + 1, 4)].max() == band)
     if not is_peak or band <= worst_clean or band == made.lead?.finding.band() {

@@ -159,6 +159,7 @@ spec fn is_worst_of(levels: [Band?], worst: Band?) -> Bool {
   }
 }
 
+// This and the three below are what `lead_for` needs to know of the districts' episodes.
 pub spec fn are_fair(districts: [District], members: [Member]) -> Bool {
   every member in members {
     merging.is_fair_to(districts, member.district, member.episode.span, member.episode.band)
