@@ -47,11 +47,15 @@ pub fn merge(
     any group in result { group.members.has(member) }
   }
 
-  clean = members.filter(each => each.episode.band <= worst_clean).group_by(each => each.district)
+  clean_episodes =
+    members.filter(each => each.episode.band <= worst_clean).group_by(each => each.district)
   prove every each in members {
-    if each.episode.band <= worst_clean { clean.get(each.district) is some(own) and own.has(each) }
+    if each.episode.band <= worst_clean {
+      clean_episodes.get(each.district) is some(own) and own.has(each)
+    }
   }
 
+  rules = Rules { districts, timing, worst_clean, clean_episodes }
   var groups = List<Group>()
   in_order = members.sorted_by(each => (each.episode.span.start, each.episode.span.end))
   for done, member in in_order {
@@ -59,7 +63,7 @@ pub fn merge(
       any group in groups { group.members.has(in_order[i]) }
     }
 
-    if find_group(districts, groups, member, timing, worst_clean, clean) is some((at, joined)) {
+    if rules.find_group(groups, member) is some((at, joined)) {
       groups[at] = joined
     } else {
       Episode { trend, band, span, .. } = member.episode
@@ -68,6 +72,87 @@ pub fn merge(
   }
 
   groups
+}
+
+// All that it takes to judge a merge.
+data Rules {
+  districts: [District],
+  timing: Timing,
+  worst_clean: Band,
+  clean_episodes: Map<Size, List<Member>>,  // This goes by the position of the district.
+}
+
+// Returns the latest group that can take the member, and what it would become.
+fn Rules.find_group(self, groups: [Group], member: Member) -> (Size, Group)? {
+  claim if result is some((_, joined)) { is_fair_to_all(@districts, joined) }
+  claim if result is some((_, joined)) { keeps_hours(@districts, joined, @worst_clean) }
+  claim if result is some((_, joined)) {
+    every each in joined.members { not @runs_into_clean_air(joined, each) }
+  }
+
+  claim if result is some((at, joined)) {
+    at < groups.size
+      and joined.members == groups[at].members + [member]
+      and joined.trend == groups[at].trend
+      and joined.trend == member.episode.trend
+      and joined.band == groups[at].band
+      and joined.band == member.episode.band
+  }
+
+  for at, group in reverse groups {
+    // Groups are in order of their starts, so the rest are further off still.
+    if member.episode.span.start - group.hull.start > @timing.similar_hours { break }
+    if @join(group, member) is some(joined) { return (at, joined) }
+  }
+
+  none
+}
+
+// Returns the group with the member in it, or none if they can't share a sentence. Every reason to
+// refuse a merge is here.
+fn Rules.join(self, group: Group, member: Member) -> Group? {
+  episode = member.episode
+  if episode.trend != group.trend or episode.band != group.band { return none }
+
+  // They need an hour in common. A district's episodes never overlap, so it can't join twice.
+  core = try group.core.overlap(episode.span)
+  hull = group.hull.hull(episode.span)
+  if max(core.start - hull.start, hull.end - core.end) > @timing.similar_hours { return none }
+
+  // The group's times may have changed, so its old members are checked again.
+  joined = Group { ..group, members: group.members + [member], hull, core }
+  if joined.members.any(each => @runs_into_clean_air(joined, each)) { return none }
+  told = joined.span()
+  for each in joined.members {
+    levels = @districts[each.district].levels
+    if not is_fair(levels, told, joined.band) { return none }
+    if @cuts_needed_hours(told, each.episode, levels) { return none }
+    if @is_brief_fall(joined, levels) { return none }
+  }
+
+  joined
+}
+
+// Returns true if the group's air is bad, and its times go on past the member's, into a clean
+// episode of that district.
+fn Rules.runs_into_clean_air(self, group: Group, member: Member) -> Bool {
+  (own_end, told_end) = (member.episode.span.end, group.span().end)
+  group.band > @worst_clean
+    and own_end < told_end
+    and @clean_episodes.get(member.district) is some(own)
+    and own.any(later => own_end <= later.episode.span.start < told_end)
+}
+
+// An episode may be cut short only if it's clean, and its district has worse air to be told of.
+fn Rules.cuts_needed_hours(self, told: Span, episode: Episode, levels: [Band?]) -> Bool {
+  if told.hull(episode.span) == told { return false }
+  episode.band > @worst_clean or not levels.any(level => (level else 0) > episode.band)
+}
+
+// A fall has to last from the hour at which it's told, which may be later than the district's own.
+fn Rules.is_brief_fall(self, group: Group, levels: [Band?]) -> Bool {
+  group.trend == :fall
+    and not story.stays_at_most(levels, group.span().start, group.band, @timing.lasting_hours)
 }
 
 pub spec fn is_fair_to(districts: [District], at: Int, span: Span, band: Band?) -> Bool {
@@ -105,85 +190,4 @@ spec fn stops_short(group: Group, later: Member, worst_clean: Band) -> Bool {
       group.span().end <= later.episode.span.start
     }
   }
-}
-
-// Returns the latest group that can take the member, and what it would become. `clean` has each
-// district's clean episodes.
-fn find_group(
-  districts: [District],
-  groups: [Group],
-  member: Member,
-  timing: Timing,
-  worst_clean: Band,
-  clean: Map<Size, List<Member>>,
-) -> (Size, Group)? {
-  claim if result is some((_, joined)) { is_fair_to_all(districts, joined) }
-  claim if result is some((_, joined)) { keeps_hours(districts, joined, worst_clean) }
-  claim if result is some((_, joined)) and joined.band > worst_clean {
-    every each in joined.members { not runs_into(joined, each, clean) }
-  }
-
-  claim if result is some((at, joined)) {
-    at < groups.size
-      and joined.members == groups[at].members + [member]
-      and joined.trend == groups[at].trend
-      and joined.trend == member.episode.trend
-      and joined.band == groups[at].band
-      and joined.band == member.episode.band
-  }
-
-  for at, group in reverse groups {
-    // Groups are in order of their starts, so the rest are further off still.
-    if member.episode.span.start - group.hull.start > timing.similar_hours { break }
-    joined = with_member(group, member, timing.similar_hours) else continue
-    if joined.band > worst_clean and joined.members.any(each => runs_into(joined, each, clean)) {
-      continue
-    }
-
-    if joined.members.all(
-      each => suits(joined, each.episode, districts[each.district], timing, worst_clean)
-    ) {
-      return (at, joined)
-    }
-  }
-
-  none
-}
-
-fn with_member(group: Group, member: Member, similar_hours: Int) -> Group? {
-  episode = member.episode
-  if episode.trend != group.trend or episode.band != group.band { return none }
-
-  // A district's episodes never overlap, so this also keeps it from joining twice.
-  core = try group.core.overlap(episode.span)
-  hull = group.hull.hull(episode.span)
-  if max(core.start - hull.start, hull.end - core.end) > similar_hours { return none }
-  Group { ..group, members: group.members + [member], hull, core }
-}
-
-// Returns true if the group's times go on past the member's, into one of these episodes.
-fn runs_into(group: Group, member: Member, by_district: Map<Size, List<Member>>) -> Bool {
-  (own_end, told_end) = (member.episode.span.end, group.span().end)
-  own_end < told_end
-    and by_district.get(member.district) is some(own)
-    and own.any(later => own_end <= later.episode.span.start < told_end)
-}
-
-// The group's statement has to hold for the district, and may cut its episode short only if
-// that's clean, and the district has worse air to be told of.
-fn suits(
-  group: Group,
-  episode: Episode,
-  district: District,
-  timing: Timing,
-  worst_clean: Band,
-) -> Bool {
-  span = group.span()
-  is_told_in_full = span.hull(episode.span) == span
-  is_fair(district.levels, span, group.band)
-    and (is_told_in_full
-      or (episode.band <= worst_clean
-        and district.levels.any(level => (level else 0) > episode.band)))
-    and (group.trend != :fall
-      or story.stays_at_most(district.levels, span.start, group.band, timing.lasting_hours))
 }
