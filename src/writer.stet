@@ -14,7 +14,7 @@ import ./stretches { Threshold }
 import ./template { Name, Slot, Template }
 import ./worst_air
 
-part promises
+part promises, promise_steps
 
 // A message's opening runs on into its lead. That of a bulletin or a script is a sentence apart.
 pub type Form = city | message
@@ -70,7 +70,7 @@ fn write(
   districts: [District],
 ) -> Text {
   proved require says_when_and_where(style, districts)
-  proved require form is :city or any wording in style.opening { not wording.has(:when) }
+  proved require can_open_untimed(form, style)
   claim if succeeds { keeps_promises(result, form, given, style, hours, districts) }
 
   starts_part = List.filled_by(hours.size, at => given.times.starts_part(hours.first.plus(at)))
@@ -139,7 +139,7 @@ fn Context.other_essentials(self, plan: Plan, raised: [Raised]) -> List<Sentence
   proved require worst_air.gives_worst_band(@districts, plan.lead), @are_raised(raised)
   proved require (plan.notice is not none) == missing_hours.has_gaps(@districts)
   proved require if plan.notice is some(notice) { missing_hours.is_notice(@districts, notice) }
-  proved require @form is :city or any wording in @style.opening { not wording.has(:when) }
+  proved require can_open_untimed(@form, @style)
   claim @are_essential(result), @has_other_essentials(result)
 
   var sentences = List<Sentence>()
@@ -190,7 +190,7 @@ fn Context.advice(self, alert: Raised) -> Sentence {
 // An opening that runs on into a clean lead mustn't give it times that take in a missing hour.
 fn Context.opening(self, lead: Statement?) -> Sentence? {
   proved require worst_air.gives_worst_band(@districts, lead)
-  proved require @form is :city or any wording in @style.opening { not wording.has(:when) }
+  proved require can_open_untimed(@form, @style)
   claim (result is none) == @style.opening.is_empty()
   claim if result is some(sentence) {
     every wording in sentence.wordings { @is_opening(wording) }
@@ -262,94 +262,5 @@ fn phrase_for(style: Style, finding: Finding) -> List<Template> {
     :air(:at_times, _) => style.at_times
     :missing => style.missing
     :gaps => style.gaps
-  }
-}
-
-spec fn Context.are_true(self, sentences: [Sentence]) -> Bool {
-  every sentence in sentences {
-    every wording in sentence.wordings { @is_true(wording) }
-  }
-}
-
-spec fn Context.are_essential(self, sentences: [Sentence]) -> Bool {
-  every sentence in sentences {
-    every wording in sentence.wordings { @is_essential(wording) }
-  }
-}
-
-// These are all the alerts that the districts have, and no others.
-spec fn Context.are_raised(self, raised: [Raised]) -> Bool {
-  every alert in raised {
-    @is_due(alert.rank) and alerts.is_raised(@districts, @thresholds(), @part_starts(), alert)
-  }
-    and every rank in 0..@given.alerts.size {
-      if @is_due(rank) {
-        any alert in raised { alert.rank == rank }
-      }
-    }
-}
-
-// The lead and each alert have a sentence, and are said by each of its wordings.
-spec fn Context.has_headlines(self, sentences: [Sentence]) -> Bool {
-  (missing_hours.is_all_missing(@districts) or any sentence in sentences {
-    every wording in sentence.wordings { @is_lead(wording) }
-  })
-    and every rank in 0..@given.alerts.size {
-      if @is_due(rank) {
-        any sentence in sentences {
-          every wording in sentence.wordings { @is_alert(wording, rank) }
-        }
-      }
-    }
-}
-
-spec fn Context.names_headlines(self, sentences: [Sentence]) -> Bool {
-  every band, step in @given.bands {
-    if worst_air.is_worst(@districts, band) { always_names(sentences, step.name) }
-  }
-    and every rank, alert in @given.alerts {
-      if @is_due(rank) { always_names(sentences, alert.name) }
-    }
-}
-
-spec fn always_names(sentences: [Sentence], name: Str) -> Bool {
-  any sentence in sentences {
-    every wording in sentence.wordings { wording.contains(name) }
-  }
-}
-
-spec fn Context.has_other_essentials(self, sentences: [Sentence]) -> Bool {
-  (not missing_hours.has_gaps(@districts) or any sentence in sentences {
-    every wording in sentence.wordings { @is_notice(wording) }
-  })
-    and every rank in 0..@given.alerts.size {
-      if @is_due(rank) {
-        any sentence in sentences {
-          every wording in sentence.wordings { @is_advice(wording, rank) }
-        }
-      }
-    }
-    and (@style.opening.is_empty() or any sentence in sentences {
-      every wording in sentence.wordings { @is_opening(wording) }
-    })
-    and (@style.closing.is_empty() or any sentence in sentences {
-      every wording in sentence.wordings { @is_closing(wording) }
-    })
-}
-
-proof fn keeps_truth(
-  context: Context,
-  required: [Sentence],
-  headlines: [Sentence],
-  details: [Sentence],
-) {
-  require context.are_essential(required), context.are_true(details)
-  require context.has_headlines(required), context.has_other_essentials(required)
-  require headlines.size <= required.size, required[..headlines.size] == headlines
-  require context.has_headlines_in_full(headlines.map(sentence => sentence.wordings[0]))
-  claim every told: List<Text> {
-    if fitting.is_selection(told, required, headlines.size, details) {
-      context.is_whole_truth(told) and context.puts_worst_first(told)
-    }
   }
 }
