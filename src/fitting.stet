@@ -3,13 +3,16 @@
 // Ways to say one thing, from the most to the least preferred.
 pub type Wordings = List<Text> where it.size > 0
 
+// A place in a text, which sorts as the number of a section does, such as 3.2.1.
+pub type Position = (Int, Int, Int)
+
 // Sentences are told in order of `position`, whatever their rank.
-pub data Sentence { wordings: Wordings, position: Int }
+pub data Sentence { wordings: Wordings, position: Position }
 
 // The required sentences take this many characters at their shortest.
 pub data TooLong { needed: Int }
 
-data Chosen { text: Text, position: Int }
+data Chosen { text: Text, position: Position }
 
 // Joins all the required sentences, and as many optional ones as fit in `limit` characters. Both
 // lists are in order of rank. A sentence gets the first of its wordings that there's room for.

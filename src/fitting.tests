@@ -1,4 +1,6 @@
-fn sentence(position: Int, take wordings: Wordings) -> Sentence { Sentence { wordings, position } }
+fn sentence(section: Int, take wordings: Wordings) -> Sentence {
+  Sentence { wordings, position: (section, 0, 0) }
+}
 
 fn fit_sample(limit: Size) -> Text {
   required = [sentence(1, ["Severe at night.", "Severe."]), sentence(0, ["Haidian:", "HD:"])]

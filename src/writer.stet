@@ -1,7 +1,7 @@
 // Puts a plan into the forecasters' words, within their lengths.
 import ./alerts { Raised }
 import ./calendar { DayNames }
-import ./fitting { Sentence, Wordings }
+import ./fitting { Position, Sentence, Wordings }
 import ./forecast { District, Forecast }
 import ./merging { Timing }
 import ./missing_hours
@@ -53,13 +53,28 @@ pub fn message(given: Setup, hours: Period, district: District) -> Text {
   write("the message for {district.name}", :message, given, given.message, hours, [district])
 }
 
-// Where each sentence is told. Details follow the notice in order of time.
-const opening_position = Int.min_value()
-const lead_position = opening_position + 1
-const notice_position = -1
+type Role =
+  | opening
+  | lead
+  | alert(rank: Size)
+  | advice(rank: Size)
+  | notice
+  | detail(Span)
+  | closing
 
-// Higher alerts come earlier, and each leaves the next position for its advice.
-fn alert_position(alert: Raised) -> Int { notice_position - 2 * (alert.rank + 1) }
+// This is the order of a text. Alerts go from the highest down, each with its advice, and details
+// go by time.
+fn Role.position(self) -> Position {
+  match self {
+    :opening => (1, 0, 0)
+    :lead => (2, 0, 0)
+    :alert(rank) => (3, -rank, 0)
+    :advice(rank) => (3, -rank, 1)
+    :notice => (4, 0, 0)
+    :detail(span) => (5, span.start, 0)
+    :closing => (6, 0, 0)
+  }
+}
 
 fn write(
   what: Str,
@@ -83,7 +98,7 @@ fn write(
 
   headlines = context.headlines(plan.lead, raised)
   required = headlines + context.other_essentials(plan, raised)
-  details = plan.details.map(detail => context.sentence(detail, detail.span.start))
+  details = plan.details.map(detail => context.sentence(detail, :detail(detail.span)))
 
   // Every wording is true, so the promises are kept whichever of them there's room for.
   prove context.names_headlines(required)
@@ -113,7 +128,7 @@ fn Context.headlines(self, lead: Statement?, raised: [Raised]) -> List<Sentence>
   claim @has_headlines_in_full(result.map(sentence => sentence.wordings[0]))
 
   var sentences = List<Sentence>()
-  if lead is some(first) { sentences.push(@sentence(first, lead_position)) }
+  if lead is some(first) { sentences.push(@sentence(first, :lead)) }
   spec after_lead = sentences.size
   sentences.append(raised.map(alert => @alert(alert)))
   spec firsts = sentences.map(sentence => sentence.wordings[0])
@@ -146,12 +161,12 @@ fn Context.other_essentials(self, plan: Plan, raised: [Raised]) -> List<Sentence
   if plan.notice is some(notice) { sentences.push(@notice(notice)) }
   sentences.append(raised.map(alert => @advice(alert)))
   if @opening(plan.lead) is some(opening) { sentences.push(opening) }
-  if @frame(@style.closing, @hours.size) is some(closing) { sentences.push(closing) }
+  if @frame(@style.closing, :closing) is some(closing) { sentences.push(closing) }
   sentences
 }
 
-fn Context.sentence(self, statement: Statement, position: Int) -> Sentence {
-  Sentence { wordings: @wordings(statement), position }
+fn Context.sentence(self, statement: Statement, role: Role) -> Sentence {
+  Sentence { wordings: @wordings(statement), position: role.position() }
 }
 
 // What's missing throughout also has gaps, and those wordings may leave out the place and time.
@@ -161,7 +176,7 @@ fn Context.notice(self, statement: Statement) -> Sentence {
 
   vague = @wordings(Statement { ..statement, finding: :gaps })
   wordings = if statement.finding is :missing { @wordings(statement) + vague } else { vague }
-  Sentence { wordings, position: notice_position }
+  Sentence { wordings, position: Role.notice.position() }
 }
 
 fn Context.alert(self, alert: Raised) -> Sentence {
@@ -176,7 +191,7 @@ fn Context.alert(self, alert: Raised) -> Sentence {
   when = @given.times.describe(@hours, alert.span, @given.times.day_names(@hours))
   phrase = @style.alert else panic("a setup with alerts has a phrase for them")
   wordings = phrase.map(wording => wording.say(name, places, when))
-  Sentence { wordings, position: alert_position(alert) }
+  Sentence { wordings, position: Role.alert(alert.rank).position() }
 }
 
 fn Context.advice(self, alert: Raised) -> Sentence {
@@ -184,7 +199,7 @@ fn Context.advice(self, alert: Raised) -> Sentence {
 
   phrase = @style.advice.get(@given.alerts[alert.rank].name) else panic("each alert has advice")
   wordings = phrase.map(wording => wording.say("", "", ""))
-  Sentence { wordings, position: alert_position(alert) + 1 }
+  Sentence { wordings, position: Role.advice(alert.rank).position() }
 }
 
 // An opening that runs on into a clean lead mustn't give it times that take in a missing hour.
@@ -200,11 +215,11 @@ fn Context.opening(self, lead: Statement?) -> Sentence? {
     and lead?.finding.band() is some(band)
     and band <= @given.worst_clean()
     and @districts.any(district => district.levels.has(none))
-  @frame(usable(@style.opening, is_untimed), opening_position)
+  @frame(usable(@style.opening, is_untimed), :opening)
 }
 
 // An opening or a closing is about all the districts and the whole period, and gives its dates.
-fn Context.frame(self, phrase: [Template], position: Int) -> Sentence? {
+fn Context.frame(self, phrase: [Template], role: Role) -> Sentence? {
   claim (result is none) == phrase.is_empty()
   claim if result is some(sentence) {
     every text in sentence.wordings {
@@ -216,7 +231,7 @@ fn Context.frame(self, phrase: [Template], position: Int) -> Sentence? {
   places = @given.places.describe(@districts.map(district => district.name))
   when = @given.times.describe(@hours, @hours.whole(), :dates)
   wordings = phrase.map(wording => wording.say("", places, when))
-  Sentence { wordings, position }
+  Sentence { wordings, position: role.position() }
 }
 
 fn Context.wordings(self, statement: Statement) -> Wordings {
