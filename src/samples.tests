@@ -1,6 +1,7 @@
 // Short ways to write a district's hours in tests.
+import ./alert_hours { Reading }
 import ./bands { Band }
-import ./forecast { District, Reading }
+import ./forecast { District }
 
 // A digit is an hour in that band, and a dot is a missing one. A space ends a part of the day.
 pub fn levels(picture: Str) -> List<Band?> {

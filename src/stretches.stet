@@ -1,6 +1,7 @@
-// Finds the stretches of smog that meet an alert, in one district's readings.
+// Finds the stretches of smog that meet an alert, in one district's readings. Those are just the
+// known hours that count toward alerts, so they stop at any long gap outside the period.
+import ./alert_hours { Reading }
 import ./bands { Band }
-import ./forecast { Reading }
 import ./period { Length, Span }
 
 // A stretch meets this if `hours` of its hours are in `band` or worse. It ends only where
@@ -8,7 +9,8 @@ import ./period { Length, Span }
 pub data Threshold { band: Band, hours: Int, lasting: Length }
 
 // Returns the hours of the period from the first to the last in which a stretch that meets the
-// threshold is going on. It goes by readings and not by hours, since rows may be centuries apart.
+// threshold is going on. A missing hour has no reading, so readings in a row needn't be hours in a
+// row.
 pub fn extent(readings: [Reading], threshold: Threshold, period_size: Length) -> Span? {
   claim every hour in 0..period_size {
     if is_met(readings, threshold, hour) { result is some(span) and span.has(hour) }
@@ -107,7 +109,8 @@ spec fn starts_at(readings: [Reading], threshold: Threshold, first: Int) -> Bool
     }
 }
 
-// From `first` on, the air first clears at `past`, or else it never does and that's the file's end.
+// From `first` on, the air first clears at `past`, or else it never does and the readings end
+// there.
 spec fn runs_to(readings: [Reading], threshold: Threshold, first: Int, past: Int) -> Bool {
   first <= past <= readings.size
     and every at in first..past { not clears_at(readings, threshold, at) }

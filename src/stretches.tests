@@ -26,7 +26,7 @@ test "only known, milder hours in a row end a stretch" {
   expect found("222222 11. 111") == (0, 9)
 }
 
-test "the end of the file doesn't end a stretch" {
+test "the end of the readings doesn't end a stretch" {
   expect found(each("222222", "222222 11")) == (0, 20)
   expect found("222222", from: 50_000_000) == (0, 20)
 }
