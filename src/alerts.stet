@@ -1,6 +1,6 @@
 // The forecasters' alerts, and which districts have each.
 import json { Json }
-import ./forecast { District }
+import ./district_hours { District }
 import ./period { Length, Span }
 import ./spells
 import ./stretches { Threshold }

@@ -1,7 +1,8 @@
 // Decides which districts can go without a message, which tells their subscribers that the air is
 // clean.
 import ./alerts
-import ./forecast { District, Forecast }
+import ./district_hours { District }
+import ./forecast { Forecast }
 import ./period { Period }
 import ./setup { Setup }
 import ./template { Name }

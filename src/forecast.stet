@@ -3,14 +3,9 @@ import csv
 import unicode
 import ./alert_hours { Reading }
 import ./bands { Band, Scale }
+import ./district_hours { District }
 import ./period { Hour, Length, Period }
 import ./template { Name }
-
-// A band for each hour of the period, or none where there's no prediction.
-pub type Levels = List<Band?>
-
-// `readings` are the hours that count toward alerts, in order of time.
-pub data District { name: Name, levels: Levels, readings: List<Reading> = [] }
 
 pub data Forecast { period: Period, districts: List<District> }
 
@@ -72,22 +67,21 @@ pub fn parse(text: Str, layout: Layout, first: Hour?) -> Forecast {
 
   earliest = rows.keys().min_by(hour => hour.number)
   covered = Period { first: first else earliest else fail Problem.no_rows, size: layout.hours }
-  var districts =
-    layout.districts.map(name => District { name, levels: List.filled(covered.size, none) })
-
+  var known = List.filled(layout.districts.size, List<Reading>())
   for hour, row in rows {
-    position = covered.position(hour)
-    if position is none and first is none { fail Problem.past_the_end(row.line, hour, covered) }
-    for edit district in districts {
-      band = row.levels.get(district.name) else continue
-      district.readings.push(Reading { hour: hour.number - covered.first.number, band })
-      if position is some(at) { district.levels[at] = band }
+    if first is none and covered.position(hour) is none {
+      fail Problem.past_the_end(row.line, hour, covered)
+    }
+
+    for at, name in layout.districts {
+      band = row.levels.get(name) else continue
+      known[at].push(Reading { hour: hour.number - covered.first.number, band })
     }
   }
 
-  for edit district in districts {
-    district.readings.sort_by_int(reading => reading.hour)
-    district.readings = alert_hours.within_reach(district.readings, covered.size)
+  var districts = List<District>()
+  for at, own in take known {
+    districts.push(District(layout.districts[at], own, covered.size))
   }
 
   Forecast { period: covered, districts }

@@ -1,3 +1,5 @@
+import ./district_hours { Levels }
+
 // Reads four hours for the districts A and B, whose values are in band 1 above 35.
 fn parsed(text: Str, first: Str) -> List<District> {
   scale: Scale = [bands.Step { name: "low", up_to: 35.0 }, bands.Step { name: "high", up_to: none }]

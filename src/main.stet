@@ -3,10 +3,11 @@ import cli
 import io
 import system
 import ./clean_air
-import ./forecast { District, Forecast, Layout }
+import ./district_hours { District }
+import ./forecast { Forecast, Layout }
 import ./period { Hour, Period }
 import ./setup { Setup }
-import ./writer
+import ./writer { NoRoom }
 
 // Writes a bulletin, a radio script and a message for each district from an hourly smog forecast.
 data Options {
@@ -27,7 +28,7 @@ table Product | title: Str {
   messages    | "District messages"
 }
 
-type Failure = bad_input(Text) | no_room(writer.NoRoom) | lost_output(Text)
+type Failure = bad_input(Text) | no_room(NoRoom) | lost_output(Text)
 
 fn read_file(file: cli.File) -> Text {
   io.read_text(file.path()) catch e { fail Failure.bad_input(e.unquoted()) }

@@ -1,6 +1,6 @@
 // Decides which districts' episodes can be told in one sentence.
 import ./bands { Band }
-import ./forecast { District }
+import ./district_hours { District }
 import ./period { Span }
 import ./spells { is_fair }
 import ./story { Episode, Trend }

@@ -1,6 +1,6 @@
 // Finds the hours that have no forecast, and makes the notice that tells of them.
 import ./bands { Band }
-import ./forecast { District }
+import ./district_hours { District }
 import ./period { Span }
 import ./spells { Spell }
 import ./statements { Statement }

@@ -1,6 +1,6 @@
 // Decides what has to be said about some districts, and ranks what else is worth saying.
 import ./bands { Band }
-import ./forecast { District }
+import ./district_hours { District }
 import ./merging { Member, Timing }
 import ./missing_hours
 import ./ranking

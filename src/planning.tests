@@ -1,4 +1,5 @@
 import random
+import ./alert_hours { Reading }
 import ./period { Span }
 import ./samples
 
@@ -112,10 +113,8 @@ fn made_up_districts(edit rng: random.Rng) -> List<District> {
   var districts = List<District>()
   for at in 0..12 {
     top = rng.below(6)  // This keeps most districts out of the lead.
-    districts.push(District {
-      name: "{at}",
-      levels: List.filled_by(4, _ => some(rng.below(top + 1))),
-    })
+    known = List.filled_by(4, hour => Reading { hour, band: rng.below(top + 1) })
+    districts.push(District("{at}", known, period_size: 4))
   }
 
   districts

@@ -1,6 +1,6 @@
 // Ranks the details, so that a short text drops those that matter least.
 import ./bands { Band }
-import ./forecast { District }
+import ./district_hours { District }
 import ./merging { Group, Member }
 import ./statements { Statement }
 import ./worst_air

@@ -1,7 +1,7 @@
 // Short ways to write a district's hours in tests.
 import ./alert_hours { Reading }
 import ./bands { Band }
-import ./forecast { District }
+import ./district_hours { District }
 
 // A digit is an hour in that band, and a dot is a missing one. A space ends a part of the day.
 pub fn levels(picture: Str) -> List<Band?> {
@@ -26,9 +26,8 @@ pub fn part_starts(picture: Str) -> List<Bool> {
 
 // The districts are named A, B, C and so on.
 pub fn districts(pictures: [Str]) -> List<District> {
-  List.filled_by(pictures.size, at => District {
-    name: "{Char(u8('A' + at))}",
-    levels: levels(pictures[at]),
-    readings: readings(pictures[at]),
+  List.filled_by(pictures.size, at => {
+    picture = pictures[at]
+    District("{Char(u8('A' + at))}", readings(picture), levels(picture).size)
   })
 }

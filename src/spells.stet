@@ -1,6 +1,6 @@
 // Cuts a district's hours into spells, each of which can be described by one band.
 import ./bands { Band }
-import ./forecast { District }
+import ./district_hours { District }
 import ./period { Span }
 
 // `band` is the worst in the span, or none if all its hours are missing.

@@ -1,6 +1,6 @@
 // What a sentence says about some districts' hours, before it's put into words.
 import ./bands { Band }
-import ./forecast { District }
+import ./district_hours { District }
 import ./merging
 import ./period { Span }
 import ./story { Trend }

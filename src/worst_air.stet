@@ -1,6 +1,6 @@
 // Finds the worst air of some districts, and makes the lead that tells of it.
 import ./bands { Band }
-import ./forecast { District }
+import ./district_hours { District }
 import ./merging { Member }
 import ./missing_hours
 import ./period { Span }

@@ -1,8 +1,9 @@
 // Puts a plan into the forecasters' words, within their lengths.
 import ./alerts { Raised }
 import ./calendar { DayNames }
+import ./district_hours { District }
 import ./fitting { Position, Sentence, Wordings }
-import ./forecast { District, Forecast }
+import ./forecast { Forecast }
 import ./merging { Timing }
 import ./missing_hours
 import ./period { Period, Span }
