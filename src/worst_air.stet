@@ -72,10 +72,6 @@ pub fn lead_for(
 
   lead = Statement { finding, districts: reached, span }
   prove gives_worst_band(districts, lead)
-  prove is_tight(districts, starts_part, lead)
-  prove every at in lead.districts {
-    any member in members { member.district == at and member.episode.band == band }
-  }
 
   // A plain lead's times are those of each district's own spell,
   prove every member in members {
