@@ -26,6 +26,16 @@
 ## Other rules
 - A text has its opening, the lead, the alerts from the highest down, each followed by its advice,
   the notice of missing hours, details in order of time, and then its closing.
+- The lead is about just the districts that reach the worst band. Its times take in every hour that
+  does, and begin and end in parts of the day that have such an hour.
+- With no hour missing, the lead is `worst` if each of its districts reaches the band in the first and
+  the last part of the day that it covers, and the band fills the lead's times there, or else lasts
+  for `lasting_hours` and has no break as long as that, even inside a part of the day. Otherwise it's
+  `worst_at_times`.
+- The notice is about just the districts with missing hours, from the first such hour to the last.
+  It's `missing` only if all of those hours are.
+- A detail that gives a band holds for each of its districts: in its times, no hour is missing or
+  worse, and at least one is in that band.
 - Details are ranked in this order:
   1. The worst air of each district that the lead leaves out, if it isn't clean.
   2. Other peaks that are neither clean nor in the lead's band.
@@ -35,7 +45,7 @@
 
   Within 1, 2 and 3, the worse band goes first, and then the one with more districts. Elsewhere it's
   the other way round. Ties go to the earlier. A merged detail ranks as the highest of its spells.
-- A peak is a spell with no worse one next to it, so it may be a spike, or border on missing hours.
+- A peak may be a spike, or border on missing hours.
 - Details are added by rank until one doesn't fit. None is added if the lead or an alert had to be
   shortened.
 - Room for longer wordings goes to the lead, then the alerts from the highest down, the notice, the
@@ -43,26 +53,22 @@
 - In a setup with no alerts, an `alert` phrase is checked but not used, and any advice is refused.
 - A character is a Unicode code point, so 霾 counts as one, though an SMS gateway may count an emoji
   as two. The radio script's length is in characters too.
-- A rise or a fall also has to be one from the worst hour of the part of the day before. So heavy air
-  after a part with one severe hour is never a rise.
-- The worst band "comes and goes" when a district leaves it for `lasting_hours` in a row and then
-  comes back to it, even inside a part of the day. The lead is then `worst_at_times`. A detail only
-  has to last once, so its band may come and go in a `rise`, `fall` or `steady`.
+- A spell is a rise or steady only if its band lasts, or fills it. It only has to last once, so the
+  band may come and go in a `rise`, `fall` or `steady`.
 - A dip shorter than `lasting_hours` between two spells of one band isn't mentioned. A spike is
   never smoothed away.
 - No rise or fall is claimed across missing hours, or unless it's known to last. Each is measured
-  from the air that lasted, so a spike isn't followed by a fall, but smog with spikes on top is.
-- Only details with the same band and trend, and an hour in common, are merged. A merged rise or
-  spike runs from the first district's start to the last one's end. Unless it's clean, there's no
-  merge if that would take in any hour of a later clean spell of one of its districts. It may start
-  early for a district, or run on into milder air that isn't clean. The lead and the alerts aren't
-  merged details, so their times may take in a district's clean spell.
-- A merged fall or steady spell has just the hours that all its districts share, so there's no merge
-  if that would cut short a spell that isn't clean, or a district's worst air, even if that's clean.
-- A merged sentence holds for a district that reaches the band within the sentence's times, and has
-  no worse or missing hour in them. So one district may turn heavy up to `similar_hours` later than
-  the sentence's start, and that many hours at each end of a clean fall or steady spell may go
-  untold.
+  from the air that lasted, so a spike isn't followed by a fall, but smog with spikes on top is. It
+  also has to be one from the worst hour of the part of the day before, so heavy air after a part
+  with one severe hour is never a rise.
+- Only details with the same band and trend, and an hour in common, are merged.
+- A merged rise or spike runs from the first district's start to the last one's end. So it may start
+  up to `similar_hours` early for a district, or run on into milder air. Unless it's clean, there's no
+  merge if that would take in any hour of a later clean spell of one of its districts. The times of
+  the lead and the alerts may take in such a spell.
+- A merged fall or steady spell has just the hours that all its districts share, so up to
+  `similar_hours` at each end of a clean spell may go untold. There's no merge if that would cut short
+  a spell that isn't clean, or a district's worst air, even if that's clean.
 - Larger regions are named first, and a region is used only where it replaces two districts or more.
 - A time that starts or ends inside a part of the day, as at missing hours, is given by the clock.
 - Days go by their weekdays, but have dates in an opening or a closing, and wherever the period

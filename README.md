@@ -1,23 +1,82 @@
 # Smog Bulletins In Words
 
-`smog` turns hourly district forecasts into a full bulletin, a radio script and a short message for
-each district, all within set lengths. It finds lasting rises and falls, merges districts with
-similar stories, says the worst first, raises alerts with their health advice, and drops the least
-important sentences until the text fits.
+`smog` is a command for forecasters, who have a grid of hourly smog predictions by district while the
+public needs a few sentences. It writes a full bulletin, a radio script and a short message for each
+district, in the forecasters' own words and within their set lengths. It says the worst first, tells
+of similar districts together, and drops the least important sentences until the text fits. It can
+also raise alerts, with their health advice.
 
-    stet release -o out/smog
-    out/smog examples/beijing.json examples/episode.csv
-    out/smog examples/beijing.json examples/episode.csv --only radio --from 2027-01-08T18:00
-    out/smog examples/beijing-zh.json examples/episode-zh.csv --only messages
+## A first run
+The command reads two files. The *forecast* has the predictions. This is
+[examples/small.csv](examples/small.csv):
 
-The first run prints [examples/episode.txt](examples/episode.txt), from made-up numbers. It has:
+```
+time,Fangshan,Daxing,Miyun
+2027-01-08T12:00,90,85,30
+2027-01-08T13:00,95,90,32
+2027-01-08T14:00,105,100,35
+2027-01-08T15:00,120,110,35
+2027-01-08T16:00,130,125,40
+2027-01-08T17:00,145,140,42
+2027-01-08T18:00,170,160,45
+2027-01-08T19:00,190,185,45
+2027-01-08T20:00,210,200,50
+2027-01-08T21:00,220,215,48
+```
 
-    Pollution will be severe in the south from Friday evening through Saturday afternoon.
-    Orange alert for the south from Friday afternoon through Saturday afternoon.
-    Everyone there should avoid exercise outdoors, and wear a mask outside.
-    It will build to heavy levels in the urban districts from Friday evening through Saturday afternoon.
-    It will have eased to minimal levels in all districts on Saturday night.
+The *setup* has the names, the phrases and the lengths, and sorts the numbers into *bands* of
+severity. [examples/small.json](examples/small.json) says that air is low up to 75, moderate up to
+150 and heavy above that. It calls Fangshan and Daxing "the south", and gives the radio script only
+130 characters. Run this in the project's folder:
 
+```
+stet run src/main.stet -- examples/small.json examples/small.csv
+```
+
+It takes a few seconds, and this is all that it prints:
+
+```
+== Bulletin ==
+Pollution will be heavy in the south on Friday evening.
+It will be low in Miyun from Friday afternoon through Friday evening.
+It will be moderate in the south on Friday afternoon.
+
+== Radio script ==
+Expect heavy pollution in the south on Friday evening. In Miyun, it's low from Friday afternoon through Friday evening.
+
+== District messages ==
+Fangshan smog: heavy on Friday evening. Level moderate on Friday afternoon.
+Daxing smog: heavy on Friday evening. Level moderate on Friday afternoon.
+Miyun smog: low from Friday afternoon through Friday evening.
+```
+
+## How a text is made
+The hours that a text covers are its *period*. The program cuts each district's period into *spells*,
+which are runs of hours that one band can describe. Above, Daxing has a moderate spell and then a
+heavy one. A spell with no worse one next to it is a *peak*. The setup says which bands count as
+*clean*, and here only low does.
+
+The *lead* is the sentence that gives the worst band, such as "Pollution will be heavy in the south
+on Friday evening." It's always said, unless no hour has a prediction. Any alerts are always said
+too, and so is a *notice* if any hours are missing.
+
+A *detail* is a further sentence about one spell, or about similar spells of several districts, such
+as "It will be moderate in the south on Friday afternoon." Details are told only while there's room,
+which is why the radio script above lacks that one.
+
+## Running it
+`stet build` writes the program to tmp/main. These runs use made-up numbers for all 16 of Beijing's
+districts, with alerts, and the first prints [examples/episode.txt](examples/episode.txt):
+
+    stet build
+    tmp/main examples/beijing.json examples/episode.csv
+    tmp/main examples/beijing.json examples/episode.csv --only radio --from 2027-01-08T18:00
+    tmp/main examples/beijing-zh.json examples/episode-zh.csv --only messages
+
+To make a copy to ship, run `stet release -o out/smog`. That takes minutes, since it proves and tests
+the program first.
+
+The command has three options:
 - `--only bulletin`, `--only radio` or `--only messages` prints just that, with no title. Messages
   come one to a line, in the order of the setup's districts.
 - `--from HOUR` begins the period there, and rows that are outside it count only toward alerts.
@@ -30,7 +89,8 @@ It exits with 1 if a limit has no room for what must be said, with 2 for bad inp
 output was lost. After 1 or 2, nothing has been printed but the reason.
 
 ## The forecast
-A CSV file in UTF-8, with a row for each hour on the local clock, and a column for each district:
+The forecast is a CSV file in UTF-8, with a row for each hour on the local clock, and a column for
+each district:
 
     time,Dongcheng,Xicheng
     2027-01-08T06:00,48,51.5
@@ -41,7 +101,7 @@ missing. Any other cell has to be a number from 0 up. Rows and columns may come 
 The file has to end with a line break, since one that doesn't may have been cut off.
 
 ## The setup
-A JSON file, which holds every word of the texts. Start from a copy of
+The setup is a JSON file, which holds every word of the texts. Start from a copy of
 [examples/beijing.json](examples/beijing.json), or of [the Chinese one](examples/beijing-zh.json).
 
 | Field | What it sets |
@@ -99,9 +159,9 @@ each alert that its districts have, which names just those districts. Its times 
 earliest start to the latest end of their stretches that meet any alert, widened to whole parts of
 the day, and cut to the period.
 
-Alerts rank by their order in the setup, lowest first. A setup is refused if one of them could never
-be raised, because a later one has the same or a milder band, and the same or fewer hours. A later
-alert may have a milder band with more hours, or a worse band with fewer.
+Alerts rank by their order in the setup, lowest first. A setup is refused if one of them would
+always be hidden by a later one that has the same or a milder band, and the same or fewer hours. A
+later alert may have a milder band with more hours, or a worse band with fewer.
 
 ## Clean air
 A district is *all clear* if every hour of the period is known and clean, going by `clean_through`,
@@ -130,94 +190,37 @@ line break, and exits with 0.
 - An alert's `hours` has no upper limit, and may be more than the period has. So a slip such as 2400
   for 24 is accepted, and that alert isn't raised when it should be.
 
-## What's proved, and what's tested
-It's proved that nothing is printed if a file is refused, or if any text that's asked for has no
-room. Then no district gets its message, however bad its air. So check the exit code before you take
-no message for clean air.
-
+## What's proved, and what's only tested
 These are proved of the printed words, for every run that succeeds. The proofs start from the setup
 and the hourly bands as they were read. [src/promises.stet](src/promises.stet) and
-[src/main.stet](src/main.stet) have the claims. The *notice* is the sentence that's always said if
-hours are missing.
+[src/main.stet](src/main.stet) have the exact claims.
 - No bulletin, script or message is longer than its limit.
-- There's a message for each district, in order, except that `--skip-clean` leaves out just those
-  that are all clear. So a district with an hour that's missing or worse than clean, or with an
-  alert, is never left out.
-- `--skip-clean` changes no word of any bulletin, script or message that's printed.
-- The full output has the clean air section just if a message was left out, and it names just those
-  districts. If no message remains, nothing is printed for the messages, not even a title.
-- However short a text is, it has its opening and closing, a lead that names the worst band if any
-  hour has a forecast, and a notice if any hour is missing. It names each alert that its districts
-  have, and gives that alert's advice. It has nothing else but details, and so no other alert.
-- An alert is about just the districts that have it. Its times are the fewest whole parts of the
-  day, cut to the period, that take in each hour of their stretches that meet any alert.
-- The lead is about just the districts that reach the worst band. Its times take in every hour that
-  does, and begin and end in parts of the day that have such an hour.
-- A text has details only if its lead and its alerts are in their first wordings, and so say when
-  and where. A message may leave the place to its opening. A clean lead that can't have times, by
-  the next rule, is in its first wording without `{when}` instead, which may have no place.
-- No sentence gives a clean band with times that take in a missing hour of one of its districts.
-- A message's opening has no times if its worst band is clean, and any hour is missing.
-- The lead is `worst_known` exactly when an hour is missing.
-- The lead is `worst` only if each of its districts reaches the band in the first and the last part
-  of the day that it covers. In each, the band also fills the lead's times, or else lasts for
-  `lasting_hours` and has no break as long as that.
-- The notice is about just the districts with missing hours, from the first such hour to the last.
-  It's `missing` only if all of those hours are.
-- A detail gives its time, and its place unless a message's opening does. It holds for each of its
-  districts: in its hours, none is missing or worse, and at least one is in its band. If it's
-  `missing`, all of them are.
-- A sentence's `{places}` name just its districts, and a region only if it has the whole region. Its
-  `{when}` names just its hours. A short wording of the lead, an alert or the notice may leave these
-  out.
-- Days have dates wherever the period could mention one weekday in two weeks.
+- However short a text is, it names the worst band, if any hour has one. No sentence gives a band for
+  hours that are worse than that.
+- A text with missing hours says so, and no sentence gives a clean band with times that take in a
+  missing hour of one of its districts.
+- A sentence's places and times mean just its districts and hours, so a region is named only if the
+  sentence is about all of it.
+- A text names each alert that its districts have, and no other, and gives its advice.
+- Each district gets a message, except that `--skip-clean` leaves out just those that are all clear.
+  That option changes no word of any bulletin, script or message that's printed.
 
-These are proved of one step, and only tests check that the command passes it the right things. A
-*spell* is a run of one district's hours that's told by one band, and a *peak* is a spell with no
-worse one next to it.
-- A value goes in the first band whose top it doesn't pass.
-- Once the forecast is read, each district has an entry, known or missing, for each hour of the
-  period. That the entries match the file is only tested.
-- Of a district's known hours, just those beyond 48 missing ones outside the period are left out for
-  its alerts.
-- The check of the regions passes just those with known districts and a name of their own.
-- A district meets an alert only if the file has at least `hours` of its hours in that band or
-  worse. Its last such stretch stops short of the period's end only at an hour that's known and
-  milder.
-- A district's spell is a rise or steady only if its band lasts, or fills it.
-- Merging loses no spell. It cuts no hours from one that isn't clean, or from one that's the worst
-  air of its district. It never carries a band that isn't clean on into a later clean spell of one
-  of its districts.
-- No fall, and no detail on clean air, ranks ahead of a detail with a peak that's neither clean nor
-  in the lead's band. Ranking loses no detail.
-- Shortening fails only if the required sentences can't fit. It keeps a detail only if it keeps all
-  those of higher rank.
+It's also proved that no text is printed if a file is refused, or if a limit has no room.
 
-These are only tested:
-- Reading the files and the options, including which cells are missing and which hour a row is for.
-  So it's only tested that cutting a forecast short can't change an hour's band, and that alerts go
-  by all the file's known hours on the near side of any long gap, in order of time.
-- That a setup with faulty alerts or advice is refused, as is a `--from` after the latest row, and
-  that no alert of a setup that's accepted is always hidden by a later one.
-- That a message which is left out can't fail for lack of room.
-- The rest of what makes a detail a rise, a fall, steady or at times, which spells are peaks, and
-  which districts are merged.
-- Which details are told, the rest of their ranking, and the order of the sentences. So it's only
-  tested that a district which the lead leaves out hears of its own worst air before any that's
-  milder, that a printed text with a fall has every later peak there that isn't clean, and that one
-  with a detail on clean air has every peak that isn't clean.
-- Which sentences get room for their longer wordings first, and that a message's opening keeps its
-  times wherever it may.
-- That the lead is `worst`, and the notice `missing`, where they can be.
-- That good input is accepted, that the exit codes are right, and that nothing crashes.
+Some rules are proved of one step, and only tested in the printed texts. Merging cuts no hour from a
+spell of bad air, and never carries it on into a district's later clean spell. Ranking puts each
+peak that's neither clean nor in the lead's band ahead of every fall and every detail on clean air.
 
-The main tests run the command on random setups and grids, read the words of all three kinds of text
-back, and check each sentence against the numbers. They vary the limits, the parts of the day, the
-regions, `clean_through`, `lasting_hours`, `similar_hours`, the alerts and `--from`, and shuffle or
-leave out rows and columns. They check alerts against a slow model that goes hour by hour, with gaps
-of about 48 hours too. They check merged details against each district's own message, and
-`--skip-clean` against a run without it. Their periods have up to 200 hours and 6 districts. A
-script runs a year, 2,000 districts, and ten years of rows before the period.
+The rest is only tested. That includes:
+- reading the files and the options, such as which cells are missing and which hour a row is for;
+- accepting good input and refusing bad, giving the right exit code, and never crashing;
+- which spells are rises, falls or peaks, which districts are merged, which details and wordings get
+  the room, and the order of the sentences.
+
+The main tests, in [src/scenes/drawn.tests](src/scenes/drawn.tests), run the command on random setups
+and forecasts, with periods of up to 200 hours and up to 6 districts, and check each sentence against
+the numbers. A script runs a year, 2,000 districts, and ten years of earlier rows. To run every
+check, use `stet prove --thorough` and then `stet test --thorough --scripts`.
 
 Nothing checks that the forecasters' own wordings and names mean what they should. A name that's
 repeated is refused, but not one that only looks or sounds like another.

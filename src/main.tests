@@ -10,6 +10,9 @@ import ./scenes/machine {
 
 with scenarios
 
+const readme: Str = embed "../README.md"
+const small_setup: Str = embed "../examples/small.json"
+const small_grid: Str = embed "../examples/small.csv"
 const episode: Str = embed "../examples/episode.csv"
 const episode_texts: Str = embed "../examples/episode.txt"
 const chinese_episode: Str = embed "../examples/episode-zh.csv"
@@ -25,6 +28,17 @@ fn damaged(text: Str, position: u16, new_byte: u8?) -> List<u8> {
   at = Int(position) % bytes.size
   if new_byte is some(byte) { bytes[at] = byte } else { bytes.truncate(at) }
   bytes
+}
+
+test "README.md shows the small example's whole grid, and all that's printed for it" {
+  with_tool(() => {
+    write_file("setup", small_setup)
+    write_file("grid", small_grid)
+    [_, grid, _, _, _, printed, ..] =
+      readme.split_text("```\n").list() else panic("it has three blocks")
+    expect grid == small_grid
+    expect run_command("setup grid") == CommandResult { stdout: printed }
+  })
 }
 
 test "the example is written as examples/episode.txt shows" {
