@@ -16,9 +16,8 @@
    of their stretches that meets an alert is still going on in the period.
 8. A district always gets its message if it has an alert, or if any hour of the period is missing or
    worse than clean. `--skip-clean` changes no word of any bulletin, script or message that's printed.
-9. Smog that's cut off from the period raises no alert in it. A `--from` that's later than the file's
-   latest row is refused, and no hour counts toward an alert if 48 missing hours in a row lie between
-   it and the period.
+9. No hour counts toward an alert if 48 missing hours in a row lie between it and the period. A
+   `--from` that's later than the file's latest row is refused, so that a stale file raises no alert.
 10. In a setup that's accepted, no alert is always hidden by a later one.
 11. Merging never drops an hour of bad air, and never carries bad air on into a district's later
     clean spell.

@@ -86,7 +86,8 @@ The command has three options:
 - `--skip-clean` leaves out the messages of districts with [clean air](#clean-air).
 
 It exits with 1 if a limit has no room for what must be said, with 2 for bad input, and with 3 if
-output was lost. After 1 or 2, nothing has been printed but the reason.
+output was lost. After 1 or 2, nothing has been printed but the reason, which for 1 says how many
+characters the text needs.
 
 ## The forecast
 The forecast is a CSV file in UTF-8, with a row for each hour on the local clock, and a column for
@@ -181,9 +182,8 @@ line break, and exits with 0.
 - A part of the day goes by its worst hour. So one bad hour can make a whole afternoon "heavy at
   times". And after a morning that began severe, the air may be "down to heavy" just as smog returns
   after some clean hours.
-- One message with no room stops them all. The command then prints no text, says how many characters
-  the message needs, and exits with 1. That isn't clean air, so check the exit code before you take
-  no message for good news.
+- One message with no room stops them all. The command then prints no text, and exits with 1. That
+  isn't clean air, so check the exit code before you take no message for good news.
 - Without `--from`, nothing notices an old file, or one that has lost its first hours, since the
   period just begins at the earliest row that's there.
 - A short text may tell of the final fall, and leave out a long spell of bad air that isn't a peak.
@@ -195,8 +195,8 @@ These are proved of the printed words, for every run that succeeds. The proofs s
 and the hourly bands as they were read. [src/promises.stet](src/promises.stet) and
 [src/main.stet](src/main.stet) have the exact claims.
 - No bulletin, script or message is longer than its limit.
-- However short a text is, it names the worst band, if any hour has one. No sentence gives a band for
-  hours that are worse than that.
+- However short a text is, it names the worst band, if any hour has one. No sentence understates:
+  in its districts and times, no hour is worse than the band that it gives.
 - A text with missing hours says so, and no sentence gives a clean band with times that take in a
   missing hour of one of its districts.
 - A sentence's places and times mean just its districts and hours, so a region is named only if the
