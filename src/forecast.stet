@@ -40,7 +40,10 @@ pub Problem is Shown {
   }
 }
 
-data Row { line: Size, levels: Map<Text, Band> }
+// A cell that isn't missing. `district` is a position in the layout's districts.
+data Cell { district: Size, band: Band }
+
+data Row { line: Size, cells: List<Cell> }
 
 // The period begins at `first`, or else at the earliest row. Rows outside it are accepted only if
 // `first` was given, so that a late peak is never lost unless someone chose that.
@@ -73,9 +76,11 @@ pub fn parse(text: Str, layout: Layout, first: Hour?) -> Forecast {
       fail Problem.past_the_end(row.line, hour, covered)
     }
 
-    for at, name in layout.districts {
-      band = row.levels.get(name) else continue
-      known[at].push(Reading { hour: hour.number - covered.first.number, band })
+    for cell in row.cells {
+      known[cell.district].push(Reading {
+        hour: hour.number - covered.first.number,
+        band: cell.band,
+      })
     }
   }
 
@@ -92,10 +97,10 @@ fn read_rows(text: Str, layout: Layout) -> Map<Hour, Row> {
   reader.rename_columns(name => name.trim())
   columns = copy reader.names
   ["time", ..] = columns else fail Problem.no_time_column
-  known = Set.of(layout.districts)
-  if columns[1..].first_where(name => not known.has(name)) is some(name) {
-    fail Problem.unknown_district(name)
-  }
+  var positions = Map<Text, Size>()
+  for at, name in layout.districts { positions[name] = at }
+  district_of =
+    columns[1..].map(name => positions.get(name) else fail Problem.unknown_district(name))
 
   marks = layout.missing_marks.map(plain)
   var rows = Map<Hour, Row>()
@@ -103,15 +108,18 @@ fn read_rows(text: Str, layout: Layout) -> Map<Hour, Row> {
     line = reader.line
     hour = Hour.read(reader.row[0].trim()) else fail Problem.bad_time(line, reader.row[0])
     if rows.has(hour) { fail Problem.repeated_hour(line, hour) }
-    var levels = Map<Text, Band>()
+    var cells = List<Cell>()
     for column in 1..columns.size {
       cell = reader.row[column].trim()
       if is_missing(plain(cell), marks) { continue }
       value = read_value(cell) else fail Problem.bad_value(line, columns[column], cell)
-      levels[columns[column]] = bands.band_of(layout.scale, value)
+      cells.push(Cell {
+        district: district_of[column - 1],
+        band: bands.band_of(layout.scale, value),
+      })
     }
 
-    rows[hour] = Row { line, levels }
+    rows[hour] = Row { line, cells }
   }
 
   rows
